@@ -1,0 +1,22 @@
+# Notes
+
+## Open questions
+- **Should a node that never reports again be able to hold up the queue?** If four of five nodes
+  split 2 to 2 on a pair, the fifth decides it, so the pair waits, and so does all that's behind
+  it. The spec's "placed only when missing reports cannot change its batch" seems to ask for this.
+  Nothing retires a node.
+- **Which "agreed reports" does the majority rule mean?** The nodes commit one set of reports per
+  round, and the sets add up. The rule is taken to cover all that's agreed when an application is
+  placed, and at any time after. With seven nodes or more, an earlier lead such as 3 to 2 can still
+  be overturned by the missing reports, which is why nothing is placed on it.
+- **Is an even split a tie?** It's taken to be one: with four nodes, 2 to 2 puts both applications
+  in one batch.
+
+## Rules that must always hold
+1. If most of the agreed reports put my application before yours, mine is never in a later batch.
+2. My application is placed only when the missing reports can't change its batch.
+3. A published batch never changes.
+4. I'm tied with others only if the nodes really disagree about us, in a circle or evenly.
+5. A leader can't publish any order but the one that the reports give, nor alter another's report.
+6. Honest nodes publish the same queue, if fewer than a third of the nodes cheat.
+7. Once every node has reported my application and the others, it's placed, and only once.
