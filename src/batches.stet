@@ -1,0 +1,251 @@
+// Turns reports into a queue of batches.
+//
+// The graph has an edge from one application to another if at least half of all the nodes saw it
+// first. Its strongly connected components are the batches, so a cycle becomes a tie. Counts are
+// compared with the number of nodes, and not with the number that have reported. They only grow as
+// reports come in, so nothing that's concluded here is ever taken back.
+part proofs/batches
+
+import ./counts { Application, Report, Tally, count_before, count_listing, puts_before }
+
+// Applications that share a place in the queue. Their order in the list means nothing.
+pub type Batch = List<Application>
+
+// `first` wins, whatever the missing reports say.
+pub spec fn beats(reports: [Report], first: Application, second: Application) -> Bool {
+  2 * count_before(reports, first, second) > reports.size
+}
+
+// `first` wins or draws, whatever the missing reports say.
+pub spec fn has_edge(reports: [Report], first: Application, second: Application) -> Bool {
+  2 * count_before(reports, first, second) >= reports.size
+}
+
+pub spec fn is_placed(queue: [Batch], application: Application) -> Bool {
+  any batch in queue { batch.has(application) }
+}
+
+// The batch beats all that isn't placed yet, even applications that nobody has reported.
+pub spec fn beats_the_rest(reports: [Report], earlier: [Batch], batch: [Application]) -> Bool {
+  every member in batch {
+    every other: Application {
+      is_placed(earlier, other) or batch.has(other) or beats(reports, member, other)
+    }
+  }
+}
+
+// Putting `front` ahead of the rest of the batch would overrule at least half of the nodes.
+pub spec fn overrules(reports: [Report], batch: [Application], front: [Application]) -> Bool {
+  any behind in batch {
+    any ahead in batch {
+      front.has(ahead) and not front.has(behind) and has_edge(reports, behind, ahead)
+    }
+  }
+}
+
+pub spec fn splits(batch: [Application], front: [Application]) -> Bool {
+  (any member in batch { front.has(member) }) and (any member in batch { not front.has(member) })
+}
+
+// There's no fair way to split the batch in two.
+pub spec fn is_honest_tie(reports: [Report], batch: [Application]) -> Bool {
+  every front: List<Application> {
+    if splits(batch, front) { overrules(reports, batch, front) }
+  }
+}
+
+pub spec fn has_no_repeats(applications: [Application]) -> Bool {
+  every i in 0..applications.size {
+    every j in 0..i { applications[j] != applications[i] }
+  }
+}
+
+pub spec fn comes_next(reports: [Report], earlier: [Batch], batch: [Application]) -> Bool {
+  batch.size > 0
+    and has_no_repeats(batch)
+    and (every member in batch { not is_placed(earlier, member) })
+    and beats_the_rest(reports, earlier, batch)
+    and is_honest_tie(reports, batch)
+}
+
+pub spec fn is_settled(reports: [Report], queue: [Batch]) -> Bool {
+  every at in 0..queue.size { comes_next(reports, queue[..at], queue[at]) }
+}
+
+// `waiting` is all that's been reported and isn't in the queue.
+pub spec fn is_waiting_list(reports: [Report], queue: [Batch], waiting: [Application]) -> Bool {
+  every application: Application {
+    waiting.has(application)
+      == (reports.any(report => report.has(application)) and not is_placed(queue, application))
+  }
+}
+
+pub fn waiting_list(tally: Tally, queue: [Batch]) -> List<Application> {
+  claim is_waiting_list(tally.reports, queue, result)
+
+  var placed = Set<Application>()
+  for at, batch in queue {
+    invariant every application: Application {
+      placed.has(application) == is_placed(queue[..at], application)
+    }
+
+    placed.extend(batch)
+  }
+
+  tally.applications().filter(application => not placed.has(application))
+}
+
+// Adds to the queue all the batches that the missing reports can't change.
+pub fn extended(tally: Tally, take queue: List<Batch>) -> List<Batch> {
+  claim (old queue).is_prefix_of(result)
+  claim if is_settled(tally.reports, old queue) { is_settled(tally.reports, result) }
+
+  var waiting = waiting_list(tally, queue)
+  loop {
+    invariant (old queue).is_prefix_of(queue)
+    invariant is_waiting_list(tally.reports, queue, waiting)
+    invariant if is_settled(tally.reports, old queue) { is_settled(tally.reports, queue) }
+
+    batch = next_batch(tally, waiting) else return queue
+    proof is_next(tally.reports, queue, waiting, batch)
+    waiting = without(waiting, batch)
+    queue.push(batch)
+  }
+}
+
+// This is `beats_the_rest`, in a form that code can test.
+spec fn leads(reports: [Report], waiting: [Application], batch: [Application]) -> Bool {
+  every member in batch {
+    2 * count_listing(reports, member) > reports.size
+      and every other in waiting { batch.has(other) or beats(reports, member, other) }
+  }
+}
+
+// Returns none if the missing reports could still change what comes next.
+fn next_batch(tally: Tally, waiting: [Application]) -> Batch? {
+  claim if result is some(batch) {
+    batch.size > 0
+      and has_no_repeats(batch)
+      and (every member in batch { waiting.has(member) })
+      and leads(tally.reports, waiting, batch)
+      and is_honest_tie(tally.reports, batch)
+  }
+
+  start = try front_runner(tally, waiting)
+  batch = reach(tally, start, waiting, :backward)
+  if not is_leading(tally, waiting, batch) { return none }
+
+  // Every member has a path to `start`. They're tied only if there are paths back too.
+  returning = reach(tally, start, batch, :forward)
+  if not without(batch, returning).is_empty() { return none }
+
+  proof cycles_are_ties(tally.reports, batch, returning)
+  batch
+}
+
+// If there's a next batch, this is one of its members, since they beat everyone else.
+fn front_runner(tally: Tally, waiting: [Application]) -> Application? {
+  claim if result is some(best) { waiting.has(best) }
+
+  var best = try waiting.first()
+  for other in waiting {
+    if 2 * tally.before(other, best) > tally.reports.size { best = other }
+  }
+
+  best
+}
+
+fn is_leading(tally: Tally, waiting: [Application], batch: [Application]) -> Bool {
+  claim result == leads(tally.reports, waiting, batch)
+
+  nodes = tally.reports.size
+  rest = without(waiting, batch)
+  batch.all(
+    member => 2 * tally.listing(member) > nodes
+      and rest.all(other => 2 * tally.before(member, other) > nodes)
+  )
+}
+
+type Direction = forward | backward
+
+spec fn is_step(
+  reports: [Report],
+  direction: Direction,
+  from: Application,
+  to: Application,
+) -> Bool {
+  match direction {
+    :forward => has_edge(reports, from, to)
+    :backward => has_edge(reports, to, from)
+  }
+}
+
+// Each application but the first is one step from an earlier one.
+spec fn is_search_order(reports: [Report], direction: Direction, found: [Application]) -> Bool {
+  every i in 1..found.size {
+    any j in 0..i { is_step(reports, direction, found[j], found[i]) }
+  }
+}
+
+// Returns `start`, and all of `among` that the edges lead to from there.
+fn reach(
+  tally: Tally,
+  start: Application,
+  among: [Application],
+  direction: Direction,
+) -> List<Application> {
+  claim result.size > 0 and result[0] == start and has_no_repeats(result)
+  claim every application in result { application == start or among.has(application) }
+  claim is_search_order(tally.reports, direction, result)
+
+  var found: List<Application> = [start], is_found = Set.of([start]), done = 0
+  while done < found.size {
+    invariant found.size > 0 and found[0] == start and has_no_repeats(found)
+    invariant every application: Application { is_found.has(application) == found.has(application) }
+    invariant every application in found { application == start or among.has(application) }
+    invariant is_search_order(tally.reports, direction, found)
+
+    from = found[done]
+    for to in among {
+      invariant done < found.size
+        and found[done] == from
+        and found[0] == start
+        and has_no_repeats(found)
+      invariant every application: Application {
+        is_found.has(application) == found.has(application)
+      }
+
+      invariant every application in found { application == start or among.has(application) }
+      invariant is_search_order(tally.reports, direction, found)
+
+      if not is_found.has(to) and can_step(tally, direction, from, to) {
+        is_found.add(to)
+        found.push(to)
+      }
+    }
+
+    done += 1
+  }
+
+  found
+}
+
+fn can_step(tally: Tally, direction: Direction, from: Application, to: Application) -> Bool {
+  claim result == is_step(tally.reports, direction, from, to)
+
+  count = match direction {
+    :forward => tally.before(from, to)
+    :backward => tally.before(to, from)
+  }
+
+  2 * count >= tally.reports.size
+}
+
+fn without(applications: [Application], removed: [Application]) -> List<Application> {
+  claim every application: Application {
+    result.has(application) == (applications.has(application) and not removed.has(application))
+  }
+
+  is_removed = Set.of(removed)
+  applications.filter(application => not is_removed.has(application))
+}

@@ -1,0 +1,39 @@
+// A slow, plain version of the spec's ordering, which calls none of the program's code.
+
+// Whether the node saw `first` before `second`, going by its report.
+fn saw_first(report: [Int], first: Int, second: Int) -> Bool {
+  for application in report {
+    if application == second { return false }
+    if application == first { return true }
+  }
+
+  false
+}
+
+pub fn votes(reports: [List<Int>], first: Int, second: Int) -> Int {
+  reports.count(report => saw_first(report, first, second))
+}
+
+// The queue for complete reports of the applications in `0..size`, with each batch sorted.
+pub fn final_queue(reports: [List<Int>], size: Size) -> List<List<Int>> {
+  // One application can't come later than another that it doesn't lose to, directly or by a chain.
+  var not_later = List.filled_by(size, a => List.filled_by(size, b => votes(reports, a, b) >= votes(reports, b, a)))
+  for via in 0..size {
+    for a in 0..size {
+      for b in 0..size {
+        if not_later[a][via] and not_later[via][b] { not_later[a][b] = true }
+      }
+    }
+  }
+
+  applications = List.filled_by(size, a => a)
+  var queue = List<List<Int>>()
+  for ahead in 0..size {
+    batch = applications.filter(a => not_later[a].count(is_so => not is_so) == ahead)
+    if not batch.is_empty() { queue.push(batch) }
+  }
+
+  queue
+}
+
+pub fn sorted_batches(queue: [List<Int>]) -> List<List<Int>> { queue.map(batch => batch.sorted()) }
