@@ -19,6 +19,11 @@ pub spec fn count_listing(reports: [Report], application: Application) -> Int {
   reports.count(report => report.has(application))
 }
 
+// No report counts for both sides of a pair, and a missing one counts for neither.
+pub proof fn counts_share_the_reports(reports: [Report], first: Application, second: Application) {
+  claim count_before(reports, first, second) + count_before(reports, second, first) <= reports.count(report => report.size > 0)
+}
+
 // One report from each node, indexed so that a count takes no search.
 pub type Tally { pub readonly reports: List<Report>, positions: List<Map<Application, Int>> }
   claim @positions.size == @reports.size

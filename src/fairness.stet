@@ -1,0 +1,137 @@
+// What a settled queue means for the galleries. These are the spec's promises, proved from the
+// definition of `is_settled`, which every published queue meets.
+import ./batches { Batch, beats, comes_next, has_edge, is_placed, is_settled, overrules, splits }
+import ./counts { Application, Report, count_before, counts_share_the_reports, puts_before }
+
+// `later` is what `reports` could become, as the nodes report more.
+pub spec fn can_become(reports: [Report], later: [Report]) -> Bool {
+  reports.size == later.size and every node, report in reports { report.is_prefix_of(later[node]) }
+}
+
+pub spec fn have_same_members(one: [Application], other: [Application]) -> Bool {
+  every application: Application { one.has(application) == other.has(application) }
+}
+
+// If most of the reports that have come in put `first` before `second`, and `second` has a batch,
+// then `first` is in that batch or an earlier one.
+pub proof fn majority_is_never_later(
+  reports: [Report],
+  queue: [Batch],
+  first: Application,
+  second: Application,
+  at: Int,
+) {
+  require is_settled(reports, queue), 0 <= at < queue.size, queue[at].has(second)
+  require 2 * count_before(reports, first, second) > reports.count(report => report.size > 0)
+  claim is_placed(queue[..at], first) or queue[at].has(first)
+
+  counts_share_the_reports(reports, first, second)
+}
+
+pub proof fn placed_only_once(
+  reports: [Report],
+  queue: [Batch],
+  application: Application,
+  at: Int,
+  other: Int,
+) {
+  require is_settled(reports, queue), 0 <= at < other < queue.size, queue[at].has(application)
+  claim not queue[other].has(application)
+}
+
+// No later report takes away the grounds for a batch.
+pub proof fn stays_settled(reports: [Report], later: [Report], queue: [Batch]) {
+  require is_settled(reports, queue), can_become(reports, later)
+  claim is_settled(later, queue)
+
+  prove every at in 0..queue.size { comes_next(later, queue[..at], queue[at]) } by {
+    still_comes_next(reports, later, queue[..at], queue[at])
+  }
+}
+
+// Whatever the missing reports say, a queue that's worked out from scratch once they're in has the
+// same batches in the same places.
+pub proof fn missing_reports_change_nothing(
+  reports: [Report],
+  queue: [Batch],
+  later: [Report],
+  later_queue: [Batch],
+) {
+  require is_settled(reports, queue), can_become(reports, later), is_settled(later, later_queue)
+  claim every at in 0..min(queue.size, later_queue.size) {
+    have_same_members(queue[at], later_queue[at])
+  }
+
+  stays_settled(reports, later, queue)
+  queues_match(later, queue, later_queue, min(queue.size, later_queue.size))
+}
+
+proof fn counts_grow(reports: [Report], later: [Report], first: Application, second: Application) {
+  require can_become(reports, later)
+  claim count_before(reports, first, second) <= count_before(later, first, second)
+  decreases reports.size
+
+  if reports.size > 0 {
+    last = reports.size - 1
+    counts_grow(reports[..last], later[..last], first, second)
+    prove if puts_before(reports[last], first, second) { puts_before(later[last], first, second) }
+  }
+}
+
+proof fn still_comes_next(
+  reports: [Report],
+  later: [Report],
+  earlier: [Batch],
+  batch: [Application],
+) {
+  require comes_next(reports, earlier, batch), can_become(reports, later)
+  claim comes_next(later, earlier, batch)
+
+  prove every first: Application, second: Application {
+    count_before(reports, first, second) <= count_before(later, first, second)
+  } by {
+    counts_grow(reports, later, first, second)
+  }
+}
+
+// If two batches could both come next, neither has a member that the other lacks.
+proof fn next_is_unique(
+  reports: [Report],
+  earlier: [Batch],
+  batch: [Application],
+  other_earlier: [Batch],
+  other: [Application],
+) {
+  require comes_next(reports, earlier, batch), comes_next(reports, other_earlier, other)
+  require every application: Application {
+    is_placed(earlier, application) == is_placed(other_earlier, application)
+  }
+
+  claim every member in batch { other.has(member) }
+
+  prove every first: Application, second: Application {
+    not (beats(reports, first, second) and has_edge(reports, second, first))
+  } by {
+    counts_share_the_reports(reports, first, second)
+  }
+
+  prove not overrules(reports, batch, other)
+  prove not splits(batch, other)
+  prove batch.has(other[0]) or beats(reports, batch[0], other[0])
+  prove other.has(batch[0]) or beats(reports, other[0], batch[0])
+}
+
+proof fn queues_match(reports: [Report], queue: [Batch], other: [Batch], size: Int) {
+  require is_settled(reports, queue),
+    is_settled(reports, other),
+    0 <= size <= min(queue.size, other.size)
+  claim every at in 0..size { have_same_members(queue[at], other[at]) }
+  decreases size
+
+  if size > 0 {
+    at = size - 1
+    queues_match(reports, queue, other, at)
+    next_is_unique(reports, queue[..at], queue[at], other[..at], other[at])
+    next_is_unique(reports, other[..at], other[at], queue[..at], queue[at])
+  }
+}
