@@ -6,7 +6,9 @@
 // reports come in, so nothing that's concluded here is ever taken back.
 part proofs/batches
 
-import ./counts { Application, Report, Tally, count_before, count_listing, puts_before }
+import ./counts {
+  Application, Report, Tally, count_before, count_listing, counts_share_the_reports, puts_before,
+}
 
 // Applications that share a place in the queue. Their order in the list means nothing.
 pub type Batch = List<Application>
@@ -19,6 +21,10 @@ pub spec fn beats(reports: [Report], first: Application, second: Application) ->
 // `first` wins or draws, whatever the missing reports say.
 pub spec fn has_edge(reports: [Report], first: Application, second: Application) -> Bool {
   2 * count_before(reports, first, second) >= reports.size
+}
+
+pub spec fn is_known_to_most(reports: [Report], application: Application) -> Bool {
+  2 * count_listing(reports, application) > reports.size
 }
 
 pub spec fn is_placed(queue: [Batch], application: Application) -> Bool {
@@ -62,14 +68,22 @@ pub spec fn has_no_repeats(applications: [Application]) -> Bool {
 
 pub spec fn comes_next(reports: [Report], earlier: [Batch], batch: [Application]) -> Bool {
   batch.size > 0
-    and has_no_repeats(batch)
-    and (every member in batch { not is_placed(earlier, member) })
+    and (every member in batch {
+      is_known_to_most(reports, member) and not is_placed(earlier, member)
+    })
     and beats_the_rest(reports, earlier, batch)
     and is_honest_tie(reports, batch)
 }
 
 pub spec fn is_settled(reports: [Report], queue: [Batch]) -> Bool {
-  every at in 0..queue.size { comes_next(reports, queue[..at], queue[at]) }
+  every at in 0..queue.size {
+    comes_next(reports, queue[..at], queue[at]) and has_no_repeats(queue[at])
+  }
+}
+
+// No batch is being held back.
+pub spec fn is_up_to_date(reports: [Report], queue: [Batch]) -> Bool {
+  every batch: List<Application> { not comes_next(reports, queue, batch) }
 }
 
 // `waiting` is all that's been reported and isn't in the queue.
@@ -99,6 +113,7 @@ pub fn waiting_list(tally: Tally, queue: [Batch]) -> List<Application> {
 pub fn extended(tally: Tally, take queue: List<Batch>) -> List<Batch> {
   claim (old queue).is_prefix_of(result)
   claim if is_settled(tally.reports, old queue) { is_settled(tally.reports, result) }
+  claim is_up_to_date(tally.reports, result)
 
   var waiting = waiting_list(tally, queue)
   loop {
@@ -106,8 +121,8 @@ pub fn extended(tally: Tally, take queue: List<Batch>) -> List<Batch> {
     invariant is_waiting_list(tally.reports, queue, waiting)
     invariant if is_settled(tally.reports, old queue) { is_settled(tally.reports, queue) }
 
+    proof ready_comes_next(tally.reports, queue, waiting)
     batch = next_batch(tally, waiting) else return queue
-    proof is_next(tally.reports, queue, waiting, batch)
     waiting = without(waiting, batch)
     queue.push(batch)
   }
@@ -116,28 +131,40 @@ pub fn extended(tally: Tally, take queue: List<Batch>) -> List<Batch> {
 // This is `beats_the_rest`, in a form that code can test.
 spec fn leads(reports: [Report], waiting: [Application], batch: [Application]) -> Bool {
   every member in batch {
-    2 * count_listing(reports, member) > reports.size
+    is_known_to_most(reports, member)
       and every other in waiting { batch.has(other) or beats(reports, member, other) }
   }
+}
+
+spec fn is_ready(reports: [Report], waiting: [Application], batch: [Application]) -> Bool {
+  batch.size > 0
+    and (every member in batch { waiting.has(member) })
+    and leads(reports, waiting, batch)
+    and is_honest_tie(reports, batch)
 }
 
 // Returns none if the missing reports could still change what comes next.
 fn next_batch(tally: Tally, waiting: [Application]) -> Batch? {
   claim if result is some(batch) {
-    batch.size > 0
-      and has_no_repeats(batch)
-      and (every member in batch { waiting.has(member) })
-      and leads(tally.reports, waiting, batch)
-      and is_honest_tie(tally.reports, batch)
+    is_ready(tally.reports, waiting, batch) and has_no_repeats(batch)
+  } else {
+    every batch: List<Application> { not is_ready(tally.reports, waiting, batch) }
   }
 
   start = try front_runner(tally, waiting)
-  batch = reach(tally, start, waiting, :backward)
-  if not is_leading(tally, waiting, batch) { return none }
 
   // Every member has a path to `start`. They're tied only if there are paths back too.
+  batch = reach(tally, start, waiting, :backward)
   returning = reach(tally, start, batch, :forward)
-  if not without(batch, returning).is_empty() { return none }
+  if not (without(batch, returning).is_empty() and is_leading(tally, waiting, batch)) {
+    prove every ready: List<Application> { not is_ready(tally.reports, waiting, ready) } by {
+      if is_ready(tally.reports, waiting, ready) {
+        ready_is_found(tally.reports, waiting, ready, batch, returning)
+      }
+    }
+
+    return none
+  }
 
   proof cycles_are_ties(tally.reports, batch, returning)
   batch
@@ -145,10 +172,21 @@ fn next_batch(tally: Tally, waiting: [Application]) -> Batch? {
 
 // If there's a next batch, this is one of its members, since they beat everyone else.
 fn front_runner(tally: Tally, waiting: [Application]) -> Application? {
-  claim if result is some(best) { waiting.has(best) }
+  claim if result is some(best) { waiting.has(best) } else { waiting.is_empty() }
+  claim every batch: List<Application> {
+    if is_ready(tally.reports, waiting, batch) { result is some(best) and batch.has(best) }
+  }
 
+  proof winners_have_no_edge_back(tally.reports)
   var best = try waiting.first()
-  for other in waiting {
+  for at, other in waiting {
+    invariant waiting.has(best)
+    invariant every batch: List<Application> {
+      if leads(tally.reports, waiting, batch) and any seen in waiting[..at] { batch.has(seen) } {
+        batch.has(best)
+      }
+    }
+
     if 2 * tally.before(other, best) > tally.reports.size { best = other }
   }
 
@@ -187,6 +225,19 @@ spec fn is_search_order(reports: [Report], direction: Direction, found: [Applica
   }
 }
 
+// No step leads from one of `done` to a part of `among` that hasn't been found.
+spec fn is_explored(
+  reports: [Report],
+  direction: Direction,
+  among: [Application],
+  done: [Application],
+  found: [Application],
+) -> Bool {
+  every from in done {
+    every to in among { found.has(to) or not is_step(reports, direction, from, to) }
+  }
+}
+
 // Returns `start`, and all of `among` that the edges lead to from there.
 fn reach(
   tally: Tally,
@@ -197,6 +248,7 @@ fn reach(
   claim result.size > 0 and result[0] == start and has_no_repeats(result)
   claim every application in result { application == start or among.has(application) }
   claim is_search_order(tally.reports, direction, result)
+  claim is_explored(tally.reports, direction, among, result, result)
 
   var found: List<Application> = [start], is_found = Set.of([start]), done = 0
   while done < found.size {
@@ -205,8 +257,11 @@ fn reach(
     invariant every application in found { application == start or among.has(application) }
     invariant is_search_order(tally.reports, direction, found)
 
+    invariant done <= found.size
+      and is_explored(tally.reports, direction, among, found[..done], found)
+
     from = found[done]
-    for to in among {
+    for at, to in among {
       invariant done < found.size
         and found[done] == from
         and found[0] == start
@@ -217,6 +272,11 @@ fn reach(
 
       invariant every application in found { application == start or among.has(application) }
       invariant is_search_order(tally.reports, direction, found)
+
+      invariant is_explored(tally.reports, direction, among, found[..done], found)
+      invariant every seen in among[..at] {
+        is_found.has(seen) or not is_step(tally.reports, direction, from, seen)
+      }
 
       if not is_found.has(to) and can_step(tally, direction, from, to) {
         is_found.add(to)

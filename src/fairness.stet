@@ -1,7 +1,12 @@
 // What a settled queue means for the galleries. These are the spec's promises, proved from the
 // definition of `is_settled`, which every published queue meets.
-import ./batches { Batch, beats, comes_next, has_edge, is_placed, is_settled, overrules, splits }
-import ./counts { Application, Report, count_before, counts_share_the_reports, puts_before }
+import ./batches {
+  Batch, beats, comes_next, is_known_to_most, is_placed, is_up_to_date, is_settled, overrules,
+  splits,
+}
+import ./counts {
+  Application, Report, count_before, count_listing, counts_share_the_reports, puts_before,
+}
 
 // `later` is what `reports` could become, as the nodes report more.
 pub spec fn can_become(reports: [Report], later: [Report]) -> Bool {
@@ -66,9 +71,91 @@ pub proof fn missing_reports_change_nothing(
   queues_match(later, queue, later_queue, min(queue.size, later_queue.size))
 }
 
+// Every node has reported every application that any node has.
+pub spec fn is_complete(reports: [Report]) -> Bool {
+  every report in reports {
+    every application in report {
+      every other in reports { other.has(application) }
+    }
+  }
+}
+
+// When no report is missing anything, nobody is left waiting.
+pub proof fn complete_reports_place_everyone(
+  reports: [Report],
+  queue: [Batch],
+  waiting: [Application],
+) {
+  require is_complete(reports),
+    is_up_to_date(reports, queue),
+    batches.is_waiting_list(reports, queue, waiting)
+  claim waiting.size == 0
+
+  if waiting.size > 0 {
+    prove every member in waiting {
+      every report in reports { report.has(member) }
+    }
+
+    prove every member in waiting {
+      every other: Application {
+        is_placed(queue, other) or waiting.has(other) or beats(reports, member, other)
+      }
+    } by {
+      listed_pairs_are_decided(reports, member, other)
+    }
+
+    some_batch_comes_next(reports, queue, waiting)
+  }
+}
+
+proof fn listed_pairs_are_decided(reports: [Report], first: Application, second: Application) {
+  require every report in reports { report.has(first) }
+  claim count_listing(reports, first) == reports.size
+  claim if first != second {
+    count_before(reports, first, second) + count_before(reports, second, first) == reports.size
+  }
+
+  claim if every report in reports { not report.has(second) } {
+    count_before(reports, first, second) == reports.size
+  }
+}
+
+// A group that beats the rest is the next batch, or else it has a smaller part that beats the rest.
+proof fn some_batch_comes_next(reports: [Report], queue: [Batch], group: [Application]) {
+  require reports.size > 0, group.size > 0, batches.beats_the_rest(reports, queue, group)
+  require every member in group {
+    not is_placed(queue, member) and every report in reports { report.has(member) }
+  }
+
+  claim not is_up_to_date(reports, queue)
+  decreases group.size
+
+  prove every member in group { is_known_to_most(reports, member) } by {
+    listed_pairs_are_decided(reports, member, member)
+  }
+
+  prove every front: List<Application> {
+    if splits(group, front) and not overrules(reports, group, front) {
+      not is_up_to_date(reports, queue)
+    }
+  } by {
+    smaller = group.filter(member => front.has(member))
+    prove every member in smaller {
+      every other in group { smaller.has(other) or beats(reports, member, other) }
+    } by {
+      listed_pairs_are_decided(reports, member, other)
+    }
+
+    some_batch_comes_next(reports, queue, smaller)
+  }
+
+  prove if batches.is_honest_tie(reports, group) { comes_next(reports, queue, group) }
+}
+
 proof fn counts_grow(reports: [Report], later: [Report], first: Application, second: Application) {
   require can_become(reports, later)
   claim count_before(reports, first, second) <= count_before(later, first, second)
+  claim count_listing(reports, first) <= count_listing(later, first)
   decreases reports.size
 
   if reports.size > 0 {
@@ -86,6 +173,10 @@ proof fn still_comes_next(
 ) {
   require comes_next(reports, earlier, batch), can_become(reports, later)
   claim comes_next(later, earlier, batch)
+
+  prove every member in batch { is_known_to_most(later, member) } by {
+    counts_grow(reports, later, member, member)
+  }
 
   prove every first: Application, second: Application {
     count_before(reports, first, second) <= count_before(later, first, second)
@@ -109,12 +200,7 @@ proof fn next_is_unique(
 
   claim every member in batch { other.has(member) }
 
-  prove every first: Application, second: Application {
-    not (beats(reports, first, second) and has_edge(reports, second, first))
-  } by {
-    counts_share_the_reports(reports, first, second)
-  }
-
+  batches.winners_have_no_edge_back(reports)
   prove not overrules(reports, batch, other)
   prove not splits(batch, other)
   prove batch.has(other[0]) or beats(reports, batch[0], other[0])

@@ -47,19 +47,81 @@ proof fn cycles_are_ties(reports: [Report], batch: [Application], returning: [Ap
   }
 }
 
-// Every report that lists an application puts it before one that nobody has reported.
-proof fn before_unreported(reports: [Report], listed: Application, unreported: Application) {
-  require every report in reports { not report.has(unreported) }
-  claim count_before(reports, listed, unreported) == count_listing(reports, listed)
-
-  count_same(
-    reports,
-    report => puts_before(report, listed, unreported),
-    report => report.has(listed),
-  )
+pub proof fn winners_have_no_edge_back(reports: [Report]) {
+  claim every first: Application, second: Application {
+    not (beats(reports, first, second) and has_edge(reports, second, first))
+  } by {
+    counts_share_the_reports(reports, first, second)
+  }
 }
 
-proof fn is_next(reports: [Report], queue: [Batch], waiting: [Application], batch: [Application]) {
+// A search that starts inside a ready batch never leaves it.
+proof fn search_stays_inside(
+  reports: [Report],
+  waiting: [Application],
+  ready: [Application],
+  found: [Application],
+) {
+  require leads(reports, waiting, ready), is_search_order(reports, :backward, found)
+  require found.size > 0, ready.has(found[0]), every member in found { waiting.has(member) }
+  claim every member in found { ready.has(member) }
+
+  winners_have_no_edge_back(reports)
+  if found.find_where(member => not ready.has(member)) is some(at) {
+    search_crosses(reports, :backward, found, ready, at)
+  }
+}
+
+// The two searches both find the whole of a ready batch, or else they'd split it.
+proof fn ready_is_found(
+  reports: [Report],
+  waiting: [Application],
+  ready: [Application],
+  batch: [Application],
+  returning: [Application],
+) {
+  require is_ready(reports, waiting, ready), batch.size > 0, ready.has(batch[0])
+  require every member in batch { waiting.has(member) }
+  require is_search_order(reports, :backward, batch),
+    is_explored(reports, :backward, waiting, batch, batch)
+  require returning.has(batch[0]), is_explored(reports, :forward, batch, returning, returning)
+  claim leads(reports, waiting, batch)
+  claim every member in batch { returning.has(member) }
+
+  search_stays_inside(reports, waiting, ready, batch)
+  prove not overrules(reports, ready, batch)
+  prove not splits(ready, batch)
+  prove every member in ready { batch.has(member) }
+  missed = ready.filter(member => not returning.has(member))
+  prove not overrules(reports, ready, missed)
+  prove not splits(ready, missed)
+  prove not missed.has(batch[0])
+  prove every member in ready { returning.has(member) } by { prove not missed.has(member) }
+}
+
+// Every report that lists an application puts it before one that nobody has reported.
+proof fn before_unreported(reports: [Report], first: Application, second: Application) {
+  claim if every report in reports { not report.has(second) } {
+    count_before(reports, first, second) == count_listing(reports, first)
+  }
+}
+
+proof fn ready_comes_next(reports: [Report], queue: [Batch], waiting: [Application]) {
+  require is_waiting_list(reports, queue, waiting)
+  claim every batch: List<Application> {
+    is_ready(reports, waiting, batch) == comes_next(reports, queue, batch)
+  } by {
+    if is_ready(reports, waiting, batch) { leader_beats_the_rest(reports, queue, waiting, batch) }
+    if comes_next(reports, queue, batch) { next_is_leading(reports, queue, waiting, batch) }
+  }
+}
+
+proof fn leader_beats_the_rest(
+  reports: [Report],
+  queue: [Batch],
+  waiting: [Application],
+  batch: [Application],
+) {
   require is_waiting_list(reports, queue, waiting), leads(reports, waiting, batch)
   claim beats_the_rest(reports, queue, batch)
 
@@ -68,8 +130,17 @@ proof fn is_next(reports: [Report], queue: [Batch], waiting: [Application], batc
       is_placed(queue, other) or batch.has(other) or beats(reports, member, other)
     }
   } by {
-    if not is_placed(queue, other) and not waiting.has(other) {
-      before_unreported(reports, member, other)
-    }
+    before_unreported(reports, member, other)
   }
+}
+
+proof fn next_is_leading(
+  reports: [Report],
+  queue: [Batch],
+  waiting: [Application],
+  batch: [Application],
+) {
+  require is_waiting_list(reports, queue, waiting), comes_next(reports, queue, batch)
+  claim leads(reports, waiting, batch)
+  claim every member in batch { waiting.has(member) }
 }
