@@ -1,0 +1,14 @@
+// Simulated signatures. Only this module can make a signed value, and it needs the signer's key to
+// do so, which gives the nodes what real signatures would: a node can pass on what another has
+// signed, but can't alter it.
+
+// Nodes are numbered from 0 here, and from 1 where a person sees them.
+pub type NodeId = Size
+
+pub type Key { pub readonly node: NodeId }
+
+pub type Signed<T> { pub readonly signer: NodeId, pub readonly content: T }
+
+pub fn issue_keys(nodes: Size) -> List<Key> { List.filled_by(nodes, node => Key { node }) }
+
+pub fn Key.sign<T>(self, take content: T) -> Signed<T> { Signed { signer: @node, content } }
