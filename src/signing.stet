@@ -12,3 +12,14 @@ pub type Signed<T> { pub readonly signer: NodeId, pub readonly content: T }
 pub fn issue_keys(nodes: Size) -> List<Key> { List.filled_by(nodes, node => Key { node }) }
 
 pub fn Key.sign<T>(self, take content: T) -> Signed<T> { Signed { signer: @node, content } }
+
+// One statement with the signatures of several nodes.
+pub type Cosigned<T> { pub readonly signers: Set<NodeId>, pub readonly content: T }
+
+pub fn Key.cosign<T>(self, take content: T) -> Cosigned<T> { Cosigned { signers: Set.of([@node]), content } }
+
+pub fn Cosigned.add_signers<T: Equal>(edit self, other: Cosigned<T>) {
+  require @content == other.content
+
+  @signers.add_all(other.signers)
+}

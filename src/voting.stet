@@ -1,0 +1,133 @@
+// How one node votes in one round, in the manner of Tendermint. A round has a series of views, each
+// with its own leader. A proposal is decided when a quorum prepares it and then commits to it in
+// the same view. A node that has committed prepares nothing else later, unless a quorum has
+// prepared that since.
+import ./ledger { Proposal }
+import ./quorum { is_quorum }
+import ./signing { Cosigned }
+
+pub type Choice = prepare(Frozen<Proposal>) | commit(Frozen<Proposal>) | replace_leader
+
+pub data Vote { round: Size, view: Size, choice: Choice }
+
+// A vote with some of the nodes that cast it. If they're a quorum, it's a certificate.
+pub type Votes = Cosigned<Vote>
+
+pub fn is_certificate(votes: Votes, nodes: Size) -> Bool {
+  claim result == (3 * range_list(0, nodes).count(node => votes.signers.has(node)) > 2 * nodes)
+
+  var count = 0
+  for node in 0..nodes {
+    if votes.signers.has(node) { count += 1 }
+  }
+
+  is_quorum(count, nodes)
+}
+
+pub type Voter {
+  pub readonly nodes: Size,
+  pub readonly round: Size,
+  pub readonly view: Size = 0,
+  pub readonly cast: List<Vote> = [],
+  pub readonly certificates: List<Votes> = [],
+  // The votes that are still short of a quorum.
+  piles: List<Votes> = [],
+}
+
+pub fn Voter.new(nodes: Size, round: Size) -> Voter { Voter { nodes, round } }
+
+// Returns a certificate if these votes complete a new one.
+pub fn Voter.hear(edit self, votes: Votes) -> Votes? {
+  require votes.content.round == @round
+
+  if @certificates.any(known => known.content == votes.content) { return none }
+  at = add_to_pile(edit @piles, votes)
+  if not is_certificate(@piles[at], @nodes) { return none }
+
+  certificate = @piles.swap_remove(at)
+  if certificate.content.choice is :replace_leader {
+    @view = max(@view, certificate.content.view + 1)
+  }
+
+  @certificates.push(certificate)
+  certificate
+}
+
+// Returns the pile's index.
+fn add_to_pile(edit piles: List<Votes>, votes: Votes) -> Size {
+  if piles.find_where(pile => pile.content == votes.content) is some(at) {
+    piles[at].add_signers(votes)
+    return at
+  }
+
+  piles.push(votes)
+  piles.size - 1
+}
+
+// A node prepares one proposal at most in each view.
+pub fn Voter.may_prepare(self, proposal: Frozen<Proposal>) -> Bool {
+  @cast.all(vote => match vote.choice {
+    :prepare(_) => vote.view != @view
+    :commit(_) => vote.view == @view or @was_prepared(proposal, vote.view, @view)
+    :replace_leader => true
+  })
+}
+
+// Whether a quorum is known to have prepared the proposal in one of the views `from..to`.
+fn Voter.was_prepared(self, proposal: Frozen<Proposal>, from: Size, to: Size) -> Bool {
+  @certificates.any(
+    votes => from <= votes.content.view < to and votes.content.choice == :prepare(proposal)
+  )
+}
+
+// This and the next two return the vote to send, or none if the node mustn't cast it now.
+pub fn Voter.prepare(edit self, proposal: Frozen<Proposal>) -> Vote? {
+  if not @may_prepare(proposal) { return none }
+  vote = @vote(:prepare(proposal))
+  @cast.push(vote)
+  vote
+}
+
+pub fn Voter.commit(edit self) -> Vote? {
+  if @cast.any(vote => vote.view == @view and vote.choice is :commit(_)) { return none }
+  for votes in @certificates {
+    if votes.content.view == @view and votes.content.choice is :prepare(proposal) {
+      vote = @vote(:commit(proposal))
+      @cast.push(vote)
+      return vote
+    }
+  }
+
+  none
+}
+
+pub fn Voter.replace_leader(edit self) -> Vote? {
+  if @has_given_up() { return none }
+  vote = @vote(:replace_leader)
+  @cast.push(vote)
+  vote
+}
+
+// Whether the node has voted to replace the leader of this view.
+pub fn Voter.has_given_up(self) -> Bool { @cast.has(@vote(:replace_leader)) }
+
+fn Voter.vote(self, take choice: Choice) -> Vote { Vote { round: @round, view: @view, choice } }
+
+// A new leader has to propose this again, since some nodes may have committed to it.
+pub fn Voter.last_prepared(self) -> Frozen<Proposal>? {
+  prepared = @certificates.filter_map(votes => if votes.content.choice is :prepare(proposal) {
+    some((votes.content.view, proposal))
+  } else {
+    none
+  })
+
+  (try prepared.max_by(((view, _)) => view)).1
+}
+
+pub fn Voter.decision(self) -> Frozen<Proposal>? {
+  for votes in @certificates {
+    if votes.content.choice is :commit(proposal) { return proposal }
+  }
+
+  none
+}
