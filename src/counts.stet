@@ -21,7 +21,8 @@ pub spec fn count_listing(reports: [Report], application: Application) -> Int {
 
 // No report counts for both sides of a pair, and a missing one counts for neither.
 pub proof fn counts_share_the_reports(reports: [Report], first: Application, second: Application) {
-  claim count_before(reports, first, second) + count_before(reports, second, first) <= reports.count(report => report.size > 0)
+  claim count_before(reports, first, second) + count_before(reports, second, first)
+    <= reports.count(report => report.size > 0)
 }
 
 // One report from each node, indexed so that a count takes no search.

@@ -17,7 +17,10 @@ pub fn votes(reports: [List<Int>], first: Int, second: Int) -> Int {
 // The queue for complete reports of the applications in `0..size`, with each batch sorted.
 pub fn final_queue(reports: [List<Int>], size: Size) -> List<List<Int>> {
   // One application can't come later than another that it doesn't lose to, directly or by a chain.
-  var not_later = List.filled_by(size, a => List.filled_by(size, b => votes(reports, a, b) >= votes(reports, b, a)))
+  var not_later = List.filled_by(
+    size,
+    a => List.filled_by(size, b => votes(reports, a, b) >= votes(reports, b, a)),
+  )
   for via in 0..size {
     for a in 0..size {
       for b in 0..size {

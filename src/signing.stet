@@ -16,7 +16,9 @@ pub fn Key.sign<T>(self, take content: T) -> Signed<T> { Signed { signer: @node,
 // One statement with the signatures of several nodes.
 pub type Cosigned<T> { pub readonly signers: Set<NodeId>, pub readonly content: T }
 
-pub fn Key.cosign<T>(self, take content: T) -> Cosigned<T> { Cosigned { signers: Set.of([@node]), content } }
+pub fn Key.cosign<T>(self, take content: T) -> Cosigned<T> {
+  Cosigned { signers: Set.of([@node]), content }
+}
 
 pub fn Cosigned.add_signers<T: Equal>(edit self, other: Cosigned<T>) {
   require @content == other.content

@@ -13,8 +13,12 @@ pub data Vote { round: Size, view: Size, choice: Choice }
 // A vote with some of the nodes that cast it. If they're a quorum, it's a certificate.
 pub type Votes = Cosigned<Vote>
 
-pub fn is_certificate(votes: Votes, nodes: Size) -> Bool {
-  claim result == (3 * range_list(0, nodes).count(node => votes.signers.has(node)) > 2 * nodes)
+pub spec fn has_quorum(votes: Votes, nodes: Int) -> Bool {
+  3 * range_list(0, nodes).count(node => votes.signers.has(node)) > 2 * nodes
+}
+
+fn is_certificate(votes: Votes, nodes: Size) -> Bool {
+  claim result == has_quorum(votes, nodes)
 
   var count = 0
   for node in 0..nodes {
@@ -32,6 +36,53 @@ pub type Voter {
   pub readonly certificates: List<Votes> = [],
   // The votes that are still short of a quorum.
   piles: List<Votes> = [],
+}
+  claim every votes in @certificates { has_quorum(votes, @nodes) }
+  claim every vote in @cast { vote.view <= @view }
+  claim prepares_once(@cast)
+  claim commits_to_prepared(@cast, @certificates)
+  claim keeps_commitments(@cast, @certificates)
+
+pub spec fn prepares_once(cast: [Vote]) -> Bool {
+  every one in cast {
+    every other in cast {
+      if one.view == other.view and one.choice is :prepare(_) and other.choice is :prepare(_) {
+        one == other
+      }
+    }
+  }
+}
+
+// A quorum prepared the proposal in one of the views `from..to`.
+pub spec fn shows_prepared(
+  certificates: [Votes],
+  proposal: Frozen<Proposal>,
+  from: Int,
+  to: Int,
+) -> Bool {
+  any votes in certificates {
+    from <= votes.content.view < to and votes.content.choice == :prepare(proposal)
+  }
+}
+
+pub spec fn commits_to_prepared(cast: [Vote], certificates: [Votes]) -> Bool {
+  every vote in cast {
+    if vote.choice is :commit(proposal) {
+      shows_prepared(certificates, proposal, vote.view, vote.view + 1)
+    }
+  }
+}
+
+pub spec fn keeps_commitments(cast: [Vote], certificates: [Votes]) -> Bool {
+  every earlier in cast {
+    every later in cast {
+      if earlier.view < later.view
+          and earlier.choice is :commit(_)
+          and later.choice is :prepare(proposal) {
+        shows_prepared(certificates, proposal, earlier.view, later.view)
+      }
+    }
+  }
 }
 
 pub fn Voter.new(nodes: Size, round: Size) -> Voter { Voter { nodes, round } }
@@ -73,8 +124,9 @@ pub fn Voter.may_prepare(self, proposal: Frozen<Proposal>) -> Bool {
   })
 }
 
-// Whether a quorum is known to have prepared the proposal in one of the views `from..to`.
 fn Voter.was_prepared(self, proposal: Frozen<Proposal>, from: Size, to: Size) -> Bool {
+  claim result == shows_prepared(@certificates, proposal, from, to)
+
   @certificates.any(
     votes => from <= votes.content.view < to and votes.content.choice == :prepare(proposal)
   )
@@ -125,6 +177,10 @@ pub fn Voter.last_prepared(self) -> Frozen<Proposal>? {
 }
 
 pub fn Voter.decision(self) -> Frozen<Proposal>? {
+  claim if result is some(proposal) {
+    any votes in @certificates { votes.content.choice == :commit(proposal) }
+  }
+
   for votes in @certificates {
     if votes.content.choice is :commit(proposal) { return proposal }
   }
