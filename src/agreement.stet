@@ -29,7 +29,7 @@ pub proof fn decisions_agree(voters: [Voter], cheats: Set<NodeId>, one: NodeId, 
   require is_possible(voters, cheats)
   require one < voters.size, other < voters.size, not cheats.has(one), not cheats.has(other)
   claim if voters[one].decision() is some(first) and voters[other].decision() is some(second) {
-    first == second
+    first.proposal == second.proposal
   }
 
   prove every first in voters[one].certificates {

@@ -176,13 +176,13 @@ pub fn Voter.last_prepared(self) -> Frozen<Proposal>? {
   (try prepared.max_by(((view, _)) => view)).1
 }
 
-pub fn Voter.decision(self) -> Frozen<Proposal>? {
-  claim if result is some(proposal) {
-    any votes in @certificates { votes.content.choice == :commit(proposal) }
-  }
+pub data Decision { view: Size, proposal: Frozen<Proposal> }
+
+pub fn Voter.decision(self) -> Decision? {
+  claim if result is some(decision) { any votes in @certificates { votes.content.choice == :commit(decision.proposal) } }
 
   for votes in @certificates {
-    if votes.content.choice is :commit(proposal) { return proposal }
+    if votes.content.choice is :commit(proposal) { return Decision { view: votes.content.view, proposal } }
   }
 
   none

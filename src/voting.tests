@@ -20,7 +20,7 @@ test "a proposal is prepared, committed to and then decided" {
   expect voter.commit() == Vote { round: 0, view: 0, choice: :commit(proposal(1)) }
   expect voter.commit() is none and voter.decision() is none
   expect voter.hear_from([1, 2, 3], 0, :commit(proposal(1)))
-  expect voter.decision() == proposal(1)
+  expect voter.decision() == Decision { view: 0, proposal: proposal(1) }
 }
 
 test "repeats, strangers and votes for something else don't make a quorum" {

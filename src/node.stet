@@ -1,0 +1,219 @@
+// The rules that each node follows. A node reports its arrivals, and in each round the nodes agree
+// on one leader's set of reports and publish the batches that follow from it.
+//
+// A node uses no ports. It's given each input with the time on its own clock, which only decides
+// when it speaks and how long it waits, and never the order of applications.
+import ./counts { Application, Report }
+import ./ledger { Ledger, Objection, Proposal, SignedReport, Updates, adds_to }
+import ./signing { Key, NodeId, Signed }
+import ./voting { Decision, Vote, Voter, Votes }
+
+pub data Offer { round: Size, view: Size, proposal: Frozen<Proposal> }
+
+pub type Message = report(SignedReport) | offer(Signed<Offer>) | votes(Votes)
+
+pub type Input = application(Application) | message(Message) | alarm
+
+// What a node made of a leader's turn.
+pub type Outcome = refused(Objection) | timed_out | agreed(Frozen<Proposal>)
+
+pub data Event { round: Size, leader: NodeId, outcome: Outcome }
+
+// Each message is for every node, including the sender.
+pub data Output { messages: List<Message> = [], events: List<Event> = [] }
+
+// `offers` has the first proposal from each view's leader.
+type Round { voter: Voter, offers: Map<Size, Frozen<Proposal>> = Map() }
+
+// One leader's turn. Its clock starts when there's something to agree on, so idle nodes stay quiet.
+type Turn {
+  view: Size = 0,
+  started: Duration? = none,
+  has_offered: Bool = false,
+  has_refused: Bool = false,
+}
+
+pub type Node {
+  key: Key,
+  // How long a message is expected to take at most. A wrong guess only slows the nodes down.
+  pace: Duration,
+  pub readonly ledger: Ledger,
+  pub readonly arrivals: Report = [],
+  report_due: Duration? = none,
+  // Each node's longest report, if it's newer than the agreed one.
+  updates: Updates,
+  round: Round,
+  turn: Turn = Turn {},
+  // What has come early, from nodes that are ahead of this one.
+  later_rounds: Map<Size, Round> = Map(),
+}
+  // Published batches never change. `open_round` only lends a Round, which has no ledger in it.
+  claim every method except [open_round] { (old self).ledger.queue.is_prefix_of(@ledger.queue) }
+
+pub fn Node.new(take key: Key, nodes: Size, pace: Duration) -> Node {
+  require key.node < nodes, pace > 0s
+
+  Node {
+    key,
+    pace,
+    ledger: Ledger(nodes),
+    updates: List.filled(nodes, none),
+    round: Round { voter: Voter(nodes, 0) },
+  }
+}
+
+pub fn Node.handle(edit self, input: Input, now: Duration) -> Output {
+  var output = Output {}
+  match input {
+    :application(application) => @note_arrival(application, now)
+    :message(:report(report)) => @note_report(report)
+    :message(:offer(offer)) => @note_offer(offer)
+    :message(:votes(votes)) => @note_votes(votes, edit output)
+    :alarm => {}
+  }
+
+  while @round.voter.decision() is some(decision) { @publish(decision, edit output) }
+  @send_report(now, edit output)
+  @update_turn(now)
+  @lead(now, edit output)
+  @check_offer(edit output)
+  @send_vote(@round.voter.commit(), edit output)
+  @give_up_if_late(now, edit output)
+  output
+}
+
+// When the node next needs an `:alarm`, if nothing else comes first.
+pub fn Node.next_alarm(self) -> Duration? {
+  [@report_due, @offer_due(), @deadline()].filter_map(time => time).min()
+}
+
+// Arrivals that come close together share a report.
+fn Node.note_arrival(edit self, application: Application, now: Duration) {
+  if @arrivals.has(application) { return }
+  @arrivals.push(application)
+  if @report_due is none { @report_due = now + @pace }
+}
+
+fn Node.send_report(edit self, now: Duration, edit output: Output) {
+  if not is_due(@report_due, now) { return }
+  @report_due = none
+  output.messages.push(:report(@key.sign(Frozen.of(@arrivals))))
+}
+
+fn Node.note_report(edit self, report: SignedReport) {
+  if report.signer >= @updates.size { return }
+  known = if @updates[report.signer] is some(update) {
+    update.content.value
+  } else {
+    @ledger.reports[report.signer]
+  }
+
+  if adds_to(report.content.value, known) { @updates[report.signer] = report }
+}
+
+fn Node.note_offer(edit self, signed: Signed<Offer>) {
+  offer = signed.content
+  if signed.signer != @leader(offer.round, offer.view) { return }
+  edit round = @open_round(offer.round) else return
+  if not round.offers.has(offer.view) { round.offers[offer.view] = offer.proposal }
+}
+
+// A new certificate is passed on, since a cheat may have sent its part of it to this node alone.
+fn Node.note_votes(edit self, votes: Votes, edit output: Output) {
+  edit round = @open_round(votes.content.round) else return
+  if round.voter.hear(votes) is some(certificate) { output.messages.push(:votes(certificate)) }
+}
+
+// Returns none for a round that's over.
+fn Node.open_round(edit self, number: Size) -> edit Round? {
+  if number < @round.voter.round { return none }
+  if number == @round.voter.round { return @round }
+  @later_rounds.get_or_insert(number, Round { voter: Voter(@updates.size, number) })
+}
+
+fn Node.leader(self, round: Size, view: Size) -> NodeId { (round + view) % @updates.size }
+
+fn Node.publish(edit self, decision: Decision, edit output: Output) {
+  @ledger.publish(decision.proposal.value) catch objection {
+    panic(
+      "a third of the nodes or more must be cheating, since a quorum chose a proposal though {objection.reason}"
+    )
+  }
+
+  @record(decision.view, :agreed(decision.proposal), edit output)
+  for node, edit update in @updates {
+    if update is some(report) and not adds_to(report.content.value, @ledger.reports[node]) {
+      update = none
+    }
+  }
+
+  next = @round.voter.round + 1
+  @round = @later_rounds.swap_remove(next) else Round { voter: Voter(@updates.size, next) }
+  @turn = Turn {}
+}
+
+fn Node.update_turn(edit self, now: Duration) {
+  if @turn.view != @round.voter.view { @turn = Turn { view: @round.voter.view } }
+  if @turn.started is none and @can_propose() { @turn.started = now }
+}
+
+fn Node.can_propose(self) -> Bool {
+  @round.voter.last_prepared() is not none or @ledger.objection_to_reports(@updates) is none
+}
+
+// A leader waits a little for the slower reports.
+fn Node.offer_due(self) -> Duration? {
+  if @turn.has_offered or @leader(@round.voter.round, @turn.view) != @key.node { return none }
+  (try @turn.started) + @pace * 2
+}
+
+fn Node.lead(edit self, now: Duration, edit output: Output) {
+  if not is_due(@offer_due(), now) { return }
+  proposal = @round.voter.last_prepared() else Frozen.of(@ledger.propose(@updates) catch _ {
+    panic("a turn starts only when there's something to propose")
+  })
+
+  @turn.has_offered = true
+  output.messages.push(:offer(@key.sign(Offer {
+    round: @round.voter.round,
+    view: @turn.view,
+    proposal,
+  })))
+}
+
+fn Node.check_offer(edit self, edit output: Output) {
+  proposal = @round.offers.get(@turn.view) else return
+  if @turn.has_refused or not @round.voter.may_prepare(proposal) { return }
+
+  if @ledger.objection(proposal.value) is some(objection) {
+    @turn.has_refused = true
+    @record(@turn.view, :refused(objection), edit output)
+    @send_vote(@round.voter.replace_leader(), edit output)
+  } else {
+    @send_vote(@round.voter.prepare(proposal), edit output)
+  }
+}
+
+// A turn needs six paces. Each leader of a round gets longer, in case the network is slower than
+// that.
+fn Node.deadline(self) -> Duration? {
+  if @round.voter.has_given_up() { return none }
+  (try @turn.started) + @pace * 8 * (@turn.view + 1)
+}
+
+fn Node.give_up_if_late(edit self, now: Duration, edit output: Output) {
+  if not is_due(@deadline(), now) { return }
+  @record(@turn.view, :timed_out, edit output)
+  @send_vote(@round.voter.replace_leader(), edit output)
+}
+
+fn Node.send_vote(self, take vote: Vote?, edit output: Output) {
+  if vote is some(cast) { output.messages.push(:votes(@key.cosign(cast))) }
+}
+
+fn Node.record(self, view: Size, take outcome: Outcome, edit output: Output) {
+  round = @round.voter.round
+  output.events.push(Event { round, leader: @leader(round, view), outcome })
+}
+
+fn is_due(time: Duration?, now: Duration) -> Bool { time is some(due) and due <= now }

@@ -1,0 +1,87 @@
+const keys: List<Key> = signing.issue_keys(4)
+
+fn report(signer: NodeId, take arrivals: Report) -> SignedReport {
+  keys[signer].sign(Frozen.of(arrivals))
+}
+
+fn offer(signer: NodeId, take proposal: Proposal) -> Input {
+  :message(:offer(keys[signer].sign(Offer { round: 0, view: 0, proposal: Frozen.of(proposal) })))
+}
+
+fn fair_proposal() -> Proposal {
+  Proposal {
+    updates: [report(0, [7, 8]), report(1, [7, 8]), report(2, [7, 8]), none],
+    batches: [[7], [8]],
+  }
+}
+
+fn choices(output: Output) -> List<voting.Choice> {
+  output.messages.filter_map(message => if message is :votes(votes) {
+    some(votes.content.choice)
+  } else {
+    none
+  })
+}
+
+fn Node.hear_reports(edit self, now: Duration) {
+  for signer in 0..3 { _ = @handle(:message(:report(report(signer, [7, 8]))), now) }
+}
+
+fn Node.hear_commits(edit self, round: Size, take proposal: Proposal) {
+  vote = Vote { round, view: 0, choice: :commit(Frozen.of(proposal)) }
+  for signer in 0..3 { _ = @handle(:message(:votes(keys[signer].cosign(vote))), 0s) }
+}
+
+test "a node reports its arrivals in order, once each" {
+  var node = Node(keys[3], 4, 1s)
+  for application in [8, 7, 8] {
+    expect node.handle(:application(application), 0s) == Output {}
+  }
+
+  expect node.next_alarm() == 1s
+  expect node.handle(:alarm, 1s).messages == [:report(report(3, [8, 7]))]
+  expect node.next_alarm() is none
+}
+
+test "the leader offers the reports that it has, with their batches" {
+  var node = Node(keys[0], 4, 1s)
+  node.hear_reports(5s)
+  expect node.next_alarm() == 7s
+  expect node.handle(:alarm, 7s).messages.map(message => Input.message(message))
+    == [offer(0, fair_proposal())]
+}
+
+test "a node prepares a fair offer from the leader, and ignores anyone else's" {
+  var node = Node(keys[3], 4, 1s)
+  expect node.handle(offer(1, fair_proposal()), 0s) == Output {}
+  expect choices(node.handle(offer(0, fair_proposal()), 0s))
+    == [:prepare(Frozen.of(fair_proposal()))]
+}
+
+test "a node votes out a leader that changes the order" {
+  var node = Node(keys[3], 4, 1s)
+  output = node.handle(offer(0, Proposal { ..fair_proposal(), batches: [[8], [7]] }), 0s)
+  expect output.events == [Event { round: 0, leader: 0, outcome: :refused(:wrong_batches) }]
+  expect choices(output) == [:replace_leader]
+}
+
+test "a node votes out a leader that's silent, but only if there's work to do" {
+  var node = Node(keys[3], 4, 1s)
+  expect node.handle(:alarm, 60s) == Output {}
+  node.hear_reports(60s)
+  expect node.next_alarm() == 68s
+  expect choices(node.handle(:alarm, 68s)) == [:replace_leader]
+}
+
+test "a node that hears of a later round first publishes the rounds in order" {
+  var node = Node(keys[3], 4, 1s)
+  longer: Report = [7, 8, 9]
+  node.hear_commits(1, Proposal {
+    updates: [report(0, longer), report(1, longer), report(2, longer), none],
+    batches: [[9]],
+  })
+
+  expect node.ledger.queue == []
+  node.hear_commits(0, fair_proposal())
+  expect node.ledger.queue == [[7], [8], [9]]
+}
