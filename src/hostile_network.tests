@@ -1,15 +1,27 @@
-// Runs the nodes together under a hostile schedule. Messages come in any order, clocks jump, and
-// each cheat is two nodes with one key, so it signs conflicting reports, offers and votes.
+// Runs the nodes together under a hostile schedule. Messages come in any order, nodes are cut off
+// for a while, and clocks jump. Each cheat is two nodes with one key, so it signs conflicting
+// reports and offers, and it votes for every offer that's made.
 import random
+import ./ledger { SignedReport, adds_to }
 import ./model
-import ./node { Input, Message, Node }
+import ./node { Input, Message, Node, Offer }
 import ./signing
+import ./voting { Choice, Vote }
 
 const applications: List<Int> = [0, 1, 2, 3, 4]
 
 type Member { node: Node, is_honest: Bool, unreceived: List<Int>, clock: Duration = 0s }
 
-type World { members: List<Member>, in_flight: List<(Int, Message)> = [], rng: random.Rng }
+type World {
+  members: List<Member>,
+  cheats: List<signing.Key>,
+  rng: random.Rng,
+  in_flight: List<(Int, Message)> = [],
+  // Messages that won't arrive until the network calms down.
+  held: List<(Int, Message)> = [],
+  hostility: Int = 0,
+  last_reports: Map<Int, SignedReport> = Map(),
+}
 
 fn World.new(nodes: Size, seed: u32) -> World {
   var rng = random.new(seed), members = List<Member>()
@@ -20,14 +32,17 @@ fn World.new(nodes: Size, seed: u32) -> World {
     members.push(Member { node: Node(key, nodes, 1s), is_honest: not cheats.has(key), unreceived })
   }
 
-  World { members, rng }
+  World { members, cheats, rng }
 }
 
 fn World.give(edit self, at: Int, input: Input) {
   edit member = @members[at]
   for message in member.node.handle(input, member.clock).messages {
-    for to in 0..@members.size {
-      if @members[at].is_honest or @rng.below(4) > 0 { @in_flight.push((to, message)) }
+    @send(message, @members[at].is_honest)
+    if message is :report(report) { @last_reports[report.signer] = report }
+    if message is :offer(offer) {
+      @back_blindly(offer.content)
+      if not @members[at].is_honest { @offer_afresh(at, offer) }
     }
   }
 
@@ -35,6 +50,44 @@ fn World.give(edit self, at: Int, input: Input) {
   for other in @honest() {
     if @members[at].is_honest {
       expect queue.starts_with(other.ledger.queue) or other.ledger.queue.starts_with(queue)
+    }
+  }
+}
+
+fn World.send(edit self, message: Message, is_from_honest: Bool) {
+  // The worst case is that one node sees a decision, while the rest go on to another leader.
+  is_commit = message is :votes(votes) and votes.content.choice is :commit(_)
+  is_held = @rng.below(if is_commit { 30 } else { 300 }) < @hostility
+  for to in 0..@members.size {
+    if not is_from_honest and @rng.below(4) == 0 { continue }
+    if is_held and to != 0 { @held.push((to, message)) } else { @in_flight.push((to, message)) }
+  }
+}
+
+// A cheat that leads also makes a new offer, even if an earlier one may have been decided.
+fn World.offer_afresh(edit self, at: Int, first: signing.Signed<Offer>) {
+  agreed = @members[at].node.ledger
+  updates = List.filled_by(
+    agreed.reports.size,
+    node => if @last_reports.get(node) is some(report)
+        and adds_to(report.content.value, agreed.reports[node]) {
+      some(report)
+    } else {
+      none
+    },
+  )
+  proposal = agreed.propose(updates) catch _ { return }
+  key = @cheats.first_where(cheat => cheat.node == first.signer)
+    else panic("only a cheat does this")
+  second = Offer { ..first.content, proposal: Frozen.of(proposal) }
+  @send(:offer(key.sign(second)), false)
+  @back_blindly(second)
+}
+
+fn World.back_blindly(edit self, offer: Offer) {
+  for key in copy @cheats {
+    for choice in [Choice.prepare(offer.proposal), Choice.commit(offer.proposal)] {
+      @send(:votes(key.cosign(Vote { round: offer.round, view: offer.view, choice })), false)
     }
   }
 }
@@ -58,12 +111,15 @@ fn World.ring_alarm(edit self, at: Int) {
 fn World.misbehave(edit self) {
   // Some runs time out all the time, and others seldom.
   patience = @rng.between(5, 60)
-  for _ in 0..1500 {
+  @hostility = @rng.below(40)
+  for _ in 0..3000 {
     at = @rng.below(@members.size)
     if @rng.below(100) == 0 and @members[at].unreceived.pop() is some(application) {
       @give(at, :application(application))
     } else if @in_flight.is_empty() or @rng.below(patience) == 0 {
       @ring_alarm(at)
+    } else if @rng.below(100) == 0 and not @held.is_empty() {
+      @in_flight.push(@held.swap_remove(@rng.below(@held.size)))
     } else {
       @deliver_any()
     }
@@ -72,6 +128,8 @@ fn World.misbehave(edit self) {
 
 // From here on, messages are prompt, clocks run at one speed, and the cheats keep no time.
 fn World.calm_down(edit self) {
+  @hostility = 0
+  @in_flight.append(replace(edit @held, []))
   honest = List.filled_by(@members.size, at => at).filter(at => @members[at].is_honest)
   for at in honest {
     while @members[at].unreceived.pop() is some(application) {
@@ -101,18 +159,18 @@ test "honest nodes publish one fair queue, whatever the network and the cheats d
   world.misbehave()
   world.calm_down()
 
-  ledger = world.honest()[0].ledger
+  agreed = world.honest()[0].ledger
   expect world.honest()
-    .all(other => other.ledger.queue == ledger.queue and other.ledger.reports == ledger.reports)
+    .all(other => other.ledger.queue == agreed.queue and other.ledger.reports == agreed.reports)
   for at in 0..nodes {
-    if world.members[at].is_honest { expect ledger.reports[at] == world.members[at].node.arrivals }
+    if world.members[at].is_honest { expect agreed.reports[at] == world.members[at].node.arrivals }
   }
 
   // Whatever the cheats go on to report, the published batches stand.
-  completed = ledger.reports.map(
+  completed = agreed.reports.map(
     report => report + world.rng.sample(applications, applications.size)
       .filter(application => not report.has(application))
   )
   expect model.final_queue(completed, applications.size)
-    .starts_with(model.sorted_batches(ledger.queue))
+    .starts_with(model.sorted_batches(agreed.queue))
 }

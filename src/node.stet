@@ -134,10 +134,8 @@ fn Node.open_round(edit self, number: Size) -> edit Round? {
 fn Node.leader(self, round: Size, view: Size) -> NodeId { (round + view) % @updates.size }
 
 fn Node.publish(edit self, decision: Decision, edit output: Output) {
-  @ledger.publish(decision.proposal.value) catch objection {
-    panic(
-      "a third of the nodes or more must be cheating, since a quorum chose a proposal though {objection.reason}"
-    )
+  @ledger.publish(decision.proposal.value) catch _ {
+    panic("a quorum chose a faulty proposal, so a third of the nodes or more are cheating")
   }
 
   @record(decision.view, :agreed(decision.proposal), edit output)

@@ -179,10 +179,14 @@ pub fn Voter.last_prepared(self) -> Frozen<Proposal>? {
 pub data Decision { view: Size, proposal: Frozen<Proposal> }
 
 pub fn Voter.decision(self) -> Decision? {
-  claim if result is some(decision) { any votes in @certificates { votes.content.choice == :commit(decision.proposal) } }
+  claim if result is some(decision) {
+    any votes in @certificates { votes.content.choice == :commit(decision.proposal) }
+  }
 
   for votes in @certificates {
-    if votes.content.choice is :commit(proposal) { return Decision { view: votes.content.view, proposal } }
+    if votes.content.choice is :commit(proposal) {
+      return Decision { view: votes.content.view, proposal }
+    }
   }
 
   none
