@@ -1,0 +1,70 @@
+// Reads the list of applications, which has a line for each:
+//
+//     Aster Gallery: sent 40ms
+//     Birch & Co: arrives 10ms 35ms 20ms 90ms 15ms
+import time
+import unicode
+import ./simulation { Timing }
+
+// An application is known by its index in both lists.
+pub data Applications { names: List<Text> = [], timings: List<Timing> = [] }
+
+pub table Problem | message: Str {
+  bad_form        | "expected `NAME: sent TIME` or `NAME: arrives TIME TIME ...`"
+  bad_name        | "the name is empty, or has a control character"
+  repeated_name   | "an earlier line has the same name"
+  bad_time        | "expected a time that isn't negative, such as 40ms or 1.5s"
+  wrong_count     | "`arrives` needs one time for each node (see --nodes)"
+}
+
+pub data BadLine { number: Int, problem: Problem }
+
+pub fn parse(text: Str, nodes: Size) -> Applications {
+  var applications = Applications {}, taken = Set<Text>()
+  for index, padded in text.trim_prefix("\u{feff}").lines() {
+    line = unicode.trim(padded)
+    if is_ignored(line) { continue }
+    (name, timing) = parse_line(line, nodes) catch problem {
+      fail BadLine { number: index + 1, problem }
+    }
+
+    if not taken.add(unicode.name_key(name)) {
+      fail BadLine { number: index + 1, problem: :repeated_name }
+    }
+
+    applications.names.push(name)
+    applications.timings.push(timing)
+  }
+
+  applications
+}
+
+// A comment needs the space, so that a gallery called "#1 Fine Art" isn't silently dropped.
+fn is_ignored(line: Str) -> Bool { line.is_empty() or line == "#" or line.starts_with("# ") }
+
+fn parse_line(line: Str, nodes: Size) -> (Text, Timing) {
+  (label, some(rest)) = line.cut_last(':') else fail Problem.bad_form
+  name = unicode.trim(label)
+  if name.is_empty() or name.char_list().any(c => c.is_unsafe_to_print()) { fail Problem.bad_name }
+
+  words = rest.words().list()
+  timing: Timing = match words {
+    ["sent", sent] => :sent(parse_time(sent))
+    ["arrives", ..] if words.size - 1 == nodes => :arrives(words[1..].map(word => parse_time(word)))
+    ["arrives", ..] => fail Problem.wrong_count
+    else => fail Problem.bad_form
+  }
+
+  (name, timing)
+}
+
+fn parse_time(word: Str) -> Duration {
+  if time.parse_duration(word) is some(parsed) and parsed >= 0s { return parsed }
+  fail Problem.bad_time
+}
+
+// Ignores case, as the test for a repeated name does.
+pub fn Applications.find(self, name: Str) -> Int? {
+  wanted = unicode.name_key(name)
+  @names.find_where(each_name => unicode.name_key(each_name) == wanted)
+}

@@ -1,0 +1,29 @@
+fn fault(text: Str) -> BadLine? {
+  _ = parse(text, 2) catch bad { return bad }
+  none
+}
+
+test "both kinds of line are read, and comments are skipped" {
+  expect parse("\u{feff}# The fair\r\n\n Art: Now : sent 1.5s\r\n#1 Gallery: arrives 0 2m\n", 2)
+    == Applications {
+      names: ["Art: Now", "#1 Gallery"],
+      timings: [:sent(1500ms), :arrives([0s, 2m])],
+    }
+}
+
+test "a faulty line is refused by its number" {
+  expect fault("\n" + each("A", "A:", "A: sent", "A: sent 1s 2s", "A: posted 1s"))
+    == BadLine { number: 2, problem: :bad_form }
+  expect fault(each(": sent 1s", "A\u{1b}B: sent 1s"))?.problem == :bad_name
+  expect fault(each("A: sent 5", "A: sent -1s", "A: arrives 1s soon", "A: sent 99999y"))?.problem
+    == :bad_time
+  expect fault(each("A: arrives", "A: arrives 1s 2s 3s"))?.problem == :wrong_count
+}
+
+test "names that differ only in case are the same" {
+  expect fault("Émile: sent 1s\néMILE: sent 2s") == BadLine { number: 2, problem: :repeated_name }
+  listed = parse("Aster: sent 0s\nÉmile: sent 1s", 2)
+  expect listed.find("émile") == 1 and listed.find("Emile") is none
+}
+
+test "any text is read or refused" (start: Text, end: Text) { _ = fault("{start}: sent {end}") }
