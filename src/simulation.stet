@@ -20,6 +20,15 @@ pub data Settings {
   back_at: Duration? = none,
 } where nodes > 0, max_delay >= 0s
 
+// The node whose account of the run is the most useful.
+pub fn Settings.witness(self) -> NodeId {
+  for node in 0..@nodes {
+    if not @offline.has(node) { return node }
+  }
+
+  0
+}
+
 pub data TimedEvent { time: Duration, event: Event }
 
 // What one node ended with, and what it saw on the way.

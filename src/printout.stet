@@ -1,0 +1,143 @@
+// Describes a finished run, as one of its nodes saw it.
+import unicode
+import ./batches { Batch }
+import ./counts { Application, Tally }
+import ./ledger { Proposal }
+import ./signing { NodeId }
+import ./simulation { History, TimedEvent }
+
+pub fn render(names: [Text], histories: [History], witness: NodeId) -> Text {
+  history = histories[witness]
+  queue = history.ledger.queue.map(batch => by_name(names, batch))
+  placed = queue.flat_map(batch => batch)
+  is_placed = Set.of(placed)
+  waiting =
+    by_name(names, numbers_below(names.size).filter(application => not is_placed.has(application)))
+  holders = numbers_below(histories.size)
+    .filter(node => histories[node].ledger.queue == history.ledger.queue)
+
+  [
+    section("Rounds, as node {witness + 1} saw them", rounds(history.events)),
+    section("Agreed reports", reports(names, history.ledger.reports)),
+    section("Queue, as published by {node_list(holders)}", batch_lines(names, queue)),
+    if waiting.is_empty() {
+      ""
+    } else {
+      section("Waiting for missing reports", waiting.map(application => names[application]))
+    },
+    section(
+      "Pairwise counts: how many of the {histories.size} nodes reported the row before the column",
+      count_lines(names, Tally(history.ledger.reports), placed + waiting),
+    ),
+  ]
+    .filter(text => not text.is_empty())
+    .join("\n")
+}
+
+fn section(title: Str, lines: [Text]) -> Text {
+  var text = "{title}\n"
+  if lines.is_empty() { text.add("  (none)\n") }
+  for line in lines { text.add("  {line}\n") }
+  text
+}
+
+fn rounds(events: [TimedEvent]) -> List<Text> {
+  var rows = List<List<Text>>(), published = 0
+  for timed in events {
+    leader = "node {timed.event.leader + 1}"
+    news = match timed.event.outcome {
+      :timed_out => "gave up waiting for {leader}"
+      :refused(objection) => "refused {leader}'s proposal: {objection.reason}"
+      :agreed(proposal) => "agreed {leader}'s proposal: {summary(proposal.value, published)}"
+    }
+
+    if timed.event.outcome is :agreed(proposal) { published += proposal.batches.size }
+    rows.push(["{timed.time.float_seconds().to_fixed(3)}s", "round {timed.event.round + 1}", news])
+  }
+
+  aligned(rows, [:right])
+}
+
+fn summary(proposal: Proposal, published: Int) -> Text {
+  reporters = node_list(proposal.updates.filter_map(update => update?.signer))
+  added = match proposal.batches.size {
+    0 => "no batch yet"
+    1 => "batch {published + 1}"
+    else => "batches {published + 1} to {published + proposal.batches.size}"
+  }
+
+  "{added}, with reports from {reporters}"
+}
+
+fn reports(names: [Text], agreed: [counts.Report]) -> List<Text> {
+  aligned(
+    List.filled_by(agreed.size, node => [
+      "node {node + 1}",
+      if agreed[node].is_empty() {
+        "(missing)"
+      } else {
+        agreed[node].map(application => names[application]).join(", ")
+      },
+    ]),
+    [],
+  )
+}
+
+fn batch_lines(names: [Text], queue: [Batch]) -> List<Text> {
+  var rows = List<List<Text>>()
+  for at, batch in queue {
+    for application in batch {
+      var row: List<Text> = ["{at + 1}", names[application]]
+      if batch.size > 1 { row.push("(tied)") }
+      rows.push(row)
+    }
+  }
+
+  aligned(rows, [:right])
+}
+
+// The columns have letters, since names are too wide and numbers would look like batches.
+fn count_lines(names: [Text], tally: Tally, order: [Application]) -> List<Text> {
+  if order.is_empty() { return [] }
+  width = 2 + max(letters(order.size - 1).size, "{tally.reports.size}".size)
+  name_width = order.map(application => unicode.display_width(names[application])).max() else 0
+
+  var heading = " ".repeat(width + name_width)
+  for at in 0..order.size { heading.add(letters(at).pad_start(width)) }
+
+  var lines: List<Text> = [heading]
+  for at, row in order {
+    var line = letters(at).pad_end(width) + unicode.pad_end(names[row], name_width)
+    for column in order {
+      line.add((if row == column { "-" } else { "{tally.before(row, column)}" }).pad_start(width))
+    }
+
+    lines.push(line)
+  }
+
+  lines
+}
+
+// A to Z, and then AA, as in a spreadsheet.
+fn letters(index: Size) -> Text {
+  last = "{Char(u8(index % 26) + 'A')}"
+  if index < 26 { last } else { letters(index / 26 - 1) + last }
+}
+
+expect [0, 25, 26, 701, 702].map(index => letters(index)) == ["A", "Z", "AA", "ZZ", "AAA"]
+
+// A tie is listed by name, so that it doesn't suggest an order.
+fn by_name(names: [Text], applications: [Application]) -> List<Application> {
+  applications.sorted_by(application => unicode.name_key(names[application]))
+}
+
+fn node_list(nodes: [NodeId]) -> Text {
+  numbers = nodes.map(node => "{node + 1}").join(", ")
+  if nodes.size == 1 { "node {numbers}" } else { "nodes {numbers}" }
+}
+
+fn numbers_below(end: Size) -> List<Size> { List.filled_by(end, number => number) }
+
+fn aligned(rows: [List<Text>], alignments: [unicode.Align]) -> List<Text> {
+  unicode.format_table(rows, alignments).lines().map(line => "{line}")
+}
