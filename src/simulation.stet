@@ -1,6 +1,7 @@
 // Runs the nodes on a simulated network, until none has anything left to do. Each message takes a
 // random time, so they overtake each other, but none is lost. The same seed gives the same run.
 import random
+import ./bias { Bias, Cheat }
 import ./counts { Application }
 import ./ledger { Ledger }
 import ./node { Event, Input, Message, Node }
@@ -18,15 +19,19 @@ pub data Settings {
   // These still receive applications, but can't talk to other nodes until `back_at`, if ever.
   offline: List<NodeId> = [],
   back_at: Duration? = none,
-} where nodes > 0, max_delay >= 0s
+  bias: Bias? = none,
+} where nodes > 0, max_delay >= 0s, bias is none or nodes > 1
+
+// The first node is the one that may be biased, since it's the first to lead.
+pub fn Settings.is_biased(self, node: NodeId) -> Bool { node == 0 and @bias is not none }
 
 // The node whose account of the run is the most useful.
 pub fn Settings.witness(self) -> NodeId {
   for node in 0..@nodes {
-    if not @offline.has(node) { return node }
+    if not @offline.has(node) and not @is_biased(node) { return node }
   }
 
-  0
+  @nodes - 1
 }
 
 pub data TimedEvent { time: Duration, event: Event }
@@ -42,7 +47,7 @@ const end_of_time = 24h * 365 * 36_000
 // Deliveries that are due at the same time are made in the order of their `serial`.
 type Delivery { time: Duration, serial: Int, to: NodeId, input: Input }
 
-type Host { node: Node, alarm: Duration? = none, events: List<TimedEvent> = [] }
+type Host { node: Node, cheat: Cheat?, alarm: Duration? = none, events: List<TimedEvent> = [] }
 
 type Network { settings: Settings, rng: random.Rng, due: Heap<Delivery> = Heap(), sent: Int = 0 }
 
@@ -55,8 +60,15 @@ pub fn run(settings: Settings, timings: [Timing]) -> List<History> {
   })
 
   pace = settings.pace else max(settings.max_delay, 1ms)
-  var hosts =
-    signing.issue_keys(settings.nodes).map(key => Host { node: Node(key, settings.nodes, pace) })
+  var hosts = signing.issue_keys(settings.nodes).map(key => Host {
+    node: Node(key, settings.nodes, pace),
+    cheat: if settings.is_biased(key.node) {
+      settings.bias.map(bias => Cheat(key, bias))
+    } else {
+      none
+    },
+  })
+
   var network = Network { settings, rng: random.new(settings.seed) }
   for to in 0..settings.nodes { network.send_applications(to, timings) }
 
@@ -77,7 +89,15 @@ fn Host.receive(edit self, delivery: Delivery, edit network: Network) {
   output = @node.handle(delivery.input, now)
   for event in output.events { @events.push(TimedEvent { time: now, event }) }
   for message in output.messages {
-    for to in 0..network.settings.nodes { network.send(delivery.to, to, message, now) }
+    for to in 0..network.settings.nodes {
+      if @cheat is some(cheat) {
+        for tampered in cheat.tamper(message, to, @node.ledger) {
+          network.send(delivery.to, to, tampered, now)
+        }
+      } else {
+        network.send(delivery.to, to, message, now)
+      }
+    }
   }
 
   // An alarm that's no longer needed is left to ring, which does no harm.

@@ -1,4 +1,6 @@
+import ./bias { Trick }
 import ./model
+import ./node { Outcome }
 
 // The timings with which each node receives applications in the given order, a second apart.
 pub fn arriving_in(orders: [List<Int>]) -> List<Timing> {
@@ -75,4 +77,75 @@ test "applications that are sent further apart than the delay keep their order" 
 ) {
   histories = run(Settings { nodes, seed }, [:sent(202ms), :sent(0s), :sent(101ms)])
   expect queues(histories).all(queue => queue == [[1], [2], [0]])
+}
+
+// Application 2 is last but for one node, and only the last node decides between 0 and 1.
+const close_orders: List<List<Int>> = [[0, 1, 2], [0, 1, 2], [1, 0, 2], [2, 1, 0], [0, 1, 2]]
+
+// What an honest node made of each leader's turn.
+fn outcomes(trick: Trick, favorite: Application) -> List<Outcome> {
+  at_once = arriving_in(close_orders).map(timing => if timing is :arrives(times) {
+    Timing.arrives(times.map(time => time / 1000))
+  } else {
+    timing
+  })
+
+  history = run(Settings { nodes: 5, bias: Bias { trick, favorite } }, at_once)[1]
+  expect history.ledger.queue == [[0], [1], [2]]
+  history.events.map(timed => timed.event.outcome)
+}
+
+test "a leader that reorders, forges or stalls is replaced" {
+  expect outcomes(:reorder, 2) is [:refused(:wrong_batches), :agreed(_)]
+  expect outcomes(:forge, 2) is [:refused(:forged_report), :agreed(_)]
+  expect outcomes(:stall, 2) is [:timed_out, :agreed(_)]
+}
+
+test "a leader that leaves out the deciding report only delays the queue by a round" {
+  expect outcomes(:omit, 1) is [:agreed(first), :agreed(second)]
+    and first.batches == []
+    and second.batches.size == 3
+}
+
+test "a leader with two proposals gets a quorum for neither" {
+  expect outcomes(:equivocate, 1) is [:timed_out, :agreed(_)]
+}
+
+test "a lie is one vote, which can swing a close pair and nothing else" {
+  for (favorite, expected) in [(2, [0, 1, 2]), (1, [1, 0, 2])] {
+    histories =
+      run(Settings { nodes: 5, bias: Bias { trick: :lie, favorite } }, arriving_in(close_orders))
+    expect queues(histories)
+      .all(queue => queue == expected.map(application => List.filled(1, application)))
+  }
+}
+
+type Several = Int where 2 <= it <= 7
+
+test "no trick changes the queue that the reports give" (
+  nodes: Several,
+  size: Few,
+  trick: Trick,
+  seed: u32,
+  delay_ms: u16,
+  pace_ms: u8,
+) {
+  var rng = random.new(seed)
+  favorite = rng.below(size)
+  settings = Settings {
+    nodes,
+    seed,
+    max_delay: 1ms * delay_ms,
+    pace: 100ms * (Int(pace_ms) + 1),
+    bias: Bias { trick, favorite },
+  }
+
+  var orders = List.filled_by(nodes, _ => rng.sample(List.filled_by(size, a => a), size))
+  histories = run(settings, arriving_in(orders))
+
+  if trick is :lie {
+    orders[0] = orders[0].sorted_by(application => application != favorite)
+  }
+
+  expect queues(histories).all(queue => queue == model.final_queue(orders, size))
 }
