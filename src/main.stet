@@ -5,6 +5,7 @@ import cli
 import io
 import system
 import ./applications
+import ./bias { Bias, Trick }
 import ./printout
 import ./simulation { Settings }
 
@@ -18,14 +19,19 @@ data Options {
   nodes: NodeCount = 5,     // how many nodes receive applications
   delay: Duration = 100ms,  // the longest that an application or a message takes
   seed: Int = 1,            // which random delays to use
+  favor: Text?,             // make node 1 biased toward this application
+  trick: Trick?,            // what the biased node does (reorder by default)
   offline: List<Int>,       // cut this node off from the others
   back_at: Duration?,       // reconnect the offline nodes at this time
 }
   where Size.of(nodes) is not none, "--nodes is too large",
     offline.all(node => 1 <= node <= nodes), "--offline needs a node from 1 to --nodes",
-    back_at is none or not offline.is_empty(), "--back-at needs --offline"
+    back_at is none or not offline.is_empty(), "--back-at needs --offline",
+    trick is none or favor is not none, "--trick needs --favor"
 
-Options is cli.Cli { file as "FILE", offline as "--offline NODE" }
+Options is cli.Cli {
+  file as "FILE", favor as "--favor NAME", trick as "--trick", offline as "--offline NODE"
+}
 
 // Each case holds the message for the user.
 type Failure = bad_input(Text) | write_failed(Text)
@@ -41,6 +47,13 @@ fn read_applications(options: Options) -> applications.Applications {
   }
 }
 
+fn chosen_bias(options: Options, listed: applications.Applications) -> Bias? {
+  name = try options.favor
+  favorite =
+    listed.find(name) else fail Failure.bad_input("--favor: no application is named {name}")
+  Bias { trick: options.trick else :reorder, favorite }
+}
+
 fn run(options: Options) {
   listed = read_applications(options)
   settings = Settings {
@@ -49,6 +62,7 @@ fn run(options: Options) {
     max_delay: options.delay,
     offline: options.offline.map(node => node - 1),
     back_at: options.back_at,
+    bias: chosen_bias(options, listed),
   }
 
   histories = simulation.run(settings, listed.timings) catch _ {

@@ -73,6 +73,23 @@ test "the account comes from a node that's online" with scenarios {
   })
 }
 
+test "a biased leader is refused, and the queue is the same" with scenarios {
+  with_tool(() => {
+    printed = run_command("cycle --favor elm").stdout
+    expect printed.starts_with("Rounds, as node 2 saw them\n")
+    expect printed.contains(
+      "round 1  refused node 1's proposal: its batches don't follow from its reports\n"
+    )
+    expect printed.contains("round 1  agreed node 2's proposal: batches 1 to 3")
+
+    fair_queue = run_command("cycle").stdout.cut_text("Queue").1
+    for trick in ["reorder", "forge", "omit", "equivocate", "stall"] {
+      biased = run_command("cycle --favor Elm --trick {trick}")
+      expect biased.exit_code == 0 and biased.stdout.cut_text("Queue").1 == fair_queue
+    }
+  })
+}
+
 test "a seed repeats its run, and another seed doesn't" with scenarios {
   with_tool(() => {
     expect run_command("opening --seed 7") == run_command("opening --seed 7")
@@ -93,6 +110,8 @@ test "bad input and options are refused" with scenarios {
       == refusal("line 2: `arrives` needs one time for each node (see --nodes)")
     expect run_command("cycle --offline 6")
       == refusal("--offline needs a node from 1 to --nodes (see --help)")
+    expect run_command("cycle --favor Oak") == refusal("--favor: no application is named Oak")
+    expect run_command("cycle --trick lie") == refusal("--trick needs --favor (see --help)")
     expect run_command("cycle --back-at 1s") == refusal("--back-at needs --offline (see --help)")
     expect run_command("", input: "A: sent 36100y")
       == refusal("the run would outlast the simulated clock's 36,000 years")
