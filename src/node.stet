@@ -3,6 +3,7 @@
 //
 // A node uses no ports. It's given each input with the time on its own clock, which only decides
 // when it speaks and how long it waits, and never the order of applications.
+import ./batches { Batch }
 import ./counts { Application, Report }
 import ./ledger { Ledger, Objection, Proposal, SignedReport, Updates, adds_to }
 import ./signing { Key, NodeId, Signed }
@@ -15,7 +16,10 @@ pub type Message = report(SignedReport) | offer(Signed<Offer>) | votes(Votes)
 pub type Input = application(Application) | message(Message) | alarm
 
 // What a node made of a leader's turn.
-pub type Outcome = refused(Objection) | timed_out | agreed(Frozen<Proposal>)
+pub type Outcome = refused(Objection) | timed_out | agreed(Addition)
+
+// Whose new reports a round added to the ledger, and the batches that it published.
+pub data Addition { reporters: List<NodeId>, batches: List<Batch> }
 
 pub data Event { round: Size, leader: NodeId, outcome: Outcome }
 
@@ -138,7 +142,12 @@ fn Node.publish(edit self, decision: Decision, edit output: Output) {
     panic("a quorum chose a faulty proposal, so a third of the nodes or more are cheating")
   }
 
-  @record(decision.view, :agreed(decision.proposal), edit output)
+  reporters = decision.proposal.updates.filter_map(update => update?.signer)
+  @record(
+    decision.view,
+    :agreed(Addition { reporters, batches: decision.proposal.batches }),
+    edit output,
+  )
   for node, edit update in @updates {
     if update is some(report) and not adds_to(report.content.value, @ledger.reports[node]) {
       update = none

@@ -2,7 +2,7 @@
 import unicode
 import ./batches { Batch }
 import ./counts { Application, Tally }
-import ./ledger { Proposal }
+import ./node { Addition }
 import ./signing { NodeId }
 import ./simulation { History, TimedEvent }
 
@@ -48,25 +48,24 @@ fn rounds(events: [TimedEvent]) -> List<Text> {
     news = match timed.event.outcome {
       :timed_out => "gave up waiting for {leader}"
       :refused(objection) => "refused {leader}'s proposal: {objection.reason}"
-      :agreed(proposal) => "agreed {leader}'s proposal: {summary(proposal.value, published)}"
+      :agreed(addition) => "agreed {leader}'s proposal: {summary(addition, published)}"
     }
 
-    if timed.event.outcome is :agreed(proposal) { published += proposal.batches.size }
+    if timed.event.outcome is :agreed(addition) { published += addition.batches.size }
     rows.push(["{timed.time.float_seconds().to_fixed(3)}s", "round {timed.event.round + 1}", news])
   }
 
   aligned(rows, [:right])
 }
 
-fn summary(proposal: Proposal, published: Int) -> Text {
-  reporters = node_list(proposal.updates.filter_map(update => update?.signer))
-  added = match proposal.batches.size {
+fn summary(addition: Addition, published: Int) -> Text {
+  added = match addition.batches.size {
     0 => "no batch yet"
     1 => "batch {published + 1}"
-    else => "batches {published + 1} to {published + proposal.batches.size}"
+    else => "batches {published + 1} to {published + addition.batches.size}"
   }
 
-  "{added}, with reports from {reporters}"
+  "{added}, with reports from {node_list(addition.reporters)}"
 }
 
 fn reports(names: [Text], agreed: [counts.Report]) -> List<Text> {

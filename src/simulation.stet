@@ -44,8 +44,9 @@ pub type OutOfTime {}
 // A Duration stops growing soon after this, and then every timeout would be due at once.
 const end_of_time = 24h * 365 * 36_000
 
-// Deliveries that are due at the same time are made in the order of their `serial`.
-type Delivery { time: Duration, serial: Int, to: NodeId, input: Input }
+// Deliveries that are due at the same time are made in the order of their `serial`. Those of one
+// broadcast share their input, since a certificate grows with the number of nodes.
+type Delivery { time: Duration, serial: Int, to: NodeId, input: Frozen<Input> }
 
 type Host { node: Node, cheat: Cheat?, alarm: Duration? = none, events: List<TimedEvent> = [] }
 
@@ -86,24 +87,30 @@ fn is_earlier(one: Delivery, other: Delivery) -> Bool {
 
 fn Host.receive(edit self, delivery: Delivery, edit network: Network) {
   now = delivery.time
-  output = @node.handle(delivery.input, now)
+  output = @node.handle(delivery.input.value, now)
   for event in output.events { @events.push(TimedEvent { time: now, event }) }
-  for message in output.messages {
-    for to in 0..network.settings.nodes {
-      if @cheat is some(cheat) {
-        for tampered in cheat.tamper(message, to, @node.ledger) {
-          network.send(delivery.to, to, tampered, now)
-        }
-      } else {
-        network.send(delivery.to, to, message, now)
-      }
-    }
-  }
+  for message in output.messages { @broadcast(delivery.to, message, now, edit network) }
 
   // An alarm that's no longer needed is left to ring, which does no harm.
   alarm = @node.next_alarm()
-  if alarm != @alarm and alarm is some(time) { network.schedule(time, delivery.to, :alarm) }
+  if alarm != @alarm and alarm is some(time) {
+    network.schedule(time, delivery.to, Frozen.of(:alarm))
+  }
+
   @alarm = alarm
+}
+
+fn Host.broadcast(self, from: NodeId, message: Message, now: Duration, edit network: Network) {
+  honest = Frozen.of(Input.message(message))
+  for to in 0..network.settings.nodes {
+    if @cheat is some(cheat) {
+      for tampered in cheat.tamper(message, to, @node.ledger) {
+        network.send(from, to, Frozen.of(:message(tampered)), now)
+      }
+    } else {
+      network.send(from, to, honest, now)
+    }
+  }
 }
 
 // They're shuffled so that a place in the list doesn't favor one of two that arrive together.
@@ -116,13 +123,13 @@ fn Network.send_applications(edit self, to: NodeId, timings: [Timing]) {
       :arrives(times) => times[to]
     }
 
-    @schedule(time, to, :application(application))
+    @schedule(time, to, Frozen.of(:application(application)))
   }
 }
 
-fn Network.send(edit self, from: NodeId, to: NodeId, message: Message, now: Duration) {
+fn Network.send(edit self, from: NodeId, to: NodeId, message: Frozen<Input>, now: Duration) {
   if from == to {
-    @schedule(now, to, :message(message))
+    @schedule(now, to, message)
     return
   }
 
@@ -131,12 +138,12 @@ fn Network.send(edit self, from: NodeId, to: NodeId, message: Message, now: Dura
     leaves = max(now, @settings.back_at else return)
   }
 
-  @schedule(leaves + @delay(), to, :message(message))
+  @schedule(leaves + @delay(), to, message)
 }
 
 fn Network.delay(edit self) -> Duration { 1us * @rng.between(0, @settings.max_delay.micros()) }
 
-fn Network.schedule(edit self, time: Duration, to: NodeId, take input: Input) {
+fn Network.schedule(edit self, time: Duration, to: NodeId, take input: Frozen<Input>) {
   @due.push(Delivery { time, serial: @sent, to, input }, is_earlier)
   @sent += 1
 }
