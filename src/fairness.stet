@@ -63,12 +63,21 @@ pub proof fn missing_reports_change_nothing(
   later_queue: [Batch],
 ) {
   require is_settled(reports, queue), can_become(reports, later), is_settled(later, later_queue)
-  claim every at in 0..min(queue.size, later_queue.size) {
-    have_same_members(queue[at], later_queue[at])
-  }
+  require is_up_to_date(later, later_queue)
+  claim queue.size <= later_queue.size
+  claim every at in 0..queue.size { have_same_members(queue[at], later_queue[at]) }
 
   stays_settled(reports, later, queue)
   queues_match(later, queue, later_queue, min(queue.size, later_queue.size))
+  if queue.size > later_queue.size {
+    at = later_queue.size
+    prove every application: Application {
+      is_placed(queue[..at], application) == is_placed(later_queue, application)
+    }
+
+    prove comes_next(later, queue[..at], queue[at])
+    prove comes_next(later, later_queue, queue[at])
+  }
 }
 
 // Every node has reported every application that any node has.
