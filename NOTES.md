@@ -20,3 +20,17 @@
 5. A leader can't publish any order but the one that the reports give, nor alter another's report.
 6. Honest nodes publish the same queue, if fewer than a third of the nodes cheat.
 7. Once every node has reported my application and the others, it's placed, and only once.
+
+## Other rules
+- A report that lists one of a pair counts for that one, since the other can only come after it.
+- A majority is counted against all the nodes, and not just those that have reported.
+- It takes more than two thirds of the nodes to agree anything, and the agreed reports come from that
+  many. With two or three nodes, that's all of them.
+- Batches are published in order, so one that waits holds up all that are behind it.
+- A tied batch is listed by name. Its order means nothing.
+- Applications that reach a node at the same instant are put in a random order there.
+- Names have to differ by more than case, and `--favor` ignores case.
+- An offline node still receives applications. Its messages, and those for it, wait for `--back-at`.
+- The printout is the account of the first node that's online and not biased, or else of the last.
+- The biased node stops tampering with proposals once its favorite is placed.
+- A run that would outlast the simulated clock's 36,000 years is refused.
