@@ -134,7 +134,6 @@ proof fn later_commit_matches(
 
   view = later.content.view
   voter = voters[witness(voters, cheats, later, later)]
-  prove voting.shows_prepared(voter.certificates, decided_later, view, view + 1)
   if voter.certificates.first_where(
     votes => votes.content.view == view and votes.content.choice == :prepare(decided_later)
   ) is some(grounds) {

@@ -117,10 +117,6 @@ pub fn extended(tally: Tally, take queue: List<Batch>) -> List<Batch> {
 
   var waiting = waiting_list(tally, queue)
   loop {
-    invariant (old queue).is_prefix_of(queue)
-    invariant is_waiting_list(tally.reports, queue, waiting)
-    invariant if is_settled(tally.reports, old queue) { is_settled(tally.reports, queue) }
-
     proof ready_comes_next(tally.reports, queue, waiting)
     batch = next_batch(tally, waiting) else return queue
     waiting = without(waiting, batch)

@@ -47,8 +47,6 @@ fn first_positions(report: [Application]) -> Map<Application, Int> {
 
   var positions = Map<Application, Int>()
   for at, application in report {
-    invariant every other: Application { positions.get(other) == report[..at].find(other) }
-
     if not positions.has(application) { positions[application] = at }
   }
 

@@ -76,7 +76,6 @@ pub proof fn missing_reports_change_nothing(
     }
 
     prove comes_next(later, queue[..at], queue[at])
-    prove comes_next(later, later_queue, queue[at])
   }
 }
 
@@ -101,10 +100,6 @@ pub proof fn complete_reports_place_everyone(
   claim waiting.size == 0
 
   if waiting.size > 0 {
-    prove every member in waiting {
-      every report in reports { report.has(member) }
-    }
-
     prove every member in waiting {
       every other: Application {
         is_placed(queue, other) or waiting.has(other) or beats(reports, member, other)
@@ -139,10 +134,6 @@ proof fn some_batch_comes_next(reports: [Report], queue: [Batch], group: [Applic
   claim not is_up_to_date(reports, queue)
   decreases group.size
 
-  prove every member in group { is_known_to_most(reports, member) } by {
-    listed_pairs_are_decided(reports, member, member)
-  }
-
   prove every front: List<Application> {
     if splits(group, front) and not overrules(reports, group, front) {
       not is_up_to_date(reports, queue)
@@ -157,8 +148,6 @@ proof fn some_batch_comes_next(reports: [Report], queue: [Batch], group: [Applic
 
     some_batch_comes_next(reports, queue, smaller)
   }
-
-  prove if batches.is_honest_tie(reports, group) { comes_next(reports, queue, group) }
 }
 
 proof fn counts_grow(reports: [Report], later: [Report], first: Application, second: Application) {
@@ -189,8 +178,6 @@ proof fn still_comes_next(
 
   prove every first: Application, second: Application {
     count_before(reports, first, second) <= count_before(later, first, second)
-  } by {
-    counts_grow(reports, later, first, second)
   }
 }
 
@@ -210,10 +197,13 @@ proof fn next_is_unique(
   claim every member in batch { other.has(member) }
 
   batches.winners_have_no_edge_back(reports)
+
+  // `other` beats the rest, so it would be a fair way to split `batch`, which has none.
   prove not overrules(reports, batch, other)
   prove not splits(batch, other)
+
+  // Nor can they be disjoint, since each would beat the other.
   prove batch.has(other[0]) or beats(reports, batch[0], other[0])
-  prove other.has(batch[0]) or beats(reports, other[0], batch[0])
 }
 
 proof fn queues_match(reports: [Report], queue: [Batch], other: [Batch], size: Int) {

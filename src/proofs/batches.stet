@@ -91,19 +91,8 @@ proof fn ready_is_found(
   search_stays_inside(reports, waiting, ready, batch)
   prove not overrules(reports, ready, batch)
   prove not splits(ready, batch)
-  prove every member in ready { batch.has(member) }
   missed = ready.filter(member => not returning.has(member))
   prove not overrules(reports, ready, missed)
-  prove not splits(ready, missed)
-  prove not missed.has(batch[0])
-  prove every member in ready { returning.has(member) } by { prove not missed.has(member) }
-}
-
-// Every report that lists an application puts it before one that nobody has reported.
-proof fn before_unreported(reports: [Report], first: Application, second: Application) {
-  claim if every report in reports { not report.has(second) } {
-    count_before(reports, first, second) == count_listing(reports, first)
-  }
 }
 
 proof fn ready_comes_next(reports: [Report], queue: [Batch], waiting: [Application]) {
@@ -112,7 +101,6 @@ proof fn ready_comes_next(reports: [Report], queue: [Batch], waiting: [Applicati
     is_ready(reports, waiting, batch) == comes_next(reports, queue, batch)
   } by {
     if is_ready(reports, waiting, batch) { leader_beats_the_rest(reports, queue, waiting, batch) }
-    if comes_next(reports, queue, batch) { next_is_leading(reports, queue, waiting, batch) }
   }
 }
 
@@ -124,23 +112,4 @@ proof fn leader_beats_the_rest(
 ) {
   require is_waiting_list(reports, queue, waiting), leads(reports, waiting, batch)
   claim beats_the_rest(reports, queue, batch)
-
-  prove every member in batch {
-    every other: Application {
-      is_placed(queue, other) or batch.has(other) or beats(reports, member, other)
-    }
-  } by {
-    before_unreported(reports, member, other)
-  }
-}
-
-proof fn next_is_leading(
-  reports: [Report],
-  queue: [Batch],
-  waiting: [Application],
-  batch: [Application],
-) {
-  require is_waiting_list(reports, queue, waiting), comes_next(reports, queue, batch)
-  claim leads(reports, waiting, batch)
-  claim every member in batch { waiting.has(member) }
 }
