@@ -1,4 +1,6 @@
 // What the nodes have agreed so far, and the check of a leader's proposal against it.
+part proofs/ledger
+
 import ./batches { Batch, is_settled, is_up_to_date }
 import ./counts { Report, Tally }
 import ./fairness { can_become }
@@ -25,10 +27,20 @@ pub table Objection | reason: Str {
 
 pub type Ledger { pub readonly reports: List<Report>, pub readonly queue: List<Batch> }
   claim is_settled(@reports, @queue) and is_up_to_date(@reports, @queue)
+  // Nothing is agreed, and so nothing is published, until more than two thirds have reported.
+  claim are_from_enough(@reports) or (are_all_missing(@reports) and @queue.size == 0)
   claim every method { @continues(old self) }
 
+pub spec fn are_from_enough(reports: [Report]) -> Bool {
+  3 * reports.count(report => report.size > 0) > 2 * reports.size
+}
+
+pub spec fn are_all_missing(reports: [Report]) -> Bool {
+  every report in reports { report.size == 0 }
+}
+
 pub fn Ledger.new(nodes: Size) -> Ledger {
-  claim result.reports.size == nodes and result.queue.size == 0
+  claim result.reports.size == nodes and are_all_missing(result.reports) and result.queue.size == 0
 
   Ledger { reports: List.filled(nodes, Report()), queue: [] }
 }
@@ -47,17 +59,47 @@ pub fn adds_to(report: Report, earlier: Report) -> Bool {
 
 // What an honest leader proposes for these reports.
 pub fn Ledger.propose(self, take updates: Updates) -> Proposal {
+  claim succeeds == are_acceptable(old updates, @reports)
+  claim if succeeds { result.updates == old updates }
+
+  // An honest leader is never refused by a node that has the same ledger.
+  claim if succeeds { @accepts(result) }
+
   next = @after(updates)
   Proposal { updates, batches: next.queue[@queue.size..] }
 }
 
 // Works out the batches again, so the leader is trusted with nothing.
 pub fn Ledger.objection(self, proposal: Proposal) -> Objection? {
+  claim if result is none { @is_fair(proposal) }
+
   _ = @checked(proposal) catch objection { return objection }
   none
 }
 
+pub spec fn Ledger.accepts(self, proposal: Proposal) -> Bool {
+  @objection(proposal) returns _ and @objection(proposal) is none
+}
+
+// The reports are the nodes' own, and the batches are all that they settle and no more.
+pub spec fn Ledger.is_fair(self, proposal: Proposal) -> Bool {
+  reports = updated(@reports, proposal.updates)
+  are_acceptable(proposal.updates, @reports)
+    and is_settled(reports, @queue + proposal.batches)
+    and is_up_to_date(reports, @queue + proposal.batches)
+}
+
+spec fn updated(agreed: [Report], updates: [SignedReport?]) -> [Report] {
+  range_list(0, agreed.size).map(node => if updates.get(node) is some(some(signed)) {
+    signed.content.value
+  } else {
+    agreed.get(node) else []
+  })
+}
+
 pub fn Ledger.publish(edit self, proposal: Proposal) {
+  // The check before a vote and the check at publication never disagree.
+  claim succeeds == (old self).accepts(proposal)
   claim if fails { self == old self }
   claim if succeeds { @queue == old @queue + proposal.batches }
   claim if succeeds { is_updated(old @reports, proposal.updates, @reports) }
@@ -88,6 +130,7 @@ fn Ledger.checked(self, proposal: Proposal) -> Ledger {
 }
 
 fn Ledger.after(self, updates: Updates) -> Ledger {
+  claim succeeds == are_acceptable(updates, @reports)
   claim if succeeds {
     result.continues(self) and is_updated(@reports, updates, result.reports)
   }
@@ -99,24 +142,46 @@ fn Ledger.after(self, updates: Updates) -> Ledger {
     @reports[node]
   })
 
+  proof reporting_nodes_have_reports(@reports, updates, reports, reports.size)
   proof fairness.stays_settled(@reports, reports, @queue)
   queue = batches.extended(Tally(reports), copy @queue)
   Ledger { reports, queue }
 }
 
-// A leader may leave out a few reports, since nobody can tell that it has received them.
-pub fn Ledger.objection_to_reports(self, updates: Updates) -> Objection? {
-  claim if result is none {
-    updates.size == @reports.size and every node, update in updates {
-      if update is some(signed) {
-        signed.signer == node and @reports[node].is_prefix_of(signed.content.value)
-      }
+// Each update is signed by its own node, and is that node's agreed report with more at its end.
+pub spec fn are_newer(updates: [SignedReport?], agreed: [Report]) -> Bool {
+  updates.size == agreed.size and every node, update in updates {
+    if update is some(signed) {
+      signed.signer == node
+        and agreed[node].is_prefix_of(signed.content.value)
+        and agreed[node].size < signed.content.value.size
     }
   }
+}
+
+// A leader may leave out a few reports, since nobody can tell that it has received them.
+pub spec fn are_acceptable(updates: [SignedReport?], agreed: [Report]) -> Bool {
+  are_newer(updates, agreed)
+    and (any update in updates { update is not none })
+    and 3 * count_reporting(updates, agreed, agreed.size) > 2 * agreed.size
+}
+
+// How many of the nodes below `end` have an agreed report or a new one.
+spec fn count_reporting(updates: [SignedReport?], agreed: [Report], end: Int) -> Int {
+  range_list(0, end).count(
+    node => updates.get(node) is some(some(_))
+      or (agreed.get(node) is some(report) and report.size > 0)
+  )
+}
+
+pub fn Ledger.objection_to_reports(self, updates: Updates) -> Objection? {
+  claim (result is none) == are_acceptable(updates, @reports)
 
   if updates.size != @reports.size { return :wrong_size }
   var reporting = 0
   for node, update in updates {
+    invariant reporting == count_reporting(updates, @reports, node)
+
     if update is some(signed) {
       if signed.signer != node { return :forged_report }
       if not adds_to(signed.content.value, @reports[node]) { return :changed_report }

@@ -53,3 +53,11 @@ test "the agreed reports come from more than two thirds of the nodes" {
   expect Ledger(4).propose(signed([[1], [1], [1]])) fails :wrong_size
   expect Ledger(4).propose(signed([[1], [1], [1], [1], [1]])) fails :wrong_size
 }
+
+test "exactly two thirds isn't enough, but the reports that are already agreed count" {
+  var ledger = Ledger(6)
+  expect ledger.agree([[1], [1], [1], [1], [], []]) fails :too_few_reports
+  ledger.agree([[1], [1], [1], [1], [1], []])
+  ledger.agree([[], [], [], [], [], [1]])
+  expect ledger.reports == List.filled(6, [1])
+}
