@@ -9,7 +9,11 @@ pub type Key { pub readonly node: NodeId }
 
 pub type Signed<T> { pub readonly signer: NodeId, pub readonly content: T }
 
-pub fn issue_keys(nodes: Size) -> List<Key> { List.filled_by(nodes, node => Key { node }) }
+pub fn issue_keys(nodes: Size) -> List<Key> {
+  claim result.size == nodes and every node, key in result { key.node == node }
+
+  List.filled_by(nodes, node => Key { node })
+}
 
 pub fn Key.sign<T>(self, take content: T) -> Signed<T> { Signed { signer: @node, content } }
 
@@ -17,11 +21,17 @@ pub fn Key.sign<T>(self, take content: T) -> Signed<T> { Signed { signer: @node,
 pub type Cosigned<T> { pub readonly signers: Set<NodeId>, pub readonly content: T }
 
 pub fn Key.cosign<T>(self, take content: T) -> Cosigned<T> {
+  claim every node: NodeId { result.signers.has(node) == (node == @node) }
+
   Cosigned { signers: Set.of([@node]), content }
 }
 
 pub fn Cosigned.add_signers<T: Equal>(edit self, other: Cosigned<T>) {
   require @content == other.content
+  claim identical(@content, old @content)
+  claim every node: NodeId {
+    @signers.has(node) == ((old @signers).has(node) or other.signers.has(node))
+  }
 
   @signers.add_all(other.signers)
 }

@@ -4,7 +4,7 @@
 // prepared that since.
 import ./ledger { Proposal }
 import ./quorum { is_quorum }
-import ./signing { Cosigned }
+import ./signing { Cosigned, NodeId }
 
 pub type Choice = prepare(Frozen<Proposal>) | commit(Frozen<Proposal>) | replace_leader
 
@@ -12,6 +12,14 @@ pub data Vote { round: Size, view: Size, choice: Choice }
 
 // A vote with some of the nodes that cast it. If they're a quorum, it's a certificate.
 pub type Votes = Cosigned<Vote>
+
+pub spec fn has_signature(votes: Votes, signer: NodeId, vote: Vote) -> Bool {
+  votes.content == vote and votes.signers.has(signer)
+}
+
+pub spec fn any_has_signature(gathered: [Votes], signer: NodeId, vote: Vote) -> Bool {
+  any votes in gathered { has_signature(votes, signer, vote) }
+}
 
 pub spec fn has_quorum(votes: Votes, nodes: Int) -> Bool {
   3 * range_list(0, nodes).count(node => votes.signers.has(node)) > 2 * nodes
@@ -38,10 +46,36 @@ pub type Voter {
   piles: List<Votes> = [],
 }
   claim every votes in @certificates { has_quorum(votes, @nodes) }
-  claim every vote in @cast { vote.view <= @view }
+  claim every vote in @cast { vote.round == @round and vote.view <= @view }
+  claim are_for_different_votes(@piles)
   claim prepares_once(@cast)
   claim commits_to_prepared(@cast, @certificates)
   claim keeps_commitments(@cast, @certificates)
+
+// Whether the voter counts `signer` as having cast the vote.
+pub spec fn Voter.holds(self, signer: NodeId, vote: Vote) -> Bool {
+  any_has_signature(@certificates, signer, vote) or any_has_signature(@piles, signer, vote)
+}
+
+pub spec fn Voter.has_certified(self, vote: Vote) -> Bool {
+  any votes in @certificates { votes.content == vote }
+}
+
+// It's `earlier` with the vote cast, if there is one, and with no other change.
+pub spec fn Voter.is_after_casting(self, earlier: Voter, vote: Vote?) -> Bool {
+  @nodes == earlier.nodes
+    and @round == earlier.round
+    and @view == earlier.view
+    and identical(@certificates, earlier.certificates)
+    and identical(@piles, earlier.piles)
+    and if vote is some(new) { @cast == earlier.cast + [new] } else { @cast == earlier.cast }
+}
+
+spec fn are_for_different_votes(piles: [Votes]) -> Bool {
+  every i in 0..piles.size {
+    every j in 0..i { piles[j].content != piles[i].content }
+  }
+}
 
 pub spec fn prepares_once(cast: [Vote]) -> Bool {
   every one in cast {
@@ -85,11 +119,33 @@ pub spec fn keeps_commitments(cast: [Vote], certificates: [Votes]) -> Bool {
   }
 }
 
-pub fn Voter.new(nodes: Size, round: Size) -> Voter { Voter { nodes, round } }
+pub fn Voter.new(nodes: Size, round: Size) -> Voter {
+  claim result.nodes == nodes and result.round == round and result.cast.size == 0
+  claim every signer: NodeId, vote: Vote { not result.holds(signer, vote) }
+
+  Voter { nodes, round }
+}
 
 // Returns a certificate if these votes complete a new one.
 pub fn Voter.hear(edit self, votes: Votes) -> Votes? {
   require votes.content.round == @round
+  claim @nodes == old @nodes and @round == old @round and @cast == old @cast
+
+  // A signature counts only for the vote that it's on, and none is lost before there's a quorum.
+  claim every signer: NodeId, vote: Vote {
+    @holds(signer, vote)
+      == ((old self).holds(signer, vote)
+        or (has_signature(votes, signer, vote) and not (old self).has_certified(vote)))
+  }
+
+  // A quorum makes a certificate, however its signatures were split among messages.
+  claim if 3 * range_list(0, @nodes).count(node => @holds(node, votes.content)) > 2 * @nodes {
+    @has_certified(votes.content)
+  }
+
+  claim if result is some(certificate) {
+    every signer in certificate.signers { @holds(signer, certificate.content) }
+  }
 
   if @certificates.any(known => known.content == votes.content) { return none }
   at = add_to_pile(edit @piles, votes)
@@ -106,6 +162,13 @@ pub fn Voter.hear(edit self, votes: Votes) -> Votes? {
 
 // Returns the pile's index.
 fn add_to_pile(edit piles: List<Votes>, votes: Votes) -> Size {
+  claim result < piles.size and piles[result].content == votes.content
+  claim if are_for_different_votes(old piles) { are_for_different_votes(piles) }
+  claim every signer: NodeId, vote: Vote {
+    any_has_signature(piles, signer, vote)
+      == (any_has_signature(old piles, signer, vote) or has_signature(votes, signer, vote))
+  }
+
   if piles.find_where(pile => pile.content == votes.content) is some(at) {
     piles[at].add_signers(votes)
     return at
@@ -134,6 +197,10 @@ fn Voter.was_prepared(self, proposal: Frozen<Proposal>, from: Size, to: Size) ->
 
 // This and the next two return the vote to send, or none if the node mustn't cast it now.
 pub fn Voter.prepare(edit self, proposal: Frozen<Proposal>) -> Vote? {
+  claim @is_after_casting(old self, result)
+  claim (result is not none) == (old self).may_prepare(proposal)
+  claim if result is some(vote) { vote.view == @view and vote.choice == :prepare(proposal) }
+
   if not @may_prepare(proposal) { return none }
   vote = @vote(:prepare(proposal))
   @cast.push(vote)
@@ -141,6 +208,9 @@ pub fn Voter.prepare(edit self, proposal: Frozen<Proposal>) -> Vote? {
 }
 
 pub fn Voter.commit(edit self) -> Vote? {
+  claim @is_after_casting(old self, result)
+  claim if result is some(vote) { vote.choice is :commit(_) }
+
   if @cast.any(vote => vote.view == @view and vote.choice is :commit(_)) { return none }
   for votes in @certificates {
     if votes.content.view == @view and votes.content.choice is :prepare(proposal) {
@@ -154,6 +224,9 @@ pub fn Voter.commit(edit self) -> Vote? {
 }
 
 pub fn Voter.replace_leader(edit self) -> Vote? {
+  claim @is_after_casting(old self, result)
+  claim if result is some(vote) { vote.choice is :replace_leader }
+
   if @has_given_up() { return none }
   vote = @vote(:replace_leader)
   @cast.push(vote)
@@ -181,6 +254,8 @@ pub data Decision { view: Size, proposal: Frozen<Proposal> }
 pub fn Voter.decision(self) -> Decision? {
   claim if result is some(decision) {
     any votes in @certificates { votes.content.choice == :commit(decision.proposal) }
+  } else {
+    every votes in @certificates { votes.content.choice is not :commit(_) }
   }
 
   for votes in @certificates {
