@@ -46,10 +46,11 @@ fn World.give(edit self, at: Int, input: Input) {
     }
   }
 
-  queue = @members[at].node.ledger.queue
+  queue = @members[at].node.replica.ledger.queue
   for other in @honest() {
     if @members[at].is_honest {
-      expect queue.starts_with(other.ledger.queue) or other.ledger.queue.starts_with(queue)
+      expect queue.starts_with(other.replica.ledger.queue)
+        or other.replica.ledger.queue.starts_with(queue)
     }
   }
 }
@@ -66,7 +67,7 @@ fn World.send(edit self, message: Message, is_from_honest: Bool) {
 
 // A cheat that leads also makes a new offer, even if an earlier one may have been decided.
 fn World.offer_afresh(edit self, at: Int, first: signing.Signed<Offer>) {
-  agreed = @members[at].node.ledger
+  agreed = @members[at].node.replica.ledger
   updates = List.filled_by(
     agreed.reports.size,
     node => if @last_reports.get(node) is some(report)
@@ -159,9 +160,11 @@ test "honest nodes publish one fair queue, whatever the network and the cheats d
   world.misbehave()
   world.calm_down()
 
-  agreed = world.honest()[0].ledger
-  expect world.honest()
-    .all(other => other.ledger.queue == agreed.queue and other.ledger.reports == agreed.reports)
+  agreed = world.honest()[0].replica.ledger
+  expect world.honest().all(
+    other => other.replica.ledger.queue == agreed.queue
+      and other.replica.ledger.reports == agreed.reports
+  )
   for at in 0..nodes {
     if world.members[at].is_honest { expect agreed.reports[at] == world.members[at].node.arrivals }
   }

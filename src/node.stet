@@ -5,9 +5,10 @@
 // when it speaks and how long it waits, and never the order of applications.
 import ./batches { Batch }
 import ./counts { Application, Report }
-import ./ledger { Ledger, Objection, Proposal, SignedReport, Updates, adds_to }
+import ./ledger { Objection, Proposal, SignedReport, Updates, adds_to }
+import ./replica { Replica }
 import ./signing { Key, NodeId, Signed }
-import ./voting { Decision, Vote, Voter, Votes }
+import ./voting { Decision, Vote, Votes }
 
 pub data Offer { round: Size, view: Size, proposal: Frozen<Proposal> }
 
@@ -26,8 +27,8 @@ pub data Event { round: Size, leader: NodeId, outcome: Outcome }
 // Each message is for every node, including the sender.
 pub data Output { messages: List<Message> = [], events: List<Event> = [] }
 
-// `offers` has the first proposal from each view's leader.
-type Round { voter: Voter, offers: Map<Size, Frozen<Proposal>> = Map() }
+// The first proposal from each view's leader, in one round.
+type Offers = Map<Size, Frozen<Proposal>>
 
 // One leader's turn. Its clock starts when there's something to agree on, so idle nodes stay quiet.
 type Turn {
@@ -41,29 +42,24 @@ pub type Node {
   key: Key,
   // How long a message is expected to take at most. A wrong guess only slows the nodes down.
   pace: Duration,
-  pub readonly ledger: Ledger,
+  pub readonly replica: Replica,
   pub readonly arrivals: Report = [],
   report_due: Duration? = none,
   // Each node's longest report, if it's newer than the agreed one.
   updates: Updates,
-  round: Round,
+  // The offers for this round, and for later ones from nodes that are ahead.
+  offers: Map<Size, Offers> = Map(),
   turn: Turn = Turn {},
-  // What has come early, from nodes that are ahead of this one.
-  later_rounds: Map<Size, Round> = Map(),
 }
-  // Published batches never change. `open_round` only lends a Round, which has no ledger in it.
-  claim every method except [open_round] { (old self).ledger.queue.is_prefix_of(@ledger.queue) }
+  // Published batches never change.
+  claim every method {
+    (old self).replica.ledger.queue.is_prefix_of(@replica.ledger.queue)
+  }
 
 pub fn Node.new(take key: Key, nodes: Size, pace: Duration) -> Node {
   require key.node < nodes, pace > 0s
 
-  Node {
-    key,
-    pace,
-    ledger: Ledger(nodes),
-    updates: List.filled(nodes, none),
-    round: Round { voter: Voter(nodes, 0) },
-  }
+  Node { key, pace, replica: Replica(nodes), updates: List.filled(nodes, none) }
 }
 
 pub fn Node.handle(edit self, input: Input, now: Duration) -> Output {
@@ -76,12 +72,12 @@ pub fn Node.handle(edit self, input: Input, now: Duration) -> Output {
     :alarm => {}
   }
 
-  while @round.voter.decision() is some(decision) { @publish(decision, edit output) }
+  while @replica.publish() is some(decision) { @finish_round(decision, edit output) }
   @send_report(now, edit output)
   @update_turn(now)
   @lead(now, edit output)
   @check_offer(edit output)
-  @send_vote(@round.voter.commit(), edit output)
+  @send_vote(@replica.commit(), edit output)
   @give_up_if_late(now, edit output)
   output
 }
@@ -109,7 +105,7 @@ fn Node.note_report(edit self, report: SignedReport) {
   known = if @updates[report.signer] is some(update) {
     update.content.value
   } else {
-    @ledger.reports[report.signer]
+    @replica.ledger.reports[report.signer]
   }
 
   if adds_to(report.content.value, known) { @updates[report.signer] = report }
@@ -118,108 +114,94 @@ fn Node.note_report(edit self, report: SignedReport) {
 fn Node.note_offer(edit self, signed: Signed<Offer>) {
   offer = signed.content
   if signed.signer != @leader(offer.round, offer.view) { return }
-  edit round = @open_round(offer.round) else return
-  if not round.offers.has(offer.view) { round.offers[offer.view] = offer.proposal }
+  if offer.round < @round() { return }
+  edit offers = @offers.get_or_insert(offer.round, Map())
+  if not offers.has(offer.view) { offers[offer.view] = offer.proposal }
 }
 
 // A new certificate is passed on, since a cheat may have sent its part of it to this node alone.
 fn Node.note_votes(edit self, votes: Votes, edit output: Output) {
-  edit round = @open_round(votes.content.round) else return
-  if round.voter.hear(votes) is some(certificate) { output.messages.push(:votes(certificate)) }
+  if @replica.hear(votes) is some(certificate) { output.messages.push(:votes(certificate)) }
 }
 
-// Returns none for a round that's over.
-fn Node.open_round(edit self, number: Size) -> edit Round? {
-  if number < @round.voter.round { return none }
-  if number == @round.voter.round { return @round }
-  @later_rounds.get_or_insert(number, Round { voter: Voter(@updates.size, number) })
-}
+fn Node.round(self) -> Size { @replica.voter.round }
 
 fn Node.leader(self, round: Size, view: Size) -> NodeId { (round + view) % @updates.size }
 
-fn Node.publish(edit self, decision: Decision, edit output: Output) {
-  @ledger.publish(decision.proposal.value) catch _ {
-    panic("a quorum chose a faulty proposal, so a third of the nodes or more are cheating")
-  }
-
+// Tidies up after the replica has published a round.
+fn Node.finish_round(edit self, decision: Decision, edit output: Output) {
+  round = @round() - 1
   reporters = decision.proposal.updates.filter_map(update => update?.signer)
-  @record(
-    decision.view,
-    :agreed(Addition { reporters, batches: decision.proposal.batches }),
-    edit output,
-  )
+  addition = Addition { reporters, batches: decision.proposal.batches }
+  @record(round, decision.view, :agreed(addition), edit output)
   for node, edit update in @updates {
-    if update is some(report) and not adds_to(report.content.value, @ledger.reports[node]) {
+    if update is some(report) and not adds_to(report.content.value, @replica.ledger.reports[node]) {
       update = none
     }
   }
 
-  next = @round.voter.round + 1
-  @round = @later_rounds.swap_remove(next) else Round { voter: Voter(@updates.size, next) }
+  _ = @offers.swap_remove(round)
   @turn = Turn {}
 }
 
 fn Node.update_turn(edit self, now: Duration) {
-  if @turn.view != @round.voter.view { @turn = Turn { view: @round.voter.view } }
+  if @turn.view != @replica.voter.view { @turn = Turn { view: @replica.voter.view } }
   if @turn.started is none and @can_propose() { @turn.started = now }
 }
 
 fn Node.can_propose(self) -> Bool {
-  @round.voter.last_prepared() is not none or @ledger.objection_to_reports(@updates) is none
+  @replica.voter.last_prepared() is not none
+    or @replica.ledger.objection_to_reports(@updates) is none
 }
 
 // A leader waits a little for the slower reports.
 fn Node.offer_due(self) -> Duration? {
-  if @turn.has_offered or @leader(@round.voter.round, @turn.view) != @key.node { return none }
+  if @turn.has_offered or @leader(@round(), @turn.view) != @key.node { return none }
   (try @turn.started) + @pace * 2
 }
 
 fn Node.lead(edit self, now: Duration, edit output: Output) {
   if not is_due(@offer_due(), now) { return }
-  proposal = @round.voter.last_prepared() else Frozen.of(@ledger.propose(@updates) catch _ {
-    panic("a turn starts only when there's something to propose")
-  })
+  proposal = @replica.voter.last_prepared()
+    else Frozen.of(@replica.ledger.propose(@updates) catch _ {
+      panic("a turn starts only when there's something to propose")
+    })
 
   @turn.has_offered = true
-  output.messages.push(:offer(@key.sign(Offer {
-    round: @round.voter.round,
-    view: @turn.view,
-    proposal,
-  })))
+  output.messages.push(:offer(@key.sign(Offer { round: @round(), view: @turn.view, proposal })))
 }
 
 fn Node.check_offer(edit self, edit output: Output) {
-  proposal = @round.offers.get(@turn.view) else return
-  if @turn.has_refused or not @round.voter.may_prepare(proposal) { return }
+  proposal = @offers.get(@round())?.get(@turn.view) else return
+  if @turn.has_refused { return }
 
-  if @ledger.objection(proposal.value) is some(objection) {
+  vote = @replica.prepare(proposal) catch objection {
     @turn.has_refused = true
-    @record(@turn.view, :refused(objection), edit output)
-    @send_vote(@round.voter.replace_leader(), edit output)
-  } else {
-    @send_vote(@round.voter.prepare(proposal), edit output)
+    @record(@round(), @turn.view, :refused(objection), edit output)
+    @replica.replace_leader()
   }
+
+  @send_vote(vote, edit output)
 }
 
 // A turn needs six paces. Each leader of a round gets longer, in case the network is slower than
 // that.
 fn Node.deadline(self) -> Duration? {
-  if @round.voter.has_given_up() { return none }
+  if @replica.voter.has_given_up() { return none }
   (try @turn.started) + @pace * 8 * (@turn.view + 1)
 }
 
 fn Node.give_up_if_late(edit self, now: Duration, edit output: Output) {
   if not is_due(@deadline(), now) { return }
-  @record(@turn.view, :timed_out, edit output)
-  @send_vote(@round.voter.replace_leader(), edit output)
+  @record(@round(), @turn.view, :timed_out, edit output)
+  @send_vote(@replica.replace_leader(), edit output)
 }
 
 fn Node.send_vote(self, take vote: Vote?, edit output: Output) {
   if vote is some(cast) { output.messages.push(:votes(@key.cosign(cast))) }
 }
 
-fn Node.record(self, view: Size, take outcome: Outcome, edit output: Output) {
-  round = @round.voter.round
+fn Node.record(self, round: Size, view: Size, take outcome: Outcome, edit output: Output) {
   output.events.push(Event { round, leader: @leader(round, view), outcome })
 }
 

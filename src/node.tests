@@ -81,7 +81,7 @@ test "a node that hears of a later round first publishes the rounds in order" {
     batches: [[9]],
   })
 
-  expect node.ledger.queue == []
+  expect node.replica.ledger.queue == []
   node.hear_commits(0, fair_proposal())
-  expect node.ledger.queue == [[7], [8], [9]]
+  expect node.replica.ledger.queue == [[7], [8], [9]]
 }

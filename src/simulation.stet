@@ -78,7 +78,7 @@ pub fn run(settings: Settings, timings: [Timing]) -> List<History> {
     hosts[delivery.to].receive(delivery, edit network)
   }
 
-  hosts.map(host => History { ledger: host.node.ledger, events: host.events })
+  hosts.map(host => History { ledger: host.node.replica.ledger, events: host.events })
 }
 
 fn is_earlier(one: Delivery, other: Delivery) -> Bool {
@@ -104,7 +104,7 @@ fn Host.broadcast(self, from: NodeId, message: Message, now: Duration, edit netw
   honest = Frozen.of(Input.message(message))
   for to in 0..network.settings.nodes {
     if @cheat is some(cheat) {
-      for tampered in cheat.tamper(message, to, @node.ledger) {
+      for tampered in cheat.tamper(message, to, @node.replica.ledger) {
         network.send(from, to, Frozen.of(:message(tampered)), now)
       }
     } else {
