@@ -101,10 +101,14 @@ pub fn Ledger.publish(edit self, proposal: Proposal) {
   // The check before a vote and the check at publication never disagree.
   claim succeeds == (old self).accepts(proposal)
   claim if fails { self == old self }
-  claim if succeeds { @queue == old @queue + proposal.batches }
-  claim if succeeds { is_updated(old @reports, proposal.updates, @reports) }
+  claim if succeeds { @is_after_publishing(old self, proposal) }
 
   self = @checked(proposal)
+}
+
+pub spec fn Ledger.is_after_publishing(self, earlier: Ledger, proposal: Proposal) -> Bool {
+  @queue == earlier.queue + proposal.batches
+    and is_updated(earlier.reports, proposal.updates, @reports)
 }
 
 // Each node's report is the agreed one, or else one that the node itself has signed.

@@ -45,7 +45,8 @@ pub type Voter {
   // The votes that are still short of a quorum.
   piles: List<Votes> = [],
 }
-  claim every votes in @certificates { has_quorum(votes, @nodes) }
+  claim every votes in @certificates { votes.content.round == @round and has_quorum(votes, @nodes) }
+  claim every votes in @piles { votes.content.round == @round }
   claim every vote in @cast { vote.round == @round and vote.view <= @view }
   claim are_for_different_votes(@piles)
   claim prepares_once(@cast)
@@ -59,6 +60,10 @@ pub spec fn Voter.holds(self, signer: NodeId, vote: Vote) -> Bool {
 
 pub spec fn Voter.has_certified(self, vote: Vote) -> Bool {
   any votes in @certificates { votes.content == vote }
+}
+
+pub spec fn Voter.has_decided(self, proposal: Frozen<Proposal>) -> Bool {
+  any votes in @certificates { votes.content.choice == :commit(proposal) }
 }
 
 // It's `earlier` with the vote cast, if there is one, and with no other change.
@@ -180,6 +185,15 @@ fn add_to_pile(edit piles: List<Votes>, votes: Votes) -> Size {
 
 // A node prepares one proposal at most in each view.
 pub fn Voter.may_prepare(self, proposal: Frozen<Proposal>) -> Bool {
+  // It refuses only what the voting rules forbid.
+  claim result or any vote in @cast {
+    if vote.view == @view {
+      vote.choice is :prepare(_)
+    } else {
+      vote.choice is :commit(_) and not shows_prepared(@certificates, proposal, vote.view, @view)
+    }
+  }
+
   @cast.all(vote => match vote.choice {
     :prepare(_) => vote.view != @view
     :commit(_) => vote.view == @view or @was_prepared(proposal, vote.view, @view)
@@ -240,6 +254,16 @@ fn Voter.vote(self, take choice: Choice) -> Vote { Vote { round: @round, view: @
 
 // A new leader has to propose this again, since some nodes may have committed to it.
 pub fn Voter.last_prepared(self) -> Frozen<Proposal>? {
+  claim if result is some(proposal) {
+    any latest in @certificates {
+      latest.content.choice == :prepare(proposal) and every votes in @certificates {
+        if votes.content.choice is :prepare(_) { votes.content.view <= latest.content.view }
+      }
+    }
+  } else {
+    every votes in @certificates { votes.content.choice is not :prepare(_) }
+  }
+
   prepared = @certificates.filter_map(votes => if votes.content.choice is :prepare(proposal) {
     some((votes.content.view, proposal))
   } else {
@@ -253,7 +277,7 @@ pub data Decision { view: Size, proposal: Frozen<Proposal> }
 
 pub fn Voter.decision(self) -> Decision? {
   claim if result is some(decision) {
-    any votes in @certificates { votes.content.choice == :commit(decision.proposal) }
+    @has_decided(decision.proposal)
   } else {
     every votes in @certificates { votes.content.choice is not :commit(_) }
   }
