@@ -32,6 +32,11 @@ pub proof fn decisions_agree(voters: [Voter], cheats: Set<NodeId>, one: NodeId, 
     first.proposal == second.proposal
   }
 
+  // That holds whichever of its certificates a node goes by.
+  claim every first: Frozen<Proposal>, second: Frozen<Proposal> {
+    if voters[one].has_decided(first) and voters[other].has_decided(second) { first == second }
+  }
+
   prove every first in voters[one].certificates {
     every second in voters[other].certificates {
       if first.content.choice is :commit(_) and second.content.choice is :commit(_) {
@@ -49,7 +54,7 @@ pub proof fn decisions_agree(voters: [Voter], cheats: Set<NodeId>, one: NodeId, 
   }
 }
 
-spec fn is_valid(voters: [Voter], cheats: Set<NodeId>, votes: Votes) -> Bool {
+pub spec fn is_valid(voters: [Voter], cheats: Set<NodeId>, votes: Votes) -> Bool {
   has_quorum(votes, voters.size) and is_genuine(voters, cheats, votes)
 }
 
@@ -75,6 +80,30 @@ spec fn witness(voters: [Voter], cheats: Set<NodeId>, one: Votes, other: Votes) 
   range_list(0, voters.size).first_where(
     node => one.signers.has(node) and other.signers.has(node) and not cheats.has(node)
   ) else 0
+}
+
+// Some honest node prepared whatever a quorum has prepared or committed to, and this is one.
+pub spec fn backer(
+  voters: [Voter],
+  cheats: Set<NodeId>,
+  votes: Votes,
+  proposal: Frozen<Proposal>,
+) -> Int {
+  claim if is_possible(voters, cheats)
+      and is_valid(voters, cheats, votes)
+      and (votes.content.choice == :prepare(proposal)
+        or votes.content.choice == :commit(proposal)) {
+    0 <= result < voters.size
+      and not cheats.has(result)
+      and any vote in voters[result].cast { vote.choice == :prepare(proposal) }
+  }
+
+  signer = witness(voters, cheats, votes, votes)
+  if votes.content.choice is :prepare(_) { return signer }
+  voter = voters.get(signer) else return 0
+  grounds = voter.certificates.first_where(known => known.content.choice == :prepare(proposal))
+    else return 0
+  witness(voters, cheats, grounds, grounds)
 }
 
 // Once a quorum has committed to a proposal, no quorum prepares another in that view or a later

@@ -61,7 +61,30 @@ pub spec fn Replica.voter_in(self, round: Size) -> Voter {
   @later_voters.get(round) else Voter(@voter.nodes, round)
 }
 
-pub spec fn Replica.ledger_in(self, round: Size) -> Ledger { @ledgers[min(round, @voter.round)] }
+pub spec fn Replica.ledger_in(self, round: Size) -> Ledger {
+  claim result.reports.size == @voter.nodes and @ledger.continues(result)
+  claim if round == 0 { are_all_missing(result.reports) and result.queue.size == 0 }
+  claim if round >= @voter.round { result == @ledger }
+  claim backs_only_accepted(@voter_in(round), result)
+
+  @ledgers[min(round, @voter.round)]
+}
+
+// The proposal that was published in a round that's over.
+pub spec fn Replica.published_in(self, round: Size) -> Frozen<Proposal>? {
+  claim if round < @voter.round {
+    result is some(proposal)
+      and @voter_in(round).has_decided(proposal)
+      and @ledger_in(round + 1).is_after_publishing(@ledger_in(round), proposal.value)
+  }
+
+  if round >= @voter.round { return none }
+  certificate = try @past_voters[round].certificates.first_where(
+    votes => votes.content.choice is :commit(proposal)
+      and @ledgers[round + 1].is_after_publishing(@ledgers[round], proposal.value)
+  )
+  if certificate.content.choice is :commit(proposal) { proposal } else { none }
+}
 
 pub spec fn Replica.has_cast(self, vote: Vote) -> Bool { @voter_in(vote.round).cast.has(vote) }
 
