@@ -3,12 +3,12 @@
 //
 // A node uses no ports. It's given each input with the time on its own clock, which only decides
 // when it speaks and how long it waits, and never the order of applications.
-import ./batches { Batch }
+import ./batches { Batch, has_no_repeats }
 import ./counts { Application, Report }
 import ./ledger { Objection, Proposal, SignedReport, Updates, adds_to }
 import ./replica { Replica }
 import ./signing { Key, NodeId, Signed }
-import ./voting { Decision, Vote, Votes }
+import ./voting { Decision, Vote, Votes, has_signature }
 
 pub data Offer { round: Size, view: Size, proposal: Frozen<Proposal> }
 
@@ -39,7 +39,7 @@ type Turn {
 }
 
 pub type Node {
-  key: Key,
+  pub readonly key: Key,
   // How long a message is expected to take at most. A wrong guess only slows the nodes down.
   pace: Duration,
   pub readonly replica: Replica,
@@ -51,18 +51,91 @@ pub type Node {
   offers: Map<Size, Offers> = Map(),
   turn: Turn = Turn {},
 }
+  claim has_no_repeats(@arrivals)
+
   // Published batches never change.
   claim every method {
     (old self).replica.ledger.queue.is_prefix_of(@replica.ledger.queue)
   }
 
+// What an honest node may say, in the state that it's in once it has said it.
+pub spec fn Node.stands_by(self, message: Message) -> Bool {
+  match message {
+    :report(report) => report.signer == @key.node and report.content.value == @arrivals
+    :offer(offer) => offer.signer == @key.node and @can_defend(offer.content)
+    :votes(votes) => @can_vouch_for(votes)
+  }
+}
+
+// The proposal passes the node's own check, or else a quorum has already prepared it.
+pub spec fn Node.can_defend(self, offer: Offer) -> Bool {
+  offer.round == @replica.voter.round
+    and (@replica.ledger.accepts(offer.proposal.value) or any votes in @replica.voter.certificates {
+      votes.content.choice == :prepare(offer.proposal)
+    })
+}
+
+// Each signature is one that the node was given, or its own on a vote that its voter cast.
+pub spec fn Node.can_vouch_for(self, votes: Votes) -> Bool {
+  every signer in votes.signers {
+    @replica.holds(signer, votes.content)
+      or (signer == @key.node and @replica.has_cast(votes.content))
+  }
+}
+
+spec fn Node.stands_by_all(self, output: Output) -> Bool {
+  every message in output.messages { @stands_by(message) }
+}
+
+spec fn has_report(output: Output) -> Bool {
+  any message in output.messages { message is :report(_) }
+}
+
+// The node has learned nothing since `earlier`, and anything that it has added to the output is
+// honest.
+spec fn Node.has_only_spoken(self, earlier: Node, before: Output, after: Output) -> Bool {
+  @key == earlier.key
+    and @arrivals == earlier.arrivals
+    and @report_due == earlier.report_due
+    and @replica.continues(earlier.replica)
+    and @replica.holds_no_more_than(earlier.replica)
+    and (if earlier.stands_by_all(before) { @stands_by_all(after) })
+    and if has_report(before) { has_report(after) }
+}
+
 pub fn Node.new(take key: Key, nodes: Size, pace: Duration) -> Node {
   require key.node < nodes, pace > 0s
+  claim result.key == old key and result.arrivals.size == 0 and result.replica.voter.nodes == nodes
+  claim every signer: NodeId, vote: Vote { not result.replica.holds(signer, vote) }
 
   Node { key, pace, replica: Replica(nodes), updates: List.filled(nodes, none) }
 }
 
 pub fn Node.handle(edit self, input: Input, now: Duration) -> Output {
+  claim @key == old @key and @replica.continues(old @replica)
+  claim every message in result.messages { @stands_by(message) }
+
+  // The arrivals are the applications that the node was given, in that order, once each.
+  claim @arrivals
+    == if input is :application(application) and not (old @arrivals).has(application) {
+      old @arrivals + [application]
+    } else {
+      old @arrivals
+    }
+
+  // No arrival goes unreported: its report is sent now, or else is due later and isn't put off.
+  claim if old @report_due is not none or @arrivals != old @arrivals {
+    has_report(result)
+      or (@report_due is some(due) and now < due and due == (old @report_due else now + @pace))
+  }
+
+  // The node counts no signature that it wasn't given.
+  claim every signer: NodeId, vote: Vote {
+    if @replica.holds(signer, vote) and not (old @replica).holds(signer, vote) {
+      input is :message(:votes(votes)) and has_signature(votes, signer, vote)
+    }
+  }
+
   var output = Output {}
   match input {
     :application(application) => @note_arrival(application, now)
@@ -72,7 +145,19 @@ pub fn Node.handle(edit self, input: Input, now: Duration) -> Output {
     :alarm => {}
   }
 
-  while @replica.publish() is some(decision) { @finish_round(decision, edit output) }
+  spec informed = self
+  spec passed_on = output.messages
+  while @replica.publish() is some(decision) {
+    invariant @key == informed.key
+      and @arrivals == informed.arrivals
+      and @report_due == informed.report_due
+    invariant @replica.continues(informed.replica) and @replica.holds_no_more_than(informed.replica)
+    invariant identical(output.messages, passed_on)
+
+    @finish_round(decision, edit output)
+  }
+
+  prove every message in output.messages { message is :votes(votes) and @can_vouch_for(votes) }
   @send_report(now, edit output)
   @update_turn(now)
   @lead(now, edit output)
@@ -84,6 +169,8 @@ pub fn Node.handle(edit self, input: Input, now: Duration) -> Output {
 
 // When the node next needs an `:alarm`, if nothing else comes first.
 pub fn Node.next_alarm(self) -> Duration? {
+  claim if @report_due is some(due) { result is some(alarm) and alarm <= due }
+
   [@report_due, @offer_due(), @deadline()].filter_map(time => time).min()
 }
 
@@ -130,6 +217,9 @@ fn Node.leader(self, round: Size, view: Size) -> NodeId { (round + view) % @upda
 
 // Tidies up after the replica has published a round.
 fn Node.finish_round(edit self, decision: Decision, edit output: Output) {
+  claim identical(self, Node { ..old self, updates: @updates, offers: @offers, turn: @turn })
+  claim identical(output.messages, old output.messages)
+
   round = @round() - 1
   reporters = decision.proposal.updates.filter_map(update => update?.signer)
   addition = Addition { reporters, batches: decision.proposal.batches }
@@ -145,6 +235,8 @@ fn Node.finish_round(edit self, decision: Decision, edit output: Output) {
 }
 
 fn Node.update_turn(edit self, now: Duration) {
+  claim identical(self, Node { ..old self, turn: @turn })
+
   if @turn.view != @replica.voter.view { @turn = Turn { view: @replica.voter.view } }
   if @turn.started is none and @can_propose() { @turn.started = now }
 }
@@ -161,6 +253,8 @@ fn Node.offer_due(self) -> Duration? {
 }
 
 fn Node.lead(edit self, now: Duration, edit output: Output) {
+  claim @has_only_spoken(old self, old output, output)
+
   if not is_due(@offer_due(), now) { return }
   proposal = @replica.voter.last_prepared()
     else Frozen.of(@replica.ledger.propose(@updates) catch _ {
@@ -172,6 +266,8 @@ fn Node.lead(edit self, now: Duration, edit output: Output) {
 }
 
 fn Node.check_offer(edit self, edit output: Output) {
+  claim @has_only_spoken(old self, old output, output)
+
   proposal = @offers.get(@round())?.get(@turn.view) else return
   if @turn.has_refused { return }
 
@@ -192,6 +288,8 @@ fn Node.deadline(self) -> Duration? {
 }
 
 fn Node.give_up_if_late(edit self, now: Duration, edit output: Output) {
+  claim @has_only_spoken(old self, old output, output)
+
   if not is_due(@deadline(), now) { return }
   @record(@round(), @turn.view, :timed_out, edit output)
   @send_vote(@replica.replace_leader(), edit output)

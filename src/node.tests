@@ -85,3 +85,10 @@ test "a node that hears of a later round first publishes the rounds in order" {
   node.hear_commits(0, fair_proposal())
   expect node.replica.ledger.queue == [[7], [8], [9]]
 }
+
+test "a later arrival joins a report that's due, and doesn't put it off" {
+  var node = Node(keys[3], 4, 1s)
+  _ = node.handle(:application(9), 0s)
+  expect node.handle(:application(7), 999ms) == Output {} and node.next_alarm() == 1s
+  expect node.handle(:application(8), 1s).messages == [:report(report(3, [9, 7, 8]))]
+}
