@@ -5,7 +5,7 @@
 // when it speaks and how long it waits, and never the order of applications.
 import ./batches { Batch, has_no_repeats }
 import ./counts { Application, Report }
-import ./ledger { Objection, Proposal, SignedReport, Updates, adds_to }
+import ./ledger { Objection, Proposal, SignedReport, Updates, adds_to, are_newer }
 import ./replica { Replica }
 import ./signing { Key, NodeId, Signed }
 import ./voting { Decision, Vote, Votes, has_signature }
@@ -39,7 +39,7 @@ type Turn {
 }
 
 pub type Node {
-  pub readonly key: Key,
+  key: Key,
   // How long a message is expected to take at most. A wrong guess only slows the nodes down.
   pace: Duration,
   pub readonly replica: Replica,
@@ -53,10 +53,22 @@ pub type Node {
 }
   claim has_no_repeats(@arrivals)
 
+  // No bad report gets in to spoil what this node proposes.
+  claim are_newer(@updates, @replica.ledger.reports)
+
+  // A leader is refused only for an offer that fails the check.
+  claim if @turn.has_refused {
+    @offers.get(@replica.voter.round) is some(offers)
+      and offers.get(@turn.view) is some(proposal)
+      and not @replica.ledger.accepts(proposal.value)
+  }
+
   // Published batches never change.
   claim every method {
     (old self).replica.ledger.queue.is_prefix_of(@replica.ledger.queue)
   }
+
+pub spec fn Node.id(self) -> NodeId { @key.node }
 
 // What an honest node may say, in the state that it's in once it has said it.
 pub spec fn Node.stands_by(self, message: Message) -> Bool {
@@ -83,7 +95,15 @@ pub spec fn Node.can_vouch_for(self, votes: Votes) -> Bool {
   }
 }
 
-spec fn Node.stands_by_all(self, output: Output) -> Bool {
+pub spec fn Node.has_answered_offer(self) -> Bool {
+  if @offers.get(@replica.voter.round) is some(offers)
+      and offers.get(@replica.voter.view) is some(proposal)
+      and @replica.ledger.accepts(proposal.value) {
+    not @replica.voter.may_prepare(proposal)
+  }
+}
+
+pub spec fn Node.stands_by_all(self, output: Output) -> Bool {
   every message in output.messages { @stands_by(message) }
 }
 
@@ -105,15 +125,17 @@ spec fn Node.has_only_spoken(self, earlier: Node, before: Output, after: Output)
 
 pub fn Node.new(take key: Key, nodes: Size, pace: Duration) -> Node {
   require key.node < nodes, pace > 0s
-  claim result.key == old key and result.arrivals.size == 0 and result.replica.voter.nodes == nodes
+  claim result.id() == (old key).node
+    and result.arrivals.size == 0
+    and result.replica.voter.nodes == nodes
   claim every signer: NodeId, vote: Vote { not result.replica.holds(signer, vote) }
 
   Node { key, pace, replica: Replica(nodes), updates: List.filled(nodes, none) }
 }
 
 pub fn Node.handle(edit self, input: Input, now: Duration) -> Output {
-  claim @key == old @key and @replica.continues(old @replica)
-  claim every message in result.messages { @stands_by(message) }
+  claim @id() == (old self).id() and @replica.continues(old @replica)
+  claim @stands_by_all(result)
 
   // The arrivals are the applications that the node was given, in that order, once each.
   claim @arrivals
@@ -128,6 +150,9 @@ pub fn Node.handle(edit self, input: Input, now: Duration) -> Output {
     has_report(result)
       or (@report_due is some(due) and now < due and due == (old @report_due else now + @pace))
   }
+
+  // If the leader's offer passes the check and the voting rules allow, the node has backed it.
+  claim @has_answered_offer()
 
   // The node counts no signature that it wasn't given.
   claim every signer: NodeId, vote: Vote {
@@ -147,22 +172,22 @@ pub fn Node.handle(edit self, input: Input, now: Duration) -> Output {
 
   spec informed = self
   spec passed_on = output.messages
-  while @replica.publish() is some(decision) {
+  while @publish(edit output) {
     invariant @key == informed.key
       and @arrivals == informed.arrivals
       and @report_due == informed.report_due
     invariant @replica.continues(informed.replica) and @replica.holds_no_more_than(informed.replica)
     invariant identical(output.messages, passed_on)
-
-    @finish_round(decision, edit output)
   }
 
   prove every message in output.messages { message is :votes(votes) and @can_vouch_for(votes) }
   @send_report(now, edit output)
+  prove @stands_by_all(output)
   @update_turn(now)
+  prove @stands_by_all(output)
   @lead(now, edit output)
   @check_offer(edit output)
-  @send_vote(@replica.commit(), edit output)
+  @commit(edit output)
   @give_up_if_late(now, edit output)
   output
 }
@@ -215,27 +240,32 @@ fn Node.round(self) -> Size { @replica.voter.round }
 
 fn Node.leader(self, round: Size, view: Size) -> NodeId { (round + view) % @updates.size }
 
-// Tidies up after the replica has published a round.
-fn Node.finish_round(edit self, decision: Decision, edit output: Output) {
-  claim identical(self, Node { ..old self, updates: @updates, offers: @offers, turn: @turn })
+// Publishes this round if it's decided, and returns whether it was.
+fn Node.publish(edit self, edit output: Output) -> Bool {
+  claim @key == old @key and @arrivals == old @arrivals and @report_due == old @report_due
+  claim @replica.continues(old @replica) and @replica.holds_no_more_than(old @replica)
   claim identical(output.messages, old output.messages)
 
-  round = @round() - 1
+  round = @round()
+  decision = @replica.publish() else return false
+  drop_stale(edit @updates, @replica.ledger.reports)
+  _ = @offers.swap_remove(round)
+  @turn = Turn {}
+
   reporters = decision.proposal.updates.filter_map(update => update?.signer)
   addition = Addition { reporters, batches: decision.proposal.batches }
   @record(round, decision.view, :agreed(addition), edit output)
-  for node, edit update in @updates {
-    if update is some(report) and not adds_to(report.content.value, @replica.ledger.reports[node]) {
-      update = none
-    }
-  }
+  true
+}
 
-  _ = @offers.swap_remove(round)
-  @turn = Turn {}
+fn drop_stale(edit updates: Updates, agreed: [Report]) {
+  for node, edit update in updates {
+    if update is some(report) and not adds_to(report.content.value, agreed[node]) { update = none }
+  }
 }
 
 fn Node.update_turn(edit self, now: Duration) {
-  claim identical(self, Node { ..old self, turn: @turn })
+  claim identical(self, Node { ..old self, turn: @turn }) and @turn.view == @replica.voter.view
 
   if @turn.view != @replica.voter.view { @turn = Turn { view: @replica.voter.view } }
   if @turn.started is none and @can_propose() { @turn.started = now }
@@ -253,6 +283,7 @@ fn Node.offer_due(self) -> Duration? {
 }
 
 fn Node.lead(edit self, now: Duration, edit output: Output) {
+  claim identical(@replica, old @replica) and @turn.view == old @turn.view
   claim @has_only_spoken(old self, old output, output)
 
   if not is_due(@offer_due(), now) { return }
@@ -266,6 +297,7 @@ fn Node.lead(edit self, now: Duration, edit output: Output) {
 }
 
 fn Node.check_offer(edit self, edit output: Output) {
+  claim if old @turn.view == old @replica.voter.view { @has_answered_offer() }
   claim @has_only_spoken(old self, old output, output)
 
   proposal = @offers.get(@round())?.get(@turn.view) else return
@@ -280,6 +312,13 @@ fn Node.check_offer(edit self, edit output: Output) {
   @send_vote(vote, edit output)
 }
 
+fn Node.commit(edit self, edit output: Output) {
+  claim if (old self).has_answered_offer() { @has_answered_offer() }
+  claim @has_only_spoken(old self, old output, output)
+
+  @send_vote(@replica.commit(), edit output)
+}
+
 // A turn needs six paces. Each leader of a round gets longer, in case the network is slower than
 // that.
 fn Node.deadline(self) -> Duration? {
@@ -288,6 +327,7 @@ fn Node.deadline(self) -> Duration? {
 }
 
 fn Node.give_up_if_late(edit self, now: Duration, edit output: Output) {
+  claim if (old self).has_answered_offer() { @has_answered_offer() }
   claim @has_only_spoken(old self, old output, output)
 
   if not is_due(@deadline(), now) { return }

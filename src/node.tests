@@ -92,3 +92,15 @@ test "a later arrival joins a report that's due, and doesn't put it off" {
   expect node.handle(:application(7), 999ms) == Output {} and node.next_alarm() == 1s
   expect node.handle(:application(8), 1s).messages == [:report(report(3, [9, 7, 8]))]
 }
+
+test "a stranger's report, or one that rewrites an earlier one, stays out of the leader's offer" {
+  var node = Node(keys[0], 4, 1s)
+  node.hear_reports(0s)
+  stranger = signing.issue_keys(5)[4].sign(Frozen.of(Report()))
+  for bad in [stranger, report(1, [8, 7, 9]), report(2, [7]), report(3, [])] {
+    expect node.handle(:message(:report(bad)), 0s) == Output {}
+  }
+
+  expect node.handle(:alarm, 2s).messages.map(message => Input.message(message))
+    == [offer(0, fair_proposal())]
+}
