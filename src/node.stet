@@ -95,6 +95,14 @@ pub spec fn Node.can_vouch_for(self, votes: Votes) -> Bool {
   }
 }
 
+pub spec fn Node.counts_only_what_it_was_given(self, earlier: Node, input: Input) -> Bool {
+  every signer: NodeId, vote: Vote {
+    if @replica.holds(signer, vote) and not earlier.replica.holds(signer, vote) {
+      input is :message(:votes(votes)) and has_signature(votes, signer, vote)
+    }
+  }
+}
+
 pub spec fn Node.has_answered_offer(self) -> Bool {
   if @offers.get(@replica.voter.round) is some(offers)
       and offers.get(@replica.voter.view) is some(proposal)
@@ -154,12 +162,7 @@ pub fn Node.handle(edit self, input: Input, now: Duration) -> Output {
   // If the leader's offer passes the check and the voting rules allow, the node has backed it.
   claim @has_answered_offer()
 
-  // The node counts no signature that it wasn't given.
-  claim every signer: NodeId, vote: Vote {
-    if @replica.holds(signer, vote) and not (old @replica).holds(signer, vote) {
-      input is :message(:votes(votes)) and has_signature(votes, signer, vote)
-    }
-  }
+  claim @counts_only_what_it_was_given(old self, input)
 
   var output = Output {}
   match input {

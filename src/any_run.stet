@@ -1,0 +1,100 @@
+// The proof that the nodes agree in every run, by induction over its steps. A Run is what an
+// attacker could make of the real nodes. It chooses which honest node gets which input, and at what
+// time, so it can lose, repeat, delay and invent messages. All that it can't do is forge an honest
+// node's signature. The command doesn't use this module.
+import ./agreement { are_few }
+import ./counts { Report }
+import ./ledger { Proposal }
+import ./node { Input, Message, Node, Output }
+import ./one_queue { are_sound, is_honest }
+import ./replica { Replica }
+import ./signing { Key, NodeId }
+import ./voting { Vote, Votes, has_signature }
+
+pub type Run {
+  // The entries for the cheats are never used. The attacker speaks for them.
+  pub readonly nodes: List<Node>,
+  pub readonly cheats: Set<NodeId>,
+  // All that the honest nodes have sent.
+  pub readonly sent: ProofOnly<List<Message>> = proof_only([]),
+}
+  claim every at, member in @nodes { member.id() == at }
+  claim are_sound(replicas(@nodes), @cheats)
+  claim every message in @sent { is_true(@nodes, @cheats, message) }
+
+spec fn replicas(nodes: [Node]) -> [Replica] { nodes.map(member => member.replica) }
+
+// The honest nodes did what their signatures say.
+spec fn is_true(nodes: [Node], cheats: Set<NodeId>, message: Message) -> Bool {
+  if message is :votes(votes) {
+    every signer in votes.signers {
+      if is_honest(signer, nodes.size, cheats) { nodes[signer].replica.has_cast(votes.content) }
+    }
+  }
+}
+
+pub fn Run.new(keys: [Key], take cheats: Set<NodeId>, pace: Duration) -> Run {
+  proved require every at, key in keys { key.node == at }
+  proved require are_few(cheats, keys.size)
+
+  Run { nodes: keys.map(key => Node(key, keys.size, pace)), cheats }
+}
+
+// Each honest node's signature in the input is copied from a message that has been sent.
+pub spec fn Run.is_unforged(self, input: Input) -> Bool {
+  if input is :message(:votes(votes)) {
+    every signer in votes.signers {
+      if is_honest(signer, @nodes.size, @cheats) {
+        any message in @sent {
+          message is :votes(seen) and has_signature(seen, signer, votes.content)
+        }
+      }
+    }
+  }
+}
+
+pub fn Run.step(edit self, to: NodeId, input: Input, now: Duration) -> Output {
+  proved require is_honest(to, @nodes.size, @cheats) and @is_unforged(input)
+
+  spec before = @nodes
+  prove if input is :message(message) { is_true(before, @cheats, message) }
+  output = @nodes[to].handle(input, now)
+  proof stays_sound(before, @nodes, @cheats, to, input)
+  @sent = proof_only(@sent + output.messages)
+  output
+}
+
+// Of any two honest nodes, one has the other's queue and reports, perhaps with more at their ends.
+pub proof fn honest_nodes_agree(run: Run, one: NodeId, other: NodeId) {
+  require is_honest(one, run.nodes.size, run.cheats), is_honest(other, run.nodes.size, run.cheats)
+  claim run.nodes[one].replica.ledger.continues(run.nodes[other].replica.ledger)
+    or run.nodes[other].replica.ledger.continues(run.nodes[one].replica.ledger)
+
+  if run.nodes[one].replica.voter.round <= run.nodes[other].replica.voter.round {
+    one_queue.ledgers_agree(replicas(run.nodes), run.cheats, one, other)
+  } else {
+    one_queue.ledgers_agree(replicas(run.nodes), run.cheats, other, one)
+  }
+}
+
+proof fn stays_sound(before: [Node], after: [Node], cheats: Set<NodeId>, to: NodeId, input: Input) {
+  require to < before.size, after.size == before.size, are_sound(replicas(before), cheats)
+  require every at in 0..before.size { at == to or identical(after[at], before[at]) }
+  require after[to].replica.continues(before[to].replica)
+  require after[to].counts_only_what_it_was_given(before[to], input)
+  require if input is :message(message) { is_true(before, cheats, message) }
+  claim are_sound(replicas(after), cheats)
+
+  prove every at, holder in after {
+    every signer: NodeId, vote: Vote {
+      if not cheats.has(at)
+          and holder.replica.holds(signer, vote)
+          and is_honest(signer, after.size, cheats) {
+        after[signer].replica.has_cast(vote)
+      }
+    }
+  } by {
+    prove if before[at].replica.holds(signer, vote) { replicas(before)[at].holds(signer, vote) }
+    prove before[signer].replica.has_cast(vote)
+  }
+}
