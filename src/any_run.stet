@@ -4,7 +4,7 @@
 // node's signature. The command doesn't use this module.
 import ./agreement { are_few }
 import ./counts { Report }
-import ./ledger { Proposal }
+import ./ledger { SignedReport }
 import ./node { Input, Message, Node, Output }
 import ./one_queue { are_sound, is_honest }
 import ./replica { Replica }
@@ -21,14 +21,37 @@ pub type Run {
   claim every at, member in @nodes { member.id() == at }
   claim are_sound(replicas(@nodes), @cheats)
   claim every message in @sent { is_true(@nodes, @cheats, message) }
+  claim every at, holder in @nodes {
+    every signer: NodeId, vote: Vote {
+      if not @cheats.has(at) and holder.replica.holds(signer, vote) {
+        has_true_reports(@nodes, @cheats, vote)
+      }
+    }
+  }
 
 spec fn replicas(nodes: [Node]) -> [Replica] { nodes.map(member => member.replica) }
 
 // The honest nodes did what their signatures say.
 spec fn is_true(nodes: [Node], cheats: Set<NodeId>, message: Message) -> Bool {
-  if message is :votes(votes) {
-    every signer in votes.signers {
+  match message {
+    :report(report) => is_true_report(nodes, cheats, report)
+    :offer(_) => true
+    :votes(votes) => every signer in votes.signers {
       if is_honest(signer, nodes.size, cheats) { nodes[signer].replica.has_cast(votes.content) }
+    }
+  }
+}
+
+spec fn is_true_report(nodes: [Node], cheats: Set<NodeId>, report: SignedReport) -> Bool {
+  if is_honest(report.signer, nodes.size, cheats) {
+    report.content.value.is_prefix_of(nodes[report.signer].arrivals)
+  }
+}
+
+spec fn has_true_reports(nodes: [Node], cheats: Set<NodeId>, vote: Vote) -> Bool {
+  if vote.choice is :commit(proposal) {
+    every update in proposal.updates {
+      if update is some(report) { is_true_report(nodes, cheats, report) }
     }
   }
 }
@@ -40,16 +63,24 @@ pub fn Run.new(keys: [Key], take cheats: Set<NodeId>, pace: Duration) -> Run {
   Run { nodes: keys.map(key => Node(key, keys.size, pace)), cheats }
 }
 
-// Each honest node's signature in the input is copied from a message that has been sent.
+// The honest nodes' signatures on a vote, and on the reports that it commits to, are copied from
+// messages that have been sent. Agreement doesn't depend on any other signature.
 pub spec fn Run.is_unforged(self, input: Input) -> Bool {
   if input is :message(:votes(votes)) {
-    every signer in votes.signers {
+    (every signer in votes.signers {
       if is_honest(signer, @nodes.size, @cheats) {
         any message in @sent {
           message is :votes(seen) and has_signature(seen, signer, votes.content)
         }
       }
-    }
+    })
+      and if votes.content.choice is :commit(proposal) {
+        every update in proposal.updates {
+          if update is some(report) and is_honest(report.signer, @nodes.size, @cheats) {
+            any message in @sent { message is :report(seen) and seen == report }
+          }
+        }
+      }
   }
 }
 
@@ -57,9 +88,20 @@ pub fn Run.step(edit self, to: NodeId, input: Input, now: Duration) -> Output {
   proved require is_honest(to, @nodes.size, @cheats) and @is_unforged(input)
 
   spec before = @nodes
-  prove if input is :message(message) { is_true(before, @cheats, message) }
+  prove if input is :message(:votes(votes)) {
+    is_true(before, @cheats, :votes(votes)) and has_true_reports(before, @cheats, votes.content)
+  }
+
   output = @nodes[to].handle(input, now)
   proof stays_sound(before, @nodes, @cheats, to, input)
+  prove every report: SignedReport {
+    if is_true_report(before, @cheats, report) { is_true_report(@nodes, @cheats, report) }
+  }
+
+  prove every vote: Vote {
+    if has_true_reports(before, @cheats, vote) { has_true_reports(@nodes, @cheats, vote) }
+  }
+
   @sent = proof_only(@sent + output.messages)
   output
 }
@@ -77,12 +119,44 @@ pub proof fn honest_nodes_agree(run: Run, one: NodeId, other: NodeId) {
   }
 }
 
+// No leader can misreport an honest node: its agreed report is the start of its real arrivals.
+pub proof fn agreed_reports_are_true(run: Run, holder: NodeId, reporter: NodeId) {
+  require is_honest(holder, run.nodes.size, run.cheats),
+    is_honest(reporter, run.nodes.size, run.cheats)
+  claim run.nodes[holder].replica.ledger.reports.get(reporter) is some(report)
+    and report.is_prefix_of(run.nodes[reporter].arrivals)
+
+  reports_stay_true(run, holder, reporter, run.nodes[holder].replica.voter.round)
+}
+
+proof fn reports_stay_true(run: Run, holder: NodeId, reporter: NodeId, round: Size) {
+  require is_honest(holder, run.nodes.size, run.cheats),
+    is_honest(reporter, run.nodes.size, run.cheats)
+  require round <= run.nodes[holder].replica.voter.round
+  claim run.nodes[holder].replica.ledger_in(round).reports.get(reporter) is some(report)
+    and report.is_prefix_of(run.nodes[reporter].arrivals)
+  decreases round
+
+  held = run.nodes[holder].replica
+  prove identical(replicas(run.nodes)[holder], held) and held.voter.nodes == run.nodes.size
+  if round > 0 and held.published_in(round - 1) is some(proposal) {
+    reports_stay_true(run, holder, reporter, round - 1)
+    if held.voter_in(round - 1).certificates
+          .first_where(votes => votes.content.choice == :commit(proposal))
+        is some(votes) {
+      prove any signer in 0..run.nodes.size { votes.signers.has(signer) }
+      prove any signer in 0..run.nodes.size { held.holds(signer, votes.content) }
+      prove has_true_reports(run.nodes, run.cheats, votes.content)
+    }
+  }
+}
+
 proof fn stays_sound(before: [Node], after: [Node], cheats: Set<NodeId>, to: NodeId, input: Input) {
   require to < before.size, after.size == before.size, are_sound(replicas(before), cheats)
   require every at in 0..before.size { at == to or identical(after[at], before[at]) }
   require after[to].replica.continues(before[to].replica)
   require after[to].counts_only_what_it_was_given(before[to], input)
-  require if input is :message(message) { is_true(before, cheats, message) }
+  require if input is :message(:votes(votes)) { is_true(before, cheats, :votes(votes)) }
   claim are_sound(replicas(after), cheats)
 
   prove every at, holder in after {
