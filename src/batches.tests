@@ -55,6 +55,7 @@ test "as reports come in, the queue only grows, into the model's" (
     reports[node].push(next)
     queue = extended(Tally(reports), queue)
     expect expected.starts_with(model.sorted_batches(queue))
+    expect model.sorted_batches(queue) == model.settled_queue(reports, size)
   }
 
   expect model.sorted_batches(queue) == expected

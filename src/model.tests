@@ -14,13 +14,10 @@ pub fn votes(reports: [List<Int>], first: Int, second: Int) -> Int {
   reports.count(report => saw_first(report, first, second))
 }
 
-// The queue for complete reports of the applications in `0..size`, with each batch sorted.
-pub fn final_queue(reports: [List<Int>], size: Size) -> List<List<Int>> {
-  // One application can't come later than another that it doesn't lose to, directly or by a chain.
-  var not_later = List.filled_by(
-    size,
-    a => List.filled_by(size, b => votes(reports, a, b) >= votes(reports, b, a)),
-  )
+// One application can't come later than another that it doesn't lose to, directly or by a chain.
+fn chains(size: Size, does_not_lose: fn(Int, Int) -> Bool) -> List<List<Bool>> {
+  var not_later =
+    List.filled_by(size, a => List.filled_by(size, b => a == b or does_not_lose(a, b)))
   for via in 0..size {
     for a in 0..size {
       for b in 0..size {
@@ -29,6 +26,12 @@ pub fn final_queue(reports: [List<Int>], size: Size) -> List<List<Int>> {
     }
   }
 
+  not_later
+}
+
+// The queue for complete reports of the applications in `0..size`, with each batch sorted.
+pub fn final_queue(reports: [List<Int>], size: Size) -> List<List<Int>> {
+  not_later = chains(size, (a, b) => votes(reports, a, b) >= votes(reports, b, a))
   applications = List.filled_by(size, a => a)
   var queue = List<List<Int>>()
   for ahead in 0..size {
@@ -37,6 +40,24 @@ pub fn final_queue(reports: [List<Int>], size: Size) -> List<List<Int>> {
   }
 
   queue
+}
+
+// The queue for reports that may be missing or cut short. A tie is placed once most of all the
+// nodes put it before everything that's left, including an application that nobody has reported.
+pub fn settled_queue(reports: [List<Int>], size: Size) -> List<List<Int>> {
+  not_later = chains(size, (a, b) => 2 * votes(reports, a, b) >= reports.size)
+  unreported = size
+  var queue = List<List<Int>>(), left = List.filled_by(size, a => a)
+  loop {
+    ties = left.map(a => left.filter(b => not_later[a][b] and not_later[b][a]))
+    batch = ties.first_where(
+      tie => tie.all(
+        a => (left + [unreported]).all(b => tie.has(b) or 2 * votes(reports, a, b) > reports.size)
+      )
+    ) else return queue
+    left.retain(a => not batch.has(a))
+    queue.push(batch)
+  }
 }
 
 pub fn sorted_batches(queue: [List<Int>]) -> List<List<Int>> { queue.map(batch => batch.sorted()) }
