@@ -97,6 +97,13 @@ pub spec fn is_waiting_list(reports: [Report], queue: [Batch], waiting: [Applica
 pub fn waiting_list(tally: Tally, queue: [Batch]) -> List<Application> {
   claim is_waiting_list(tally.reports, queue, result)
 
+  placed = placed_in(queue)
+  tally.applications().filter(application => not placed.has(application))
+}
+
+pub fn placed_in(queue: [Batch]) -> Set<Application> {
+  claim every application: Application { result.has(application) == is_placed(queue, application) }
+
   var placed = Set<Application>()
   for at, batch in queue {
     invariant every application: Application {
@@ -106,7 +113,7 @@ pub fn waiting_list(tally: Tally, queue: [Batch]) -> List<Application> {
     placed.extend(batch)
   }
 
-  tally.applications().filter(application => not placed.has(application))
+  placed
 }
 
 // Adds to the queue all the batches that the missing reports can't change.

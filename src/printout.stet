@@ -1,33 +1,29 @@
 // Describes a finished run, as one of its nodes saw it.
 import unicode
-import ./batches { Batch }
-import ./counts { Application, Tally }
+import ./counts { Report }
 import ./node { Addition }
 import ./signing { NodeId }
 import ./simulation { History, TimedEvent }
+import ./standing { Place, Standing }
 
 pub fn render(names: [Text], histories: [History], witness: NodeId) -> Text {
   history = histories[witness]
-  queue = history.ledger.queue.map(batch => by_name(names, batch))
-  placed = queue.flat_map(batch => batch)
-  is_placed = Set.of(placed)
-  waiting =
-    by_name(names, numbers_below(names.size).filter(application => not is_placed.has(application)))
+  shown = Standing(names, history.ledger)
   holders = numbers_below(histories.size)
     .filter(node => histories[node].ledger.queue == history.ledger.queue)
 
   [
     section("Rounds, as node {witness + 1} saw them", rounds(history.events)),
     section("Agreed reports", reports(names, history.ledger.reports)),
-    section("Queue, as published by {node_list(holders)}", batch_lines(names, queue)),
-    if waiting.is_empty() {
+    section("Queue, as published by {node_list(holders)}", batch_lines(names, shown.places)),
+    if shown.waiting.is_empty() {
       ""
     } else {
-      section("Waiting for missing reports", waiting.map(application => names[application]))
+      section("Waiting for missing reports", shown.waiting.map(application => names[application]))
     },
     section(
       "Pairwise counts: how many of the {histories.size} nodes reported the row before the column",
-      count_lines(names, Tally(history.ledger.reports), placed + waiting),
+      count_lines(names, shown),
     ),
   ]
     .filter(text => not text.is_empty())
@@ -68,7 +64,7 @@ fn summary(addition: Addition, published: Int) -> Text {
   "{added}, with reports from {node_list(addition.reporters)}"
 }
 
-fn reports(names: [Text], agreed: [counts.Report]) -> List<Text> {
+fn reports(names: [Text], agreed: [Report]) -> List<Text> {
   aligned(
     List.filled_by(agreed.size, node => [
       "node {node + 1}",
@@ -82,23 +78,21 @@ fn reports(names: [Text], agreed: [counts.Report]) -> List<Text> {
   )
 }
 
-fn batch_lines(names: [Text], queue: [Batch]) -> List<Text> {
-  var rows = List<List<Text>>()
-  for at, batch in queue {
-    for application in batch {
-      var row: List<Text> = ["{at + 1}", names[application]]
-      if batch.size > 1 { row.push("(tied)") }
-      rows.push(row)
-    }
-  }
+fn batch_lines(names: [Text], places: [Place]) -> List<Text> {
+  rows = places.map(place => {
+    var row: List<Text> = ["{place.number}", names[place.application]]
+    if place.is_tied { row.push("(tied)") }
+    row
+  })
 
   aligned(rows, [:right])
 }
 
 // The columns have letters, since names are too wide and numbers would look like batches.
-fn count_lines(names: [Text], tally: Tally, order: [Application]) -> List<Text> {
+fn count_lines(names: [Text], shown: Standing) -> List<Text> {
+  order = shown.order()
   if order.is_empty() { return [] }
-  width = 2 + max(letters(order.size - 1).size, "{tally.reports.size}".size)
+  width = 2 + max(letters(order.size - 1).size, "{shown.tally.reports.size}".size)
   name_width = order.map(application => unicode.display_width(names[application])).max() else 0
 
   var heading = " ".repeat(width + name_width)
@@ -106,12 +100,8 @@ fn count_lines(names: [Text], tally: Tally, order: [Application]) -> List<Text> 
 
   var lines: List<Text> = [heading]
   for at, row in order {
-    var line = letters(at).pad_end(width) + unicode.pad_end(names[row], name_width)
-    for column in order {
-      line.add((if row == column { "-" } else { "{tally.before(row, column)}" }).pad_start(width))
-    }
-
-    lines.push(line)
+    label = letters(at).pad_end(width) + unicode.pad_end(names[row], name_width)
+    lines.push(label + shown.counts(row, order, width))
   }
 
   lines
@@ -124,11 +114,6 @@ fn letters(index: Size) -> Text {
 }
 
 expect [0, 25, 26, 701, 702].map(index => letters(index)) == ["A", "Z", "AA", "ZZ", "AAA"]
-
-// A tie is listed by name, so that it doesn't suggest an order.
-fn by_name(names: [Text], applications: [Application]) -> List<Application> {
-  applications.sorted_by(application => unicode.name_key(names[application]))
-}
 
 fn node_list(nodes: [NodeId]) -> Text {
   numbers = nodes.map(node => "{node + 1}").join(", ")

@@ -1,0 +1,18 @@
+part of standing
+
+proof fn settled_places_follow_the_counts(places: [Place], reports: [Report], queue: [Batch]) {
+  require is_settled(reports, queue), shows(places, queue)
+  claim follows_the_counts(places, reports)
+
+  prove every second in places {
+    every first: Application {
+      if count_before(reports, first, second.application)
+          > count_before(reports, second.application, first) {
+        any place in places { place.application == first and place.number <= second.number }
+      }
+    }
+  } by {
+    counts.counts_share_the_reports(reports, first, second.application)
+    prove is_placed(queue[..second.number - 1], first) or queue[second.number - 1].has(first)
+  }
+}
