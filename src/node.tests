@@ -104,3 +104,45 @@ test "a stranger's report, or one that rewrites an earlier one, stays out of the
   expect node.handle(:alarm, 2s).messages.map(message => Input.message(message))
     == [offer(0, fair_proposal())]
 }
+
+fn Node.hear_quorum(edit self, take vote: Vote, now: Duration) {
+  for signer in 0..3 {
+    _ = @handle(:message(:votes(keys[signer].cosign(vote))), now)
+  }
+}
+
+fn offer_in(round: Size, view: Size, take proposal: Proposal) -> Message {
+  :offer(keys[(round + view) % 4].sign(Offer { round, view, proposal: Frozen.of(proposal) }))
+}
+
+test "each leader of a round gets longer than the last" {
+  var node = Node(keys[3], 4, 1s)
+  node.hear_reports(0s)
+  for view in 0..2 {
+    node.hear_quorum(Vote { round: 0, view, choice: :replace_leader }, 0s)
+    expect node.next_alarm() == 8s * (view + 2)
+  }
+}
+
+test "a new leader offers what a quorum has prepared, even if it has other reports or none" {
+  var node = Node(keys[1], 4, 1s)
+  if each(false, true) {
+    for signer in 0..4 {
+      _ = node.handle(:message(:report(report(signer, [7, 8, 9]))), 0s)
+    }
+  }
+
+  node.hear_quorum(Vote { round: 0, view: 0, choice: :prepare(Frozen.of(fair_proposal())) }, 0s)
+  node.hear_quorum(Vote { round: 0, view: 0, choice: :replace_leader }, 0s)
+  expect node.handle(:alarm, 2s).messages == [offer_in(0, 1, fair_proposal())]
+}
+
+test "the first offer for a later round is kept, and backed when that round comes" {
+  var node = Node(keys[3], 4, 1s)
+  next = Proposal { updates: [none, none, none, report(3, [8, 7])], batches: [] }
+  expect node.handle(:message(offer_in(1, 0, next)), 0s) == Output {}
+  expect node.handle(:message(offer_in(1, 0, fair_proposal())), 0s) == Output {}
+
+  node.hear_commits(0, fair_proposal())
+  expect node.replica.voter.cast == [Vote { round: 1, view: 0, choice: :prepare(Frozen.of(next)) }]
+}
