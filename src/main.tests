@@ -220,3 +220,11 @@ test "the printout says what the model does, whatever the input and the options"
     expect read_back.read(result.stdout, names) == expected
   })
 }
+
+test "a round that places nobody says so" with scenarios {
+  split = "A: arrives 0s 0s 1ms 1ms 0s\nB: arrives 1ms 1ms 0s 0s 1ms"
+  with_tool(() => {
+    expect run_command("--offline 5", input: split).stdout
+      .contains("agreed node 1's proposal: no batch yet, with reports from nodes 1, 2, 3, 4\n")
+  })
+}

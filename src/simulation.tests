@@ -149,3 +149,29 @@ test "no trick changes the queue that the reports give" (
 
   expect queues(histories).all(queue => queue == model.final_queue(orders, size))
 }
+
+test "applications that come together, or within the delay, reach a node in either order" {
+  second = each(Timing.arrives([0s]), Timing.sent(10ms))
+  first: Timing = if second is :arrives(_) { second } else { :sent(0s) }
+  reports = List.filled_by(
+    40,
+    seed => run(Settings { nodes: 1, seed }, [first, second])[0].ledger.reports[0],
+  )
+  expect reports.has([0, 1]) and reports.has([1, 0])
+}
+
+test "the witness is the first node that's online and not biased, or else the last" {
+  bias = Bias { trick: :stall, favorite: 0 }
+  expect Settings { nodes: 4 }.witness() == 0
+  expect Settings { nodes: 4, offline: [1], bias }.witness() == 2
+  expect Settings { nodes: 4, offline: [1, 2, 3], bias }.witness() == 3
+}
+
+test "a biased node leads fairly once its favorite is placed" {
+  settings = Settings { nodes: 4, bias: Bias { trick: :reorder, favorite: 0 } }
+
+  // Each application has a round of its own, so node 1 leads again in the fifth.
+  timings = List.filled_by(5, at => Timing.arrives(List.filled(4, 1m * at)))
+  last = run(settings, timings)[1].events.filter(timed => timed.event.round == 4)
+  expect last is [only] and only.event.leader == 0 and only.event.outcome is :agreed(_)
+}
