@@ -3,13 +3,12 @@
 // time, so it can lose, repeat, delay and invent messages. All that it can't do is forge an honest
 // node's signature. The command doesn't use this module.
 import ./agreement { are_few }
-import ./counts { Report }
 import ./ledger { SignedReport }
 import ./node { Input, Message, Node, Output }
 import ./one_queue { are_sound, is_honest }
 import ./replica { Replica }
 import ./signing { Key, NodeId }
-import ./voting { Vote, Votes, has_signature }
+import ./voting { Vote, has_signature }
 
 pub type Run {
   // The entries for the cheats are never used. The attacker speaks for them.
@@ -21,6 +20,8 @@ pub type Run {
   claim every at, member in @nodes { member.id() == at }
   claim are_sound(replicas(@nodes), @cheats)
   claim every message in @sent { is_true(@nodes, @cheats, message) }
+
+  // No honest node counts a vote to commit to a false report of an honest node's arrivals.
   claim every at, holder in @nodes {
     every signer: NodeId, vote: Vote {
       if not @cheats.has(at) and holder.replica.holds(signer, vote) {

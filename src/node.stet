@@ -8,7 +8,7 @@ import ./counts { Application, Report }
 import ./ledger { Objection, Proposal, SignedReport, Updates, adds_to, are_newer }
 import ./replica { Replica }
 import ./signing { Key, NodeId, Signed }
-import ./voting { Decision, Vote, Votes, has_signature }
+import ./voting { Vote, Votes, has_signature }
 
 pub data Offer { round: Size, view: Size, proposal: Frozen<Proposal> }
 
@@ -95,6 +95,8 @@ pub spec fn Node.can_vouch_for(self, votes: Votes) -> Bool {
   }
 }
 
+// Each signature that the node has come to count since `earlier` is in the input, on that same
+// vote.
 pub spec fn Node.counts_only_what_it_was_given(self, earlier: Node, input: Input) -> Bool {
   every signer: NodeId, vote: Vote {
     if @replica.holds(signer, vote) and not earlier.replica.holds(signer, vote) {
@@ -103,6 +105,8 @@ pub spec fn Node.counts_only_what_it_was_given(self, earlier: Node, input: Input
   }
 }
 
+// If the node holds a sound offer for this view, it has prepared it, or the voting rules forbid
+// that.
 pub spec fn Node.has_answered_offer(self) -> Bool {
   if @offers.get(@replica.voter.round) is some(offers)
       and offers.get(@replica.voter.view) is some(proposal)

@@ -1,7 +1,7 @@
 // The proof that honest nodes hold one queue over any number of rounds. It applies the agreement on
 // one round to each in turn. The replicas of the nodes in `cheats` are never looked at.
-import ./agreement { are_few, is_genuine, is_possible }
-import ./ledger { Ledger, Proposal }
+import ./agreement { are_few, is_possible }
+import ./ledger { Proposal }
 import ./replica { Replica }
 import ./signing { NodeId }
 import ./voting { Vote, Voter }
