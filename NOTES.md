@@ -20,6 +20,10 @@
 5. A leader can't publish any order but the one that the reports give, nor alter another's report.
 6. Honest nodes publish the same queue, if fewer than a third of the nodes cheat.
 7. Once every node has reported my application and the others, it's placed, and only once.
+8. An honest node's report is the order in which applications reached it, and no leader can change
+   that.
+9. An honest leader's proposal passes the check at every honest node in its round.
+10. The printed queue, waiting list and counts are those of the agreed reports.
 
 ## Other rules
 - A report that lists one of a pair counts for that one, since the other can only come after it.

@@ -53,30 +53,68 @@ the output couldn't be written. Time and output grow with the square of the appl
 2,000 usually take a second or two, and 10,000 about half a minute.
 
 ## What's proved
-For any number of nodes and applications, and any reports:
+All of this holds for any number of nodes and applications.
 
+**The order,** for any reports (src/fairness.stet, src/batches.stet):
 - If most of the agreed reports put one application before another, it isn't in a later batch.
 - The missing reports can't change a published batch. Whatever they say, a queue that's worked out
   from scratch once they're agreed begins with the same batches.
-- A node only ever adds batches to the end of its queue.
 - A tie can't be split without overruling at least half of the nodes on some pair in it.
 - Nobody is placed twice, and once the agreed reports all list the same applications, none of those
   is left waiting.
-- A node publishes a proposal only if its batches are the ones that its reports give, and each new
-  report is signed by its own node and only adds to the agreed one.
-- Nodes that follow the voting rules never decide a round differently, if fewer than a third cheat
-  and signatures can't be forged.
 
-The statements are in src/fairness.stet, src/ledger.stet, src/node.stet and src/agreement.stet.
+**The check of a leader's proposal** (src/ledger.stet):
+- It passes only if the batches are the ones that the reports give, and each new report is signed by
+  its own node and only adds to the agreed one.
+- The agreed reports come from more than two thirds of the nodes. Until then, nothing is published.
+- An honest leader's proposal passes at any node that has the same ledger.
+- The check before a vote and the check at publication always give the same answer.
+
+**An honest node,** whatever it's sent and when (src/node.stet, src/replica.stet, src/voting.stet):
+- Each report that it sends is all of its arrivals so far, in order, once each. An arrival makes a
+  report due, and later arrivals don't put that off.
+- It sends only votes that it cast under the voting rules, and signatures that it was given.
+- It counts a signature only for the vote that it's on. Its voter has a quorum for a vote just when
+  it has counted more than two thirds of the nodes, however those were split among messages.
+- It backs a proposal only if it passes the check. If it holds the leader's proposal, and that
+  passes, it casts its vote for it unless the voting rules forbid that.
+- It publishes only what a quorum has decided, and only ever adds batches to the end of its queue.
+
+**The nodes together,** over any number of rounds, if fewer than a third cheat, with messages lost,
+repeated, delayed or made up (src/any_run.stet, src/one_queue.stet, src/agreement.stet):
+- Of any two honest nodes, one's queue is the start of the other's. If they've finished the same
+  rounds, they have the same queue and the same agreed reports.
+- An honest node's agreed report is the start of what really reached it, in that order.
+- A proposal that a quorum has backed passes the check at each honest node that's in that round.
+
+**What a gallery is shown** (src/standing.stet):
+- The places are those of the published queue, with its batch numbers and its ties, and with nobody
+  added or left out. The waiting list is everyone else, once each.
+- Each row of pairwise counts has the true counts of the agreed reports, down to its digits.
+- If the counts favor someone over an application that has a place, they have that place or an
+  earlier one.
+
+### Where the proofs stop
+- They assume that an honest node's signature can be copied from a message, but not forged. Here
+  that rests on a type that only the node's key can make. There's no cryptography, and it isn't
+  proved that the simulator gives each key to just its own node.
+- They say that nothing wrong is published, and not that anything is. It isn't proved that a node
+  sends each vote that it casts, or that it takes in each report, proposal and vote that comes.
+- They're about calls that return. It isn't proved that the check of a proposal always ends, which
+  is the assumption that `stet prove` prints.
+- They end at the places, the waiting list and the rows of counts, before those are laid out.
+- No node saves anything or restarts.
+
+## What's checked at run time
+- A node checks each decided proposal again as it publishes it, and stops the program if it's
+  faulty, which takes a third of the nodes cheating.
+- A leader stops the program if its turn has begun with nothing to propose.
 
 ## What's only tested
-- That a node sends just the votes that the voting rules give it, and publishes what they decide, so
-  that honest nodes hold the same queue. This is tried against cheats and a hostile schedule. A node
-  also checks each decided proposal again as it runs, and stops if it's faulty.
-- That the nodes get anywhere: fair proposals are accepted, bad leaders are replaced, and every
-  honest node's report is agreed in the end.
-- Reading the input, the simulated network, the tricks and the printout. Simulated runs are compared
-  with a plain model of the ordering.
-
-Signatures are simulated by a type that only a node's key can make. There's no cryptography, and no
-node saves anything or restarts.
+- That the nodes get anywhere: votes are sent, bad leaders are replaced, and every honest node's
+  report is agreed in the end. This is tried against cheats and a hostile schedule.
+- Reading the input and the options, the simulated network and the tricks. Simulated runs are
+  compared with a plain model of the ordering.
+- The rest of the printout: the rounds, the agreed reports, which nodes hold the queue, and that
+  each name is beside its own place and counts. Generated inputs and options are run through the
+  command, and what it prints is read back and compared with the model.
