@@ -95,6 +95,8 @@ pub fn Run.step(edit self, to: NodeId, input: Input, now: Duration) -> Output {
 
   output = @nodes[to].handle(input, now)
   proof stays_sound(before, @nodes, @cheats, to, input)
+
+  // Arrivals only grow, so a report that was true stays true.
   prove every report: SignedReport {
     if is_true_report(before, @cheats, report) { is_true_report(@nodes, @cheats, report) }
   }

@@ -105,13 +105,7 @@ pub fn placed_in(queue: [Batch]) -> Set<Application> {
   claim every application: Application { result.has(application) == is_placed(queue, application) }
 
   var placed = Set<Application>()
-  for at, batch in queue {
-    invariant every application: Application {
-      placed.has(application) == is_placed(queue[..at], application)
-    }
-
-    placed.extend(batch)
-  }
+  for batch in queue { placed.extend(batch) }
 
   placed
 }

@@ -200,7 +200,6 @@ proof fn next_is_unique(
 
   // `other` beats the rest, so it would be a fair way to split `batch`, which has none.
   prove not overrules(reports, batch, other)
-  prove not splits(batch, other)
 
   // Nor can they be disjoint, since each would beat the other.
   prove batch.has(other[0]) or beats(reports, batch[0], other[0])

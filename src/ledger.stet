@@ -184,8 +184,6 @@ pub fn Ledger.objection_to_reports(self, updates: Updates) -> Objection? {
   if updates.size != @reports.size { return :wrong_size }
   var reporting = 0
   for node, update in updates {
-    invariant reporting == count_reporting(updates, @reports, node)
-
     if update is some(signed) {
       if signed.signer != node { return :forged_report }
       if not adds_to(signed.content.value, @reports[node]) { return :changed_report }

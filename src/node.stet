@@ -178,20 +178,12 @@ pub fn Node.handle(edit self, input: Input, now: Duration) -> Output {
   }
 
   spec informed = self
-  spec passed_on = output.messages
   while @publish(edit output) {
-    invariant @key == informed.key
-      and @arrivals == informed.arrivals
-      and @report_due == informed.report_due
     invariant @replica.continues(informed.replica) and @replica.holds_no_more_than(informed.replica)
-    invariant identical(output.messages, passed_on)
   }
 
-  prove every message in output.messages { message is :votes(votes) and @can_vouch_for(votes) }
   @send_report(now, edit output)
-  prove @stands_by_all(output)
   @update_turn(now)
-  prove @stands_by_all(output)
   @lead(now, edit output)
   @check_offer(edit output)
   @commit(edit output)

@@ -90,7 +90,6 @@ proof fn round_is_possible(replicas: [Replica], cheats: Set<NodeId>, round: Size
   } by {
     prove votes.content.round == round
     prove replicas[node].holds(signer, votes.content)
-    prove replicas[signer].has_cast(votes.content)
   }
 }
 
@@ -112,6 +111,8 @@ proof fn rounds_begin_alike(
     round_is_possible(replicas, cheats, round - 1)
     agreement.decisions_agree(voters_in(replicas, round - 1), cheats, one, other)
     prove replicas[one].published_in(round - 1) == replicas[other].published_in(round - 1)
+
+    // The same proposal, published on the same ledger, gives the same queue and the same reports.
     prove replicas[one].ledger_in(round).queue == replicas[other].ledger_in(round).queue
     prove replicas[one].ledger_in(round).reports == replicas[other].ledger_in(round).reports
   }

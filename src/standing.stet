@@ -68,8 +68,6 @@ fn places_in(names: [Text], queue: [Batch]) -> List<Place> {
 
   var places = List<Place>()
   for at, batch in queue {
-    invariant shows(places, queue[..at])
-
     places.append(by_name(names, batch)
       .map(application => Place { number: at + 1, application, is_tied: batch.size > 1 }))
   }

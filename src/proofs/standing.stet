@@ -12,7 +12,6 @@ proof fn settled_places_follow_the_counts(places: [Place], reports: [Report], qu
       }
     }
   } by {
-    counts.counts_share_the_reports(reports, first, second.application)
     prove is_placed(queue[..second.number - 1], first) or queue[second.number - 1].has(first)
   }
 }
