@@ -25,3 +25,9 @@ tail -n 10 spaced > few
 head -n 10 expected > expected_few
 "$PROGRAM" few --nodes 200 --favor G10 --trick forge --offline 2 > out
 queue | diff expected_few -
+
+# A thousand apply as the fair opens, and their tie waits for an offline node while a thousand more
+# apply, a minute apart.
+awk 'BEGIN { for (i = 1; i <= 2000; i++) print "G" i ": sent " (i > 1000 ? i - 1000 : 0) "m" }' > rush
+timeout 100 "$PROGRAM" rush --offline 5 > out || { echo "the rush took too long, or failed"; exit 1; }
+[ "$(grep -c 'no batch yet' out)" -gt 1000 ]
