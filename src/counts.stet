@@ -25,45 +25,132 @@ pub proof fn counts_share_the_reports(reports: [Report], first: Application, sec
     <= reports.count(report => report.size > 0)
 }
 
+// An application that a report lacks comes after all that it has.
+const unlisted = Int.max_value()
+
+// A dishonest node may list an application twice. Only the first time counts.
+pub spec fn position_in(report: [Application], application: Application) -> Int {
+  report.find(application) else unlisted
+}
+
+pub spec fn locates(positions: [Int], reports: [Report], application: Application) -> Bool {
+  positions.size == reports.size
+    and every node, at in positions { at == position_in(reports[node], application) }
+}
+
+// Each reported application's position in each node's report.
+type Positions = Map<Application, List<Int>>
+
+spec fn indexed_at(listed: Positions, application: Application, node: Int) -> Int {
+  listed.get(application)?.get(node) else unlisted
+}
+
 // One report from each node, indexed so that a count takes no search.
-pub type Tally { pub readonly reports: List<Report>, positions: List<Map<Application, Int>> }
-  claim @positions.size == @reports.size
+pub type Tally {
+  pub readonly reports: List<Report>,
+  listed: Positions,
+  // The positions of an application that no report has.
+  nowhere: List<Int>,
+}
+  claim @nowhere.size == @reports.size and every at in @nowhere { at == unlisted }
+  claim every _, positions in @listed { positions.size == @reports.size }
   claim every node, report in @reports {
     every application: Application {
-      @positions[node].get(application) == report.find(application)
+      indexed_at(@listed, application, node) == position_in(report, application)
     }
   }
 
 pub fn Tally.new(take reports: List<Report>) -> Tally {
   claim result.reports == old reports
 
-  positions = reports.map(report => first_positions(report))
-  Tally { reports, positions }
-}
+  var listed = Positions()
+  for node, report in reports {
+    invariant every _, positions in listed { positions.size == reports.size }
+    invariant every other in 0..reports.size {
+      every application: Application {
+        indexed_at(listed, application, other)
+          == if other < node { position_in(reports[other], application) } else { unlisted }
+      }
+    }
 
-// A dishonest node may list an application twice. Only the first time counts.
-fn first_positions(report: [Application]) -> Map<Application, Int> {
-  claim every application: Application { result.get(application) == report.find(application) }
+    for at, application in report {
+      invariant every _, positions in listed { positions.size == reports.size }
+      invariant every other in 0..reports.size {
+        every seen: Application {
+          indexed_at(listed, seen, other)
+            == if other < node {
+              position_in(reports[other], seen)
+            } else if other == node {
+              position_in(report[..at], seen)
+            } else {
+              unlisted
+            }
+        }
+      }
 
-  var positions = Map<Application, Int>()
-  for at, application in report {
-    if not positions.has(application) { positions[application] = at }
+      edit positions =
+        listed.get_or_insert_by(application, () => List.filled(reports.size, unlisted))
+      positions[node] = min(positions[node], at)
+    }
   }
 
-  positions
+  Tally { listed, nowhere: List.filled(reports.size, unlisted), reports }
+}
+
+// Where each node's report has the application.
+pub fn Tally.positions(self, application: Application) -> [Int] {
+  claim locates(result, @reports, application)
+
+  @listed.get(application) else @nowhere
 }
 
 // The number of reports that put `first` before `second`.
 pub fn Tally.before(self, first: Application, second: Application) -> Size {
   claim result == count_before(@reports, first, second)
 
-  var count = 0
-  for node, positions in @positions {
-    invariant count == count_before(@reports[..node], first, second)
+  proof positions_give_the_count(
+    @reports,
+    first,
+    second,
+    @positions(first),
+    @positions(second),
+    @reports.size,
+  )
+  count_earlier(@positions(first), @positions(second))
+}
 
-    at = positions.get(first) else continue
-    if positions.get(second) is some(other) and other <= at { continue }
-    count += 1
+pub proof fn positions_give_the_count(
+  reports: [Report],
+  first: Application,
+  second: Application,
+  positions: [Int],
+  others: [Int],
+  end: Int,
+) {
+  require locates(positions, reports, first),
+    locates(others, reports, second),
+    0 <= end <= reports.size
+  claim earlier_below(positions, others, end) == count_before(reports[..end], first, second)
+  decreases end
+
+  if end > 0 {
+    positions_give_the_count(reports, first, second, positions, others, end - 1)
+    prove puts_before(reports[end - 1], first, second) == (positions[end - 1] < others[end - 1])
+  }
+}
+
+pub spec fn earlier_below(positions: [Int], others: [Int], end: Int) -> Int {
+  range_list(0, end).count(node => (positions.get(node) else 0) < (others.get(node) else 0))
+}
+
+// The number of nodes for which `positions` has an earlier position than `others`.
+pub fn count_earlier(positions: [Int], others: [Int]) -> Size {
+  require positions.size == others.size
+  claim result == earlier_below(positions, others, positions.size)
+
+  var count = 0
+  for node, at in positions {
+    if at < others[node] { count += 1 }
   }
 
   count
@@ -73,7 +160,7 @@ pub fn Tally.before(self, first: Application, second: Application) -> Size {
 pub fn Tally.listing(self, application: Application) -> Size {
   claim result == count_listing(@reports, application)
 
-  @positions.count(positions => positions.has(application))
+  @positions(application).count(at => at != unlisted)
 }
 
 // Every application that some report has, once each.
