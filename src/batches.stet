@@ -9,6 +9,7 @@ part proofs/batches
 import ./counts {
   Application, Report, Tally, count_before, count_listing, counts_share_the_reports, puts_before,
 }
+import ./spans { Span }
 
 // Applications that share a place in the queue. Their order in the list means nothing.
 pub type Batch = List<Application>
@@ -194,11 +195,12 @@ fn is_leading(tally: Tally, waiting: [Application], batch: [Application]) -> Boo
   claim result == leads(tally.reports, waiting, batch)
 
   nodes = tally.reports.size
-  rest = without(waiting, batch)
-  batch.all(
-    member => 2 * tally.listing(member) > nodes
-      and rest.all(other => 2 * tally.before(member, other) > nodes)
-  )
+  span = Span(tally, batch)
+  batch.all(member => 2 * tally.listing(member) > nodes)
+    and without(waiting, batch).all(
+      other => 2 * span.fewest_against(tally, other) > nodes
+        or batch.all(member => 2 * tally.before(member, other) > nodes)
+    )
 }
 
 type Direction = forward | backward
@@ -247,44 +249,63 @@ fn reach(
   claim is_search_order(tally.reports, direction, result)
   claim is_explored(tally.reports, direction, among, result, result)
 
-  var found: List<Application> = [start], is_found = Set.of([start]), done = 0
+  var found: List<Application> = [start], rest = without(among, [start]), done = 0
   while done < found.size {
     invariant found.size > 0 and found[0] == start and has_no_repeats(found)
-    invariant every application: Application { is_found.has(application) == found.has(application) }
+    invariant every application: Application {
+      rest.has(application) == (among.has(application) and not found.has(application))
+    }
+
     invariant every application in found { application == start or among.has(application) }
     invariant is_search_order(tally.reports, direction, found)
 
     invariant done <= found.size
       and is_explored(tally.reports, direction, among, found[..done], found)
 
-    from = found[done]
-    for at, to in among {
-      invariant done < found.size
-        and found[done] == from
-        and found[0] == start
-        and has_no_repeats(found)
-      invariant every application: Application {
-        is_found.has(application) == found.has(application)
-      }
-
-      invariant every application in found { application == start or among.has(application) }
-      invariant is_search_order(tally.reports, direction, found)
-
-      invariant is_explored(tally.reports, direction, among, found[..done], found)
-      invariant every seen in among[..at] {
-        is_found.has(seen) or not is_step(tally.reports, direction, from, seen)
-      }
-
-      if not is_found.has(to) and can_step(tally, direction, from, to) {
-        is_found.add(to)
-        found.push(to)
-      }
-    }
-
-    done += 1
+    next = one_step(tally, direction, found[done..], rest)
+    done = found.size
+    found.append(next.keys())
+    rest.retain(application => not next.has(application))
   }
 
   found
+}
+
+// Returns all of `among` that an edge leads to from some member of the group. A tie that waits is
+// searched again in every round, so comparing each pair would be too slow. This drops what the
+// group's span rules out, and tries the rest on each half of the group.
+fn one_step(
+  tally: Tally,
+  direction: Direction,
+  group: [Application],
+  among: [Application],
+) -> Set<Application> {
+  claim every to: Application {
+    result.has(to)
+      == (among.has(to) and any from in group { is_step(tally.reports, direction, from, to) })
+  }
+
+  decreases group.size
+
+  if group.size <= 1 or among.size <= 1 {
+    return Set.of(among.filter(to => group.any(from => can_step(tally, direction, from, to))))
+  }
+
+  span = Span(tally, group)
+  near = among.filter(to => might_step(tally, direction, span, to))
+  half = group.size / 2
+  var found = one_step(tally, direction, group[..half], near)
+  found.add_all(one_step(tally, direction, group[half..], near.filter(to => not found.has(to))))
+  found
+}
+
+fn might_step(tally: Tally, direction: Direction, from: Span, to: Application) -> Bool {
+  most = match direction {
+    :forward => from.most_against(tally, to)
+    :backward => from.most_for(tally, to)
+  }
+
+  2 * most >= tally.reports.size
 }
 
 fn can_step(tally: Tally, direction: Direction, from: Application, to: Application) -> Bool {
