@@ -27,3 +27,9 @@ test "names that differ only in case are the same" {
 }
 
 test "any text is read or refused" (start: Text, end: Text) { _ = fault("{start}: sent {end}") }
+
+test "a time that the clock can't hold is refused, and not rounded into a tie" {
+  too_fine = each("400ns", "1.0000004s", "0.5us", "1d1ns", "PT0.0000015S")
+  expect fault(each("A: sent {too_fine}", "A: arrives 1s {too_fine}"))?.problem == :bad_time
+  expect parse("A: arrives 2000ns 1d0.000001s", 2).timings == [:arrives([2us, 24h + 1us])]
+}
