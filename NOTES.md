@@ -33,6 +33,7 @@
 - Batches are published in order, so one that waits holds up all that are behind it.
 - A tied batch is listed by name. Its order means nothing.
 - Applications that reach a node at the same instant are put in a random order there.
+- A time has to be a whole number of microseconds. Digits past the nanosecond are ignored.
 - Names have to differ by more than case, and `--favor` ignores case.
 - An offline node still receives applications. Its messages, and those for it, wait for `--back-at`.
 - The printout is the account of the first node that's online and not biased, or else of the last.

@@ -2,7 +2,7 @@
 //
 //     Aster Gallery: sent 40ms
 //     Birch & Co: arrives 10ms 35ms 20ms 90ms 15ms
-import time
+import cli
 import unicode
 import ./simulation { Timing }
 
@@ -13,7 +13,7 @@ pub table Problem | message: Str {
   bad_form        | "expected `NAME: sent TIME` or `NAME: arrives TIME TIME ...`"
   bad_name        | "the name is empty, or has a control character"
   repeated_name   | "an earlier line has the same name"
-  bad_time        | "expected a time that isn't negative, such as 40ms or 1.5s"
+  bad_time        | "expected a time such as 40ms or 1.5s, in whole microseconds and not negative"
   wrong_count     | "`arrives` needs one time for each node (see --nodes)"
 }
 
@@ -58,9 +58,15 @@ fn parse_line(line: Str, nodes: Size) -> (Text, Timing) {
   (name, timing)
 }
 
+data TimeOption { time: Duration }
+
+TimeOption is cli.Cli
+
+// This reads a time just as --delay does. `time.parse_duration` would round it down to the
+// microsecond, and so lose the order of two close arrivals.
 fn parse_time(word: Str) -> Duration {
-  if time.parse_duration(word) is some(parsed) and parsed >= 0s { return parsed }
-  fail Problem.bad_time
+  option = cli.parse<TimeOption>("", ["--time={word}"]) catch _ { fail Problem.bad_time }
+  option.time
 }
 
 // Ignores case, as the test for a repeated name does.
