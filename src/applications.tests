@@ -33,3 +33,7 @@ test "a time that the clock can't hold is refused, and not rounded into a tie" {
   expect fault(each("A: sent {too_fine}", "A: arrives 1s {too_fine}"))?.problem == :bad_time
   expect parse("A: arrives 2000ns 1d0.000001s", 2).timings == [:arrives([2us, 24h + 1us])]
 }
+
+test "a file whose lines end with CR isn't taken for one long comment" {
+  expect fault("# The fair\rAster: sent 0s\rBirch: sent 1s\r")?.number == 1
+}
