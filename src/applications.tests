@@ -37,3 +37,41 @@ test "a time that the clock can't hold is refused, and not rounded into a tie" {
 test "a file whose lines end with CR isn't taken for one long comment" {
   expect fault("# The fair\rAster: sent 0s\rBirch: sent 1s\r")?.number == 1
 }
+
+// All that Unicode counts as the end of a line.
+table Ending          | text: Str {
+  lf                  | "\n"
+  cr_lf               | "\r\n"
+  cr                  | "\r"
+  vertical_tab        | "\u{b}"
+  form_feed           | "\u{c}"
+  next_line           | "\u{85}"
+  line_separator      | "\u{2028}"
+  paragraph_separator | "\u{2029}"
+}
+
+type LineKind = application | comment | bare_comment | blank
+
+test "no application is lost without a word, however the lines end" (
+  lines: List<(LineKind, Ending)>,
+) {
+  var text = "", names = List<Text>()
+  for at, (kind, ending) in lines {
+    if kind is :application { names.push("G{at}") }
+    text.add(match kind {
+      :application => "G{at}: sent 0s"
+      :comment => "# Oak: sent 0s"
+      :bare_comment => "#"
+      :blank => ""
+    })
+
+    text.add(ending.text)
+  }
+
+  listed = parse(text, 2) catch _ {
+    expect lines.any(((_, ending)) => ending is not :lf | :cr_lf)
+    return
+  }
+
+  expect listed.names == names
+}
