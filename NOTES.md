@@ -34,6 +34,7 @@
 - A tied batch is listed by name. Its order means nothing.
 - Applications that reach a node at the same instant are put in a random order there.
 - A time has to be a whole number of microseconds. Digits past the nanosecond are ignored.
+- Lines end with LF or CR LF. Any other line break inside a line is refused, even in a comment.
 - Names have to differ by more than case, and `--favor` ignores case.
 - An offline node still receives applications. Its messages, and those for it, wait for `--back-at`.
 - The printout is the account of the first node that's online and not biased, or else of the last.

@@ -11,6 +11,7 @@ pub data Applications { names: List<Text> = [], timings: List<Timing> = [] }
 
 pub table Problem | message: Str {
   bad_form        | "expected `NAME: sent TIME` or `NAME: arrives TIME TIME ...`"
+  bad_ending      | "lines have to end with LF or CR LF"
   bad_name        | "the name is empty, or has a control character"
   repeated_name   | "an earlier line has the same name"
   bad_time        | "expected a time such as 40ms or 1.5s, in whole microseconds and not negative"
@@ -23,6 +24,10 @@ pub fn parse(text: Str, nodes: Size) -> Applications {
   var applications = Applications {}, taken = Set<Text>()
   for index, padded in text.trim_prefix("\u{feff}").lines() {
     line = unicode.trim(padded)
+    if line.char_list().any(is_other_line_end) {
+      fail BadLine { number: index + 1, problem: :bad_ending }
+    }
+
     if is_ignored(line) { continue }
     (name, timing) = parse_line(line, nodes) catch problem {
       fail BadLine { number: index + 1, problem }
@@ -37,6 +42,11 @@ pub fn parse(text: Str, nodes: Size) -> Applications {
   }
 
   applications
+}
+
+// An editor may show what follows one of these as a new line, so a comment mustn't run past it.
+fn is_other_line_end(c: Char) -> Bool {
+  c is '\r' | '\u{b}' | '\u{c}' | '\u{85}' | '\u{2028}' | '\u{2029}'
 }
 
 // A comment needs the space, so that a gallery called "#1 Fine Art" isn't silently dropped.
