@@ -228,3 +228,19 @@ test "a round that places nobody says so" with scenarios {
       .contains("agreed node 1's proposal: no batch yet, with reports from nodes 1, 2, 3, 4\n")
   })
 }
+
+test "a name with a comma doesn't hide the order of a report" with scenarios {
+  input = """
+    Smith, Jones: arrives 1ms 3ms
+    Smith: arrives 2ms 1ms
+    Jones: arrives 3ms 2ms
+    """
+  reports = """
+    Agreed reports
+      node 1  "Smith, Jones", Smith, Jones
+      node 2  Smith, Jones, "Smith, Jones"
+    """
+  with_tool(() => {
+    expect run_command("--nodes 2", input: input).stdout.split_text("\n\n").get(1) == reports
+  })
+}
