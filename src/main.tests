@@ -173,7 +173,28 @@ test "the printout says what the model does, whatever the input and the options"
   var rng = random.new(seed)
   nodes = rng.between(2, if rng.below(6) == 0 { 12 } else { 7 })
   size = rng.between(1, if rng.below(6) == 0 { 30 } else { 7 })
-  names = gallery_names(size, edit rng)
+  expect_printout_of_model(gallery_names(size, edit rng), nodes, seed, edit rng)
+}
+
+const bits_of_layout: List<Text> = [
+  "a", "1", " ", "  ", ",", ", ", "\"", "(tied)", "(missing)", "(none)",
+]
+
+test "no name can pass for part of the printout" (seed: u32) with scenarios {
+  set_time_limit(120s)
+  var rng = random.new(seed), names = Set<Text>()
+  names.add("a")
+  for _ in 0..rng.below(6) {
+    name = rng.sample(bits_of_layout + bits_of_layout, rng.between(1, 4)).join("")
+    if not name.is_blank() { names.add(name.trim()) }
+  }
+
+  expect_printout_of_model(names.keys().sorted(), rng.between(2, 5), seed, edit rng)
+}
+
+// Runs the command with random arrivals and options. The names have to be in the order of a tie.
+fn expect_printout_of_model(names: [Text], nodes: Size, seed: u32, edit rng: random.Rng) {
+  size = names.size
   usual = rng.sample(List.filled_by(size, a => a), size)
   var reports = List.filled_by(nodes, _ => swapped(usual, rng.below(2 * size), edit rng))
   input = input_for(names, reports, rng.between(1, 60), edit rng)
@@ -187,7 +208,7 @@ test "the printout says what the model does, whatever the input and the options"
   }
 
   favorite = rng.below(size)
-  if rng.below(2) == 0 and not names[favorite].has(' ') {
+  if rng.below(2) == 0 and not names[favorite].has(' ') and not names[favorite].has('"') {
     trick = Trick.all[rng.below(Trick.all.size)]
     options.add(" --favor {names[favorite]} --trick {trick.name}")
     if trick is :lie {

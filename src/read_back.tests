@@ -45,14 +45,29 @@ fn section(printout: Str, title: Str) -> Section {
 
 // Two spaces or more come between cells.
 fn cells(line: Str) -> List<Text> {
-  line.split_text("  ").map(cell => "{cell.trim()}").filter(cell => not cell.is_empty())
+  split_outside_quotes(line, "  ").map(cell => "{cell.trim()}").filter(cell => not cell.is_empty())
+}
+
+fn split_outside_quotes(text: Str, separator: Str) -> List<Text> {
+  var parts = List<Text>()
+  for piece in text.split_text(separator) {
+    if parts.last() is some(last) and last.count("\"") % 2 == 1 {
+      parts[parts.size - 1].add("{separator}{piece}")
+    } else {
+      parts.push(piece)
+    }
+  }
+
+  parts
 }
 
 fn numbers(text: Str) -> List<Int> {
   text.words().filter_map(word => word.trim_suffix(",").to_int())
 }
 
-fn find(name: Str, names: [Text]) -> Int {
+// A name may be in quotes, as in CSV.
+fn find(printed: Str, names: [Text]) -> Int {
+  name = printed.strip_prefix("\"")?.strip_suffix("\"")?.replace("\"\"", "\"") else "{printed}"
   names.find_where(known => known == name) else panic("an unknown name is printed")
 }
 
@@ -75,7 +90,11 @@ fn read_rounds(lines: [Text]) -> Int {
 fn read_report(line: Str, node: Int, names: [Text]) -> List<Int> {
   expect cells(line) is [label, _] and label == "node {node + 1}"
   listed = cells(line)[1]
-  if listed == "(missing)" { [] } else { listed.split_text(", ").map(name => find(name, names)) }
+  if listed == "(missing)" {
+    []
+  } else {
+    split_outside_quotes(listed, ", ").map(name => find(name, names))
+  }
 }
 
 fn read_queue(lines: [Text], names: [Text]) -> List<List<Int>> {
