@@ -36,6 +36,7 @@
 - A time has to be a whole number of microseconds. Digits past the nanosecond are ignored.
 - Lines end with LF or CR LF. Any other line break inside a line is refused, even in a comment.
 - Names have to differ by more than case, and `--favor` ignores case.
+- A name with a comma, a double quote, a `(` or two spaces in a row is printed in quotes, as in CSV.
 - An offline node still receives applications. Its messages, and those for it, wait for `--back-at`.
 - The printout is the account of the first node that's online and not biased, or else of the last.
 - The biased node stops tampering with proposals once its favorite is placed.

@@ -9,26 +9,36 @@ import ./standing { Place, Standing }
 pub fn render(names: [Text], histories: [History], witness: NodeId) -> Text {
   history = histories[witness]
   shown = Standing(names, history.ledger)
+  labels = names.map(name => label_for(name))
   holders = numbers_below(histories.size)
     .filter(node => histories[node].ledger.queue == history.ledger.queue)
 
   [
     section("Rounds, as node {witness + 1} saw them", rounds(history.events)),
-    section("Agreed reports", reports(names, history.ledger.reports)),
-    section("Queue, as published by {node_list(holders)}", batch_lines(names, shown.places)),
+    section("Agreed reports", reports(labels, history.ledger.reports)),
+    section("Queue, as published by {node_list(holders)}", batch_lines(labels, shown.places)),
     if shown.waiting.is_empty() {
       ""
     } else {
-      section("Waiting for missing reports", shown.waiting.map(application => names[application]))
+      section("Waiting for missing reports", shown.waiting.map(application => labels[application]))
     },
     section(
       "Pairwise counts: how many of the {histories.size} nodes reported the row before the column",
-      count_lines(names, shown),
+      count_lines(labels, shown),
     ),
   ]
     .filter(text => not text.is_empty())
     .join("\n")
 }
+
+// A name that could pass for two names, or for a mark such as "(tied)", is quoted as in CSV.
+fn label_for(name: Str) -> Text {
+  if not [",", "(", "\"", "  "].any(mark => name.contains(mark)) { return name }
+  escaped = name.replace(`"`, `""`)
+  "\"{escaped}\""
+}
+
+expect label_for("Birch & Co") == "Birch & Co" and label_for("Elm (tied)") == `"Elm (tied)"`
 
 fn section(title: Str, lines: [Text]) -> Text {
   var text = "{title}\n"
@@ -64,23 +74,23 @@ fn summary(addition: Addition, published: Int) -> Text {
   "{added}, with reports from {node_list(addition.reporters)}"
 }
 
-fn reports(names: [Text], agreed: [Report]) -> List<Text> {
+fn reports(labels: [Text], agreed: [Report]) -> List<Text> {
   aligned(
     List.filled_by(agreed.size, node => [
       "node {node + 1}",
       if agreed[node].is_empty() {
         "(missing)"
       } else {
-        agreed[node].map(application => names[application]).join(", ")
+        agreed[node].map(application => labels[application]).join(", ")
       },
     ]),
     [],
   )
 }
 
-fn batch_lines(names: [Text], places: [Place]) -> List<Text> {
+fn batch_lines(labels: [Text], places: [Place]) -> List<Text> {
   rows = places.map(place => {
-    var row: List<Text> = ["{place.number}", names[place.application]]
+    var row: List<Text> = ["{place.number}", labels[place.application]]
     if place.is_tied { row.push("(tied)") }
     row
   })
@@ -89,19 +99,19 @@ fn batch_lines(names: [Text], places: [Place]) -> List<Text> {
 }
 
 // The columns have letters, since names are too wide and numbers would look like batches.
-fn count_lines(names: [Text], shown: Standing) -> List<Text> {
+fn count_lines(labels: [Text], shown: Standing) -> List<Text> {
   order = shown.order()
   if order.is_empty() { return [] }
   width = 2 + max(letters(order.size - 1).size, "{shown.tally.reports.size}".size)
-  name_width = order.map(application => unicode.display_width(names[application])).max() else 0
+  name_width = order.map(application => unicode.display_width(labels[application])).max() else 0
 
   var heading = " ".repeat(width + name_width)
   for at in 0..order.size { heading.add(letters(at).pad_start(width)) }
 
   var lines: List<Text> = [heading]
   for at, row in order {
-    label = letters(at).pad_end(width) + unicode.pad_end(names[row], name_width)
-    lines.push(label + shown.counts(row, order, width))
+    start = letters(at).pad_end(width) + unicode.pad_end(labels[row], name_width)
+    lines.push(start + shown.counts(row, order, width))
   }
 
   lines
