@@ -119,6 +119,8 @@ pub fn extended(tally: Tally, take queue: List<Batch>) -> List<Batch> {
 
   var waiting = waiting_list(tally, queue)
   loop {
+    decreases waiting.size
+
     proof ready_comes_next(tally.reports, queue, waiting)
     batch = next_batch(tally, waiting) else return queue
     waiting = without(waiting, batch)
@@ -262,10 +264,16 @@ fn reach(
     invariant done <= found.size
       and is_explored(tally.reports, direction, among, found[..done], found)
 
+    decreases (rest.size, found.size - done)
+
     next = one_step(tally, direction, found[done..], rest)
     done = found.size
     found.append(next.keys())
+    spec unfound = rest
     rest.retain(application => not next.has(application))
+    prove if done < found.size { rest.size < unfound.size } by {
+      prove next.has(found[done]) and unfound.has(found[done])
+    }
   }
 
   found

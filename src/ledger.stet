@@ -72,6 +72,7 @@ pub fn Ledger.propose(self, take updates: Updates) -> Proposal {
 // Works out the batches again, so the leader is trusted with nothing.
 pub fn Ledger.objection(self, proposal: Proposal) -> Objection? {
   claim if result is none { @is_fair(proposal) }
+  claim terminates
 
   _ = @checked(proposal) catch objection { return objection }
   none
