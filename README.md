@@ -69,6 +69,7 @@ All of this holds for any number of nodes and applications.
 - The agreed reports come from more than two thirds of the nodes. Until then, nothing is published.
 - An honest leader's proposal passes at any node that has the same ledger.
 - The check before a vote and the check at publication always give the same answer.
+- It always ends, and no proposal can crash it, short of using up the memory or the stack.
 
 **An honest node,** whatever it's sent and when (src/node.stet, src/replica.stet, src/voting.stet):
 - Each report that it sends is all of its arrivals so far, in order, once each. An arrival makes a
@@ -100,8 +101,9 @@ repeated, delayed or made up (src/any_run.stet, src/one_queue.stet, src/agreemen
   proved that the simulator gives each key to just its own node.
 - They say that nothing wrong is published, and not that anything is. It isn't proved that a node
   sends each vote that it casts, or that it takes in each report, proposal and vote that comes.
-- They're about calls that return. It isn't proved that the check of a proposal always ends, which
-  is the assumption that `stet prove` prints.
+- They're about calls that return. Apart from the check of a proposal, it isn't proved that a node
+  never hangs or crashes. `stet prove` prints an assumption for that check too, since it can't rule
+  out a full stack, but its one recursion is only 21 calls deep for a million applications.
 - They end at the places, the waiting list and the rows of counts, before those are laid out.
 - No node saves anything or restarts.
 

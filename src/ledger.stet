@@ -72,7 +72,10 @@ pub fn Ledger.propose(self, take updates: Updates) -> Proposal {
 // Works out the batches again, so the leader is trusted with nothing.
 pub fn Ledger.objection(self, proposal: Proposal) -> Objection? {
   claim if result is none { @is_fair(proposal) }
+
+  // No proposal can hang a node or crash it. The only recursion halves a list at each level.
   claim terminates
+  claim never panics except ["deep recursion"]
 
   _ = @checked(proposal) catch objection { return objection }
   none
