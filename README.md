@@ -48,9 +48,13 @@ time at each node. A line that begins with `# ` is a comment.
 | `stall` | proposes nothing | it's replaced after a timeout |
 | `lie` | reports that its favorite came first | it counts as one report, which can swing a close pair, or make or break a tie |
 
-The exit code is 0 even if some applications are left waiting, 2 for bad options or input, and 3 if
-the output couldn't be written. Time and output grow with the square of the applications or faster:
-2,000 usually take a second or two, and 10,000 about half a minute.
+The exit code is 0 even if some applications are left waiting, 2 for bad options or input, 3 if the
+output couldn't be written, 102 if memory ran out, and 141 if the output's pipe was closed.
+
+Time and output grow with the square of the applications or faster. With five nodes, 2,000 usually
+take a second or two, and 10,000 up to a minute. A large tie that waits through many rounds makes
+that five to ten times as long. Nodes cost more: ten applications take under a second with 200, and
+about 40 s with 1,000.
 
 ## What's proved
 All of this holds for any number of nodes and applications.
@@ -114,7 +118,9 @@ repeated, delayed or made up (src/any_run.stet, src/one_queue.stet, src/agreemen
 
 ## What's only tested
 - That the nodes get anywhere: votes are sent, bad leaders are replaced, and every honest node's
-  report is agreed in the end. This is tried against cheats and a hostile schedule.
+  report is agreed in the end. This is tried against cheats and a hostile schedule. It needs each
+  message between honest nodes to arrive in the end, since a lost one isn't sent again.
+- That a node takes a proposal only from the leader whose turn it is.
 - Reading the input and the options, the simulated network and the tricks. Simulated runs are
   compared with a plain model of the ordering.
 - The rest of the printout: the rounds, the agreed reports, which nodes hold the queue, and that
