@@ -23,6 +23,7 @@ data Options {
   trick: Trick?,            // what the biased node does (reorder by default)
   offline: List<Int>,       // cut this node off from the others
   back_at: Duration?,       // reconnect the offline nodes at this time
+  no_rounds: Bool,          // leave out the rounds, and so all timings
 }
   where Size.of(nodes) is not none, "--nodes is too large",
     offline.all(node => 1 <= node <= nodes), "--offline needs a node from 1 to --nodes",
@@ -69,7 +70,7 @@ fn run(options: Options) {
     fail Failure.bad_input("the run would outlast the simulated clock's 36,000 years")
   }
 
-  output = printout.render(listed.names, histories, settings.witness())
+  output = printout.render(listed.names, histories, settings.witness(), not options.no_rounds)
   io.with_stdout(add => add(output)) catch e {
     fail Failure.write_failed("the output is incomplete: {e.text()}")
   }

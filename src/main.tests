@@ -100,6 +100,14 @@ test "a seed repeats its run, and another seed doesn't" with scenarios {
   })
 }
 
+test "--no-rounds begins the printout at the agreed reports" with scenarios {
+  with_tool(() => {
+    short = run_command("cycle --no-rounds").stdout
+    expect short.starts_with("Agreed reports\n")
+    expect run_command("cycle").stdout.cut_text("\n\n").1 == short
+  })
+}
+
 test "no applications give an empty queue" with scenarios {
   with_tool(() => {
     expect run_command("", input: "").stdout.contains("1, 2, 3, 4, 5\n  (none)\n")

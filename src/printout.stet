@@ -6,7 +6,7 @@ import ./signing { NodeId }
 import ./simulation { History, TimedEvent }
 import ./standing { Place, Standing }
 
-pub fn render(names: [Text], histories: [History], witness: NodeId) -> Text {
+pub fn render(names: [Text], histories: [History], witness: NodeId, with_rounds: Bool) -> Text {
   history = histories[witness]
   shown = Standing(names, history.ledger)
   labels = names.map(name => label_for(name))
@@ -14,7 +14,11 @@ pub fn render(names: [Text], histories: [History], witness: NodeId) -> Text {
     .filter(node => histories[node].ledger.queue == history.ledger.queue)
 
   [
-    section("Rounds, as node {witness + 1} saw them", rounds(history.events)),
+    if with_rounds {
+      section("Rounds, as node {witness + 1} saw them", rounds(history.events))
+    } else {
+      ""
+    },
     section("Agreed reports", reports(labels, history.ledger.reports)),
     section("Queue, as published by {node_list(holders)}", batch_lines(labels, shown.places)),
     if shown.waiting.is_empty() {
