@@ -127,7 +127,7 @@ pub proof fn agreed_reports_are_true(run: Run, holder: NodeId, reporter: NodeId)
   require is_honest(holder, run.nodes.size, run.cheats),
     is_honest(reporter, run.nodes.size, run.cheats)
   claim run.nodes[holder].replica.ledger.reports.get(reporter) is some(report)
-    and report.is_prefix_of(run.nodes[reporter].arrivals)
+    and report.listed.is_prefix_of(run.nodes[reporter].arrivals)
 
   reports_stay_true(run, holder, reporter, run.nodes[holder].replica.voter.round)
 }
@@ -137,7 +137,7 @@ proof fn reports_stay_true(run: Run, holder: NodeId, reporter: NodeId, round: Si
     is_honest(reporter, run.nodes.size, run.cheats)
   require round <= run.nodes[holder].replica.voter.round
   claim run.nodes[holder].replica.ledger_in(round).reports.get(reporter) is some(report)
-    and report.is_prefix_of(run.nodes[reporter].arrivals)
+    and report.listed.is_prefix_of(run.nodes[reporter].arrivals)
   decreases round
 
   held = run.nodes[holder].replica

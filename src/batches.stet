@@ -1,13 +1,15 @@
 // Turns reports into a queue of batches.
 //
-// The graph has an edge from one application to another if at least half of all the nodes saw it
-// first. Its strongly connected components are the batches, so a cycle becomes a tie. Counts are
-// compared with the number of nodes, and not with the number that have reported. They only grow as
-// reports come in, so nothing that's concluded here is ever taken back.
+// The graph has an edge from one application to another if at least half of the nodes with a say
+// on that pair saw it first. Its strongly connected components are the batches, so a cycle becomes
+// a tie. A node whose report is open has a say, whether or not it has reported. Counts only grow as
+// reports come in, and the number with a say only falls as reports close, so nothing that's
+// concluded here is ever taken back.
 part proofs/batches
 
 import ./counts {
-  Application, Report, Tally, count_before, count_listing, counts_share_the_reports, puts_before,
+  AgreedReport, Application, Tally, count_before, count_listing, count_with_say,
+  counts_share_the_reports, puts_before,
 }
 import ./spans { Span }
 
@@ -15,17 +17,17 @@ import ./spans { Span }
 pub type Batch = List<Application>
 
 // `first` wins, whatever the missing reports say.
-pub spec fn beats(reports: [Report], first: Application, second: Application) -> Bool {
-  2 * count_before(reports, first, second) > reports.size
+pub spec fn beats(reports: [AgreedReport], first: Application, second: Application) -> Bool {
+  2 * count_before(reports, first, second) > count_with_say(reports, first, second)
 }
 
 // `first` wins or draws, whatever the missing reports say.
-pub spec fn has_edge(reports: [Report], first: Application, second: Application) -> Bool {
-  2 * count_before(reports, first, second) >= reports.size
+pub spec fn has_edge(reports: [AgreedReport], first: Application, second: Application) -> Bool {
+  2 * count_before(reports, first, second) >= count_with_say(reports, first, second)
 }
 
-pub spec fn is_known_to_most(reports: [Report], application: Application) -> Bool {
-  2 * count_listing(reports, application) > reports.size
+pub spec fn is_known_to_most(reports: [AgreedReport], application: Application) -> Bool {
+  2 * count_listing(reports, application) > count_with_say(reports, application, application)
 }
 
 pub spec fn is_placed(queue: [Batch], application: Application) -> Bool {
@@ -33,7 +35,11 @@ pub spec fn is_placed(queue: [Batch], application: Application) -> Bool {
 }
 
 // The batch beats all that isn't placed yet, even applications that nobody has reported.
-pub spec fn beats_the_rest(reports: [Report], earlier: [Batch], batch: [Application]) -> Bool {
+pub spec fn beats_the_rest(
+  reports: [AgreedReport],
+  earlier: [Batch],
+  batch: [Application],
+) -> Bool {
   every member in batch {
     every other: Application {
       is_placed(earlier, other) or batch.has(other) or beats(reports, member, other)
@@ -41,8 +47,8 @@ pub spec fn beats_the_rest(reports: [Report], earlier: [Batch], batch: [Applicat
   }
 }
 
-// Putting `front` ahead of the rest of the batch would overrule at least half of the nodes.
-pub spec fn overrules(reports: [Report], batch: [Application], front: [Application]) -> Bool {
+// Putting `front` ahead of the rest of the batch would overrule at least half of those with a say.
+pub spec fn overrules(reports: [AgreedReport], batch: [Application], front: [Application]) -> Bool {
   any behind in batch {
     any ahead in batch {
       front.has(ahead) and not front.has(behind) and has_edge(reports, behind, ahead)
@@ -55,7 +61,7 @@ pub spec fn splits(batch: [Application], front: [Application]) -> Bool {
 }
 
 // There's no fair way to split the batch in two.
-pub spec fn is_honest_tie(reports: [Report], batch: [Application]) -> Bool {
+pub spec fn is_honest_tie(reports: [AgreedReport], batch: [Application]) -> Bool {
   every front: List<Application> {
     if splits(batch, front) { overrules(reports, batch, front) }
   }
@@ -67,7 +73,7 @@ pub spec fn has_no_repeats(applications: [Application]) -> Bool {
   }
 }
 
-pub spec fn comes_next(reports: [Report], earlier: [Batch], batch: [Application]) -> Bool {
+pub spec fn comes_next(reports: [AgreedReport], earlier: [Batch], batch: [Application]) -> Bool {
   batch.size > 0
     and (every member in batch {
       is_known_to_most(reports, member) and not is_placed(earlier, member)
@@ -76,22 +82,27 @@ pub spec fn comes_next(reports: [Report], earlier: [Batch], batch: [Application]
     and is_honest_tie(reports, batch)
 }
 
-pub spec fn is_settled(reports: [Report], queue: [Batch]) -> Bool {
+pub spec fn is_settled(reports: [AgreedReport], queue: [Batch]) -> Bool {
   every at in 0..queue.size {
     comes_next(reports, queue[..at], queue[at]) and has_no_repeats(queue[at])
   }
 }
 
 // No batch is being held back.
-pub spec fn is_up_to_date(reports: [Report], queue: [Batch]) -> Bool {
+pub spec fn is_up_to_date(reports: [AgreedReport], queue: [Batch]) -> Bool {
   every batch: List<Application> { not comes_next(reports, queue, batch) }
 }
 
 // `waiting` is all that's been reported and isn't in the queue.
-pub spec fn is_waiting_list(reports: [Report], queue: [Batch], waiting: [Application]) -> Bool {
+pub spec fn is_waiting_list(
+  reports: [AgreedReport],
+  queue: [Batch],
+  waiting: [Application],
+) -> Bool {
   every application: Application {
     waiting.has(application)
-      == (reports.any(report => report.has(application)) and not is_placed(queue, application))
+      == (reports.any(report => report.listed.has(application))
+        and not is_placed(queue, application))
   }
 }
 
@@ -129,14 +140,14 @@ pub fn extended(tally: Tally, take queue: List<Batch>) -> List<Batch> {
 }
 
 // This is `beats_the_rest`, in a form that code can test.
-spec fn leads(reports: [Report], waiting: [Application], batch: [Application]) -> Bool {
+spec fn leads(reports: [AgreedReport], waiting: [Application], batch: [Application]) -> Bool {
   every member in batch {
     is_known_to_most(reports, member)
       and every other in waiting { batch.has(other) or beats(reports, member, other) }
   }
 }
 
-spec fn is_ready(reports: [Report], waiting: [Application], batch: [Application]) -> Bool {
+spec fn is_ready(reports: [AgreedReport], waiting: [Application], batch: [Application]) -> Bool {
   batch.size > 0
     and (every member in batch { waiting.has(member) })
     and leads(reports, waiting, batch)
@@ -187,7 +198,7 @@ fn front_runner(tally: Tally, waiting: [Application]) -> Application? {
       }
     }
 
-    if 2 * tally.before(other, best) > tally.reports.size { best = other }
+    if tally.margin(other, best) > 0 { best = other }
   }
 
   best
@@ -196,19 +207,18 @@ fn front_runner(tally: Tally, waiting: [Application]) -> Application? {
 fn is_leading(tally: Tally, waiting: [Application], batch: [Application]) -> Bool {
   claim result == leads(tally.reports, waiting, batch)
 
-  nodes = tally.reports.size
   span = Span(tally, batch)
-  batch.all(member => 2 * tally.listing(member) > nodes)
+  batch.all(member => tally.margin_over_unreported(member) > 0)
     and without(waiting, batch).all(
-      other => 2 * span.fewest_against(tally, other) > nodes
-        or batch.all(member => 2 * tally.before(member, other) > nodes)
+      other => span.least_against(tally, other) > 0
+        or batch.all(member => tally.margin(member, other) > 0)
     )
 }
 
 type Direction = forward | backward
 
 spec fn is_step(
-  reports: [Report],
+  reports: [AgreedReport],
   direction: Direction,
   from: Application,
   to: Application,
@@ -220,7 +230,11 @@ spec fn is_step(
 }
 
 // Each application but the first is one step from an earlier one.
-spec fn is_search_order(reports: [Report], direction: Direction, found: [Application]) -> Bool {
+spec fn is_search_order(
+  reports: [AgreedReport],
+  direction: Direction,
+  found: [Application],
+) -> Bool {
   every i in 1..found.size {
     any j in 0..i { is_step(reports, direction, found[j], found[i]) }
   }
@@ -228,7 +242,7 @@ spec fn is_search_order(reports: [Report], direction: Direction, found: [Applica
 
 // No step leads from one of `done` to a part of `among` that hasn't been found.
 spec fn is_explored(
-  reports: [Report],
+  reports: [AgreedReport],
   direction: Direction,
   among: [Application],
   done: [Application],
@@ -313,18 +327,18 @@ fn might_step(tally: Tally, direction: Direction, from: Span, to: Application) -
     :backward => from.most_for(tally, to)
   }
 
-  2 * most >= tally.reports.size
+  most >= 0
 }
 
 fn can_step(tally: Tally, direction: Direction, from: Application, to: Application) -> Bool {
   claim result == is_step(tally.reports, direction, from, to)
 
-  count = match direction {
-    :forward => tally.before(from, to)
-    :backward => tally.before(to, from)
+  margin = match direction {
+    :forward => tally.margin(from, to)
+    :backward => tally.margin(to, from)
   }
 
-  2 * count >= tally.reports.size
+  margin >= 0
 }
 
 fn without(applications: [Application], removed: [Application]) -> List<Application> {

@@ -1,8 +1,9 @@
 import random
+import ./counts { Report, tally_of }
 import ./model
 
-fn queue_of(take reports: List<Report>) -> List<Batch> {
-  model.sorted_batches(extended(Tally(reports), []))
+fn queue_of(reports: [Report], closed: [Int] = []) -> List<Batch> {
+  model.sorted_batches(extended(tally_of(reports, closed), []))
 }
 
 test "the majority's order is the queue" {
@@ -37,6 +38,21 @@ test "an application that one node made up holds up nobody" {
 
 test "no reports give no queue" { expect queue_of([]) == [] and queue_of([[], []]) == [] }
 
+test "with one of five closed and empty, 3 to 1 wins and 2 to 2 ties" {
+  expect queue_of([[1, 2], [1, 2], [1, 2], [2, 1], []], closed: [4]) == [[1], [2]]
+  expect queue_of([[1, 2], [1, 2], [2, 1], [2, 1], []], closed: [4]) == [[1, 2]]
+}
+
+test "with two of seven closed, 3 to 2 wins, but not while one of them is open" {
+  reports: List<Report> = [[1, 2], [1, 2], [1, 2], [2, 1], [2, 1], [], []]
+  expect queue_of(reports, closed: [5, 6]) == [[1], [2]]
+  expect queue_of(reports, closed: [6]) == []
+}
+
+test "a closed report still decides the pairs of which it lists one" {
+  expect queue_of([[1, 2], [1, 2], [2, 1], [2, 1], [2]], closed: [4]) == [[2], [1]]
+}
+
 type Few = Int where 1 <= it <= 8
 
 test "as reports come in, the queue only grows, into the model's" (
@@ -53,9 +69,37 @@ test "as reports come in, the queue only grows, into the model's" (
     node = rng.below(nodes)
     next = complete[node].get(reports[node].size) else continue
     reports[node].push(next)
-    queue = extended(Tally(reports), queue)
+    queue = extended(tally_of(reports), queue)
     expect expected.starts_with(model.sorted_batches(queue))
     expect model.sorted_batches(queue) == model.settled_queue(reports, size)
+  }
+
+  expect model.sorted_batches(queue) == expected
+}
+
+test "whenever reports are closed, the queue only grows, and ends with everyone placed" (
+  nodes: Few,
+  size: Few,
+  seed: u32,
+) {
+  var rng = random.new(seed)
+  var complete = List.filled_by(nodes, _ => rng.sample(List.filled_by(size, a => a), size))
+  to_close = rng.sample(List.filled_by(nodes, node => node), rng.below(nodes))
+  for node in to_close { complete[node].truncate(rng.below(size + 1)) }
+  expected = model.final_queue(complete, size)
+
+  var reports = List.filled(nodes, Report()), closed = List<Int>(), queue = List<Batch>()
+  while reports != complete or closed.size < to_close.size {
+    node = rng.below(nodes)
+    if complete[node].get(reports[node].size) is some(next) {
+      reports[node].push(next)
+    } else if to_close.has(node) {
+      closed.push_unique(node)
+    }
+
+    queue = extended(tally_of(reports, closed), queue)
+    expect expected.starts_with(model.sorted_batches(queue))
+    expect model.sorted_batches(queue) == model.settled_queue(reports, size, closed)
   }
 
   expect model.sorted_batches(queue) == expected

@@ -6,23 +6,51 @@ pub type Application = Int
 // its report, and a report that's missing is empty.
 pub type Report = List<Application>
 
+// What's agreed of one node's report. An open one may still grow, and a closed one is final.
+pub data AgreedReport { listed: Report = [], is_closed: Bool = false }
+
 // A report that lists only `first` also counts, since `second` can only be added after it.
 pub spec fn puts_before(report: [Application], first: Application, second: Application) -> Bool {
   report.find(first) is some(at) and not report[..=at].has(second)
 }
 
-pub spec fn count_before(reports: [Report], first: Application, second: Application) -> Int {
-  reports.count(report => puts_before(report, first, second))
+pub spec fn count_before(reports: [AgreedReport], first: Application, second: Application) -> Int {
+  reports.count(report => puts_before(report.listed, first, second))
 }
 
-pub spec fn count_listing(reports: [Report], application: Application) -> Int {
-  reports.count(report => report.has(application))
+pub spec fn count_listing(reports: [AgreedReport], application: Application) -> Int {
+  reports.count(report => report.listed.has(application))
+}
+
+// An open report has a say on every pair, since it may yet list them.
+pub spec fn has_say(report: AgreedReport, first: Application, second: Application) -> Bool {
+  not report.is_closed or report.listed.has(first) or report.listed.has(second)
+}
+
+pub spec fn count_with_say(
+  reports: [AgreedReport],
+  first: Application,
+  second: Application,
+) -> Int {
+  reports.count(report => has_say(report, first, second))
+}
+
+// How far `first` is ahead, even if all who have a say and haven't used it go against it.
+pub spec fn margin(reports: [AgreedReport], first: Application, second: Application) -> Int {
+  2 * count_before(reports, first, second) - count_with_say(reports, first, second)
 }
 
 // No report counts for both sides of a pair, and a missing one counts for neither.
-pub proof fn counts_share_the_reports(reports: [Report], first: Application, second: Application) {
+pub proof fn counts_share_the_reports(
+  reports: [AgreedReport],
+  first: Application,
+  second: Application,
+) {
   claim count_before(reports, first, second) + count_before(reports, second, first)
-    <= reports.count(report => report.size > 0)
+    <= reports.count(report => report.listed.size > 0)
+  claim count_before(reports, first, second) + count_before(reports, second, first)
+    <= count_with_say(reports, first, second)
+  claim count_with_say(reports, first, second) == count_with_say(reports, second, first)
 }
 
 // An application that a report lacks comes after all that it has.
@@ -33,9 +61,9 @@ pub spec fn position_in(report: [Application], application: Application) -> Int 
   report.find(application) else unlisted
 }
 
-pub spec fn locates(positions: [Int], reports: [Report], application: Application) -> Bool {
+pub spec fn locates(positions: [Int], reports: [AgreedReport], application: Application) -> Bool {
   positions.size == reports.size
-    and every node, at in positions { at == position_in(reports[node], application) }
+    and every node, at in positions { at == position_in(reports[node].listed, application) }
 }
 
 // Each reported application's position in each node's report.
@@ -47,7 +75,7 @@ spec fn indexed_at(listed: Positions, application: Application, node: Int) -> In
 
 // One report from each node, indexed so that a count takes no search.
 pub type Tally {
-  pub readonly reports: List<Report>,
+  pub readonly reports: List<AgreedReport>,
   listed: Positions,
   // The positions of an application that no report has.
   nowhere: List<Int>,
@@ -56,11 +84,11 @@ pub type Tally {
   claim every _, positions in @listed { positions.size == @reports.size }
   claim every node, report in @reports {
     every application: Application {
-      indexed_at(@listed, application, node) == position_in(report, application)
+      indexed_at(@listed, application, node) == position_in(report.listed, application)
     }
   }
 
-pub fn Tally.new(take reports: List<Report>) -> Tally {
+pub fn Tally.new(take reports: List<AgreedReport>) -> Tally {
   claim result.reports == old reports
 
   var listed = Positions()
@@ -69,19 +97,19 @@ pub fn Tally.new(take reports: List<Report>) -> Tally {
     invariant every other in 0..reports.size {
       every application: Application {
         indexed_at(listed, application, other)
-          == if other < node { position_in(reports[other], application) } else { unlisted }
+          == if other < node { position_in(reports[other].listed, application) } else { unlisted }
       }
     }
 
-    for at, application in report {
+    for at, application in report.listed {
       invariant every _, positions in listed { positions.size == reports.size }
       invariant every other in 0..reports.size {
         every seen: Application {
           indexed_at(listed, seen, other)
             == if other < node {
-              position_in(reports[other], seen)
+              position_in(reports[other].listed, seen)
             } else if other == node {
-              position_in(report[..at], seen)
+              position_in(report.listed[..at], seen)
             } else {
               unlisted
             }
@@ -120,7 +148,7 @@ pub fn Tally.before(self, first: Application, second: Application) -> Size {
 }
 
 pub proof fn positions_give_the_count(
-  reports: [Report],
+  reports: [AgreedReport],
   first: Application,
   second: Application,
   positions: [Int],
@@ -135,7 +163,8 @@ pub proof fn positions_give_the_count(
 
   if end > 0 {
     positions_give_the_count(reports, first, second, positions, others, end - 1)
-    prove puts_before(reports[end - 1], first, second) == (positions[end - 1] < others[end - 1])
+    prove puts_before(reports[end - 1].listed, first, second)
+      == (positions[end - 1] < others[end - 1])
   }
 }
 
@@ -144,7 +173,7 @@ pub spec fn earlier_below(positions: [Int], others: [Int], end: Int) -> Int {
 }
 
 // The number of nodes for which `positions` has an earlier position than `others`.
-pub fn count_earlier(positions: [Int], others: [Int]) -> Size {
+fn count_earlier(positions: [Int], others: [Int]) -> Size {
   require positions.size == others.size
   claim result == earlier_below(positions, others, positions.size)
 
@@ -154,6 +183,61 @@ pub fn count_earlier(positions: [Int], others: [Int]) -> Size {
   }
 
   count
+}
+
+// It's above 0 if `first` is sure to win, and 0 if it's sure of a draw.
+pub fn Tally.margin(self, first: Application, second: Application) -> Int {
+  claim result == margin(@reports, first, second)
+
+  @margin_between(@positions(first), @positions(second))
+}
+
+// What one report adds to the margin of the application at `at` over the one at `other`.
+pub spec fn share_of_margin(report: AgreedReport, at: Int, other: Int) -> Int {
+  if at < other {
+    1
+  } else if at == unlisted and other == unlisted and report.is_closed {
+    0
+  } else {
+    -1
+  }
+}
+
+pub spec fn margin_below(
+  reports: [AgreedReport],
+  positions: [Int],
+  others: [Int],
+  end: Int,
+) -> Int {
+  range_list(0, end).sum(
+    node => share_of_margin(
+      reports.get(node) else AgreedReport {},
+      positions.get(node) else 0,
+      others.get(node) else 0,
+    )
+  )
+}
+
+// The margin that an application at `positions` would have over one at `others`.
+pub fn Tally.margin_between(self, positions: [Int], others: [Int]) -> Int {
+  require positions.size == @reports.size, others.size == @reports.size
+  claim result == margin_below(@reports, positions, others, @reports.size)
+
+  var ahead = 0, without_say = 0
+  for node, at in positions {
+    if at < others[node] { ahead += 1 }
+    if at == unlisted and others[node] == unlisted and @reports[node].is_closed { without_say += 1 }
+  }
+
+  2 * ahead - (positions.size - without_say)
+}
+
+// The application's margin over one that nobody has reported.
+pub fn Tally.margin_over_unreported(self, application: Application) -> Int {
+  claim result
+    == 2 * count_listing(@reports, application) - count_with_say(@reports, application, application)
+
+  @margin_between(@positions(application), @nowhere)
 }
 
 // The number of reports that have the application.
@@ -166,10 +250,10 @@ pub fn Tally.listing(self, application: Application) -> Size {
 // Every application that some report has, once each.
 pub fn Tally.applications(self) -> List<Application> {
   claim every application: Application {
-    result.has(application) == @reports.any(report => report.has(application))
+    result.has(application) == @reports.any(report => report.listed.has(application))
   }
 
   var listed = Set<Application>()
-  for report in @reports { listed.extend(report) }
+  for report in @reports { listed.extend(report.listed) }
   listed.keys()
 }

@@ -5,36 +5,43 @@ import ./batches {
   splits,
 }
 import ./counts {
-  Application, Report, count_before, count_listing, counts_share_the_reports, puts_before,
+  AgreedReport, Application, count_before, count_listing, count_with_say, counts_share_the_reports,
+  puts_before,
 }
 
-// `later` is what `reports` could become, as the nodes report more.
-pub spec fn can_become(reports: [Report], later: [Report]) -> Bool {
-  reports.size == later.size and every node, report in reports { report.is_prefix_of(later[node]) }
+// `later` is what `reports` could become, as the nodes report more and reports are closed.
+pub spec fn can_become(reports: [AgreedReport], later: [AgreedReport]) -> Bool {
+  reports.size == later.size and every node, report in reports {
+    if report.is_closed {
+      later[node] == report
+    } else {
+      report.listed.is_prefix_of(later[node].listed)
+    }
+  }
 }
 
 pub spec fn have_same_members(one: [Application], other: [Application]) -> Bool {
   every application: Application { one.has(application) == other.has(application) }
 }
 
-// If most of the reports that have come in put `first` before `second`, and `second` has a batch,
+// If more reports put `first` before `second` than after, and `second` has a batch,
 // then `first` is in that batch or an earlier one.
 pub proof fn majority_is_never_later(
-  reports: [Report],
+  reports: [AgreedReport],
   queue: [Batch],
   first: Application,
   second: Application,
   at: Int,
 ) {
   require is_settled(reports, queue), 0 <= at < queue.size, queue[at].has(second)
-  require 2 * count_before(reports, first, second) > reports.count(report => report.size > 0)
+  require count_before(reports, first, second) > count_before(reports, second, first)
   claim is_placed(queue[..at], first) or queue[at].has(first)
 
   counts_share_the_reports(reports, first, second)
 }
 
 pub proof fn placed_only_once(
-  reports: [Report],
+  reports: [AgreedReport],
   queue: [Batch],
   application: Application,
   at: Int,
@@ -44,8 +51,8 @@ pub proof fn placed_only_once(
   claim not queue[other].has(application)
 }
 
-// No later report takes away the grounds for a batch.
-pub proof fn stays_settled(reports: [Report], later: [Report], queue: [Batch]) {
+// No later report or closing takes away the grounds for a batch.
+pub proof fn stays_settled(reports: [AgreedReport], later: [AgreedReport], queue: [Batch]) {
   require is_settled(reports, queue), can_become(reports, later)
   claim is_settled(later, queue)
 
@@ -54,12 +61,12 @@ pub proof fn stays_settled(reports: [Report], later: [Report], queue: [Batch]) {
   }
 }
 
-// Whatever the missing reports say, a queue that's worked out from scratch once they're in has the
-// same batches in the same places.
+// Whatever the open reports go on to say, and whichever are closed, a queue that's then worked out
+// from scratch has the same batches in the same places.
 pub proof fn missing_reports_change_nothing(
-  reports: [Report],
+  reports: [AgreedReport],
   queue: [Batch],
-  later: [Report],
+  later: [AgreedReport],
   later_queue: [Batch],
 ) {
   require is_settled(reports, queue), can_become(reports, later), is_settled(later, later_queue)
@@ -79,18 +86,18 @@ pub proof fn missing_reports_change_nothing(
   }
 }
 
-// Every node has reported every application that any node has.
-pub spec fn is_complete(reports: [Report]) -> Bool {
+// Every open report has every application that any report has.
+pub spec fn is_complete(reports: [AgreedReport]) -> Bool {
   every report in reports {
-    every application in report {
-      every other in reports { other.has(application) }
+    every application in report.listed {
+      every other in reports { other.is_closed or other.listed.has(application) }
     }
   }
 }
 
 // When no report is missing anything, nobody is left waiting.
 pub proof fn complete_reports_place_everyone(
-  reports: [Report],
+  reports: [AgreedReport],
   queue: [Batch],
   waiting: [Application],
 ) {
@@ -112,23 +119,31 @@ pub proof fn complete_reports_place_everyone(
   }
 }
 
-proof fn listed_pairs_are_decided(reports: [Report], first: Application, second: Application) {
-  require every report in reports { report.has(first) }
-  claim count_listing(reports, first) == reports.size
+proof fn listed_pairs_are_decided(
+  reports: [AgreedReport],
+  first: Application,
+  second: Application,
+) {
+  require every report in reports { report.is_closed or report.listed.has(first) }
+  claim count_listing(reports, first) == count_with_say(reports, first, first)
   claim if first != second {
-    count_before(reports, first, second) + count_before(reports, second, first) == reports.size
+    count_before(reports, first, second) + count_before(reports, second, first)
+      == count_with_say(reports, first, second)
   }
 
-  claim if every report in reports { not report.has(second) } {
-    count_before(reports, first, second) == reports.size
+  claim if every report in reports { not report.listed.has(second) } {
+    count_before(reports, first, second) == count_listing(reports, first)
+      and count_with_say(reports, first, second) == count_listing(reports, first)
   }
 }
 
 // A group that beats the rest is the next batch, or else it has a smaller part that beats the rest.
-proof fn some_batch_comes_next(reports: [Report], queue: [Batch], group: [Application]) {
-  require reports.size > 0, group.size > 0, batches.beats_the_rest(reports, queue, group)
+proof fn some_batch_comes_next(reports: [AgreedReport], queue: [Batch], group: [Application]) {
+  require group.size > 0, batches.beats_the_rest(reports, queue, group)
   require every member in group {
-    not is_placed(queue, member) and every report in reports { report.has(member) }
+    not is_placed(queue, member)
+      and count_listing(reports, member) > 0
+      and every report in reports { report.is_closed or report.listed.has(member) }
   }
 
   claim not is_up_to_date(reports, queue)
@@ -150,22 +165,30 @@ proof fn some_batch_comes_next(reports: [Report], queue: [Batch], group: [Applic
   }
 }
 
-proof fn counts_grow(reports: [Report], later: [Report], first: Application, second: Application) {
+proof fn counts_grow(
+  reports: [AgreedReport],
+  later: [AgreedReport],
+  first: Application,
+  second: Application,
+) {
   require can_become(reports, later)
   claim count_before(reports, first, second) <= count_before(later, first, second)
   claim count_listing(reports, first) <= count_listing(later, first)
+  claim count_with_say(reports, first, second) >= count_with_say(later, first, second)
   decreases reports.size
 
   if reports.size > 0 {
     last = reports.size - 1
     counts_grow(reports[..last], later[..last], first, second)
-    prove if puts_before(reports[last], first, second) { puts_before(later[last], first, second) }
+    prove if puts_before(reports[last].listed, first, second) {
+      puts_before(later[last].listed, first, second)
+    }
   }
 }
 
 proof fn still_comes_next(
-  reports: [Report],
-  later: [Report],
+  reports: [AgreedReport],
+  later: [AgreedReport],
   earlier: [Batch],
   batch: [Application],
 ) {
@@ -178,12 +201,15 @@ proof fn still_comes_next(
 
   prove every first: Application, second: Application {
     count_before(reports, first, second) <= count_before(later, first, second)
+      and count_with_say(reports, first, second) >= count_with_say(later, first, second)
+  } by {
+    counts_grow(reports, later, first, second)
   }
 }
 
 // If two batches could both come next, neither has a member that the other lacks.
 proof fn next_is_unique(
-  reports: [Report],
+  reports: [AgreedReport],
   earlier: [Batch],
   batch: [Application],
   other_earlier: [Batch],
@@ -205,7 +231,7 @@ proof fn next_is_unique(
   prove batch.has(other[0]) or beats(reports, batch[0], other[0])
 }
 
-proof fn queues_match(reports: [Report], queue: [Batch], other: [Batch], size: Int) {
+proof fn queues_match(reports: [AgreedReport], queue: [Batch], other: [Batch], size: Int) {
   require is_settled(reports, queue),
     is_settled(reports, other),
     0 <= size <= min(queue.size, other.size)

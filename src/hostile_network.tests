@@ -2,7 +2,7 @@
 // for a while, and clocks jump. Each cheat is two nodes with one key, so it signs conflicting
 // reports and offers, and it votes for every offer that's made.
 import random
-import ./ledger { SignedReport, adds_to }
+import ./ledger { SignedReport, adds_to, listed }
 import ./model
 import ./node { Input, Message, Node, Offer }
 import ./signing
@@ -71,7 +71,7 @@ fn World.offer_afresh(edit self, at: Int, first: signing.Signed<Offer>) {
   updates = List.filled_by(
     agreed.reports.size,
     node => if @last_reports.get(node) is some(report)
-        and adds_to(report.content.value, agreed.reports[node]) {
+        and adds_to(report.content.value, agreed.reports[node].listed) {
       some(report)
     } else {
       none
@@ -166,11 +166,13 @@ test "honest nodes publish one fair queue, whatever the network and the cheats d
       and other.replica.ledger.reports == agreed.reports
   )
   for at in 0..nodes {
-    if world.members[at].is_honest { expect agreed.reports[at] == world.members[at].node.arrivals }
+    if world.members[at].is_honest {
+      expect agreed.reports[at].listed == world.members[at].node.arrivals
+    }
   }
 
   // Whatever the cheats go on to report, the published batches stand.
-  completed = agreed.reports.map(
+  completed = listed(agreed).map(
     report => report + world.rng.sample(applications, applications.size)
       .filter(application => not report.has(application))
   )

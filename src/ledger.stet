@@ -2,7 +2,7 @@
 part proofs/ledger
 
 import ./batches { Batch, is_settled, is_up_to_date }
-import ./counts { Report, Tally }
+import ./counts { AgreedReport, Report, Tally }
 import ./fairness { can_become }
 import ./quorum { is_quorum }
 import ./signing { Signed }
@@ -25,24 +25,24 @@ pub table Objection | reason: Str {
   wrong_batches     | "its batches don't follow from its reports"
 }
 
-pub type Ledger { pub readonly reports: List<Report>, pub readonly queue: List<Batch> }
+pub type Ledger { pub readonly reports: List<AgreedReport>, pub readonly queue: List<Batch> }
   claim is_settled(@reports, @queue) and is_up_to_date(@reports, @queue)
   // Nothing is agreed, and so nothing is published, until more than two thirds have reported.
   claim are_from_enough(@reports) or (are_all_missing(@reports) and @queue.size == 0)
   claim every method { @continues(old self) }
 
-pub spec fn are_from_enough(reports: [Report]) -> Bool {
-  3 * reports.count(report => report.size > 0) > 2 * reports.size
+pub spec fn are_from_enough(reports: [AgreedReport]) -> Bool {
+  3 * reports.count(report => report.listed.size > 0) > 2 * reports.size
 }
 
-pub spec fn are_all_missing(reports: [Report]) -> Bool {
-  every report in reports { report.size == 0 }
+pub spec fn are_all_missing(reports: [AgreedReport]) -> Bool {
+  every report in reports { report == AgreedReport {} }
 }
 
 pub fn Ledger.new(nodes: Size) -> Ledger {
   claim result.reports.size == nodes and are_all_missing(result.reports) and result.queue.size == 0
 
-  Ledger { reports: List.filled(nodes, Report()), queue: [] }
+  Ledger { reports: List.filled(nodes, AgreedReport {}), queue: [] }
 }
 
 // Nothing that was agreed or published in `earlier` has changed.
@@ -93,11 +93,11 @@ pub spec fn Ledger.is_fair(self, proposal: Proposal) -> Bool {
     and is_up_to_date(reports, @queue + proposal.batches)
 }
 
-spec fn updated(agreed: [Report], updates: [SignedReport?]) -> [Report] {
+spec fn updated(agreed: [AgreedReport], updates: [SignedReport?]) -> [AgreedReport] {
   range_list(0, agreed.size).map(node => if updates.get(node) is some(some(signed)) {
-    signed.content.value
+    AgreedReport { listed: signed.content.value }
   } else {
-    agreed.get(node) else []
+    agreed.get(node) else AgreedReport {}
   })
 }
 
@@ -116,10 +116,14 @@ pub spec fn Ledger.is_after_publishing(self, earlier: Ledger, proposal: Proposal
 }
 
 // Each node's report is the agreed one, or else one that the node itself has signed.
-spec fn is_updated(agreed: [Report], updates: [SignedReport?], reports: [Report]) -> Bool {
+spec fn is_updated(
+  agreed: [AgreedReport],
+  updates: [SignedReport?],
+  reports: [AgreedReport],
+) -> Bool {
   updates.size == agreed.size and reports.size == agreed.size and every node, update in updates {
     match update {
-      some(signed) => signed.signer == node and reports[node] == signed.content.value
+      some(signed) => signed.signer == node and reports[node].listed == signed.content.value
       none => reports[node] == agreed[node]
     }
   }
@@ -145,7 +149,7 @@ fn Ledger.after(self, updates: Updates) -> Ledger {
 
   if @objection_to_reports(updates) is some(objection) { fail objection }
   reports = List.filled_by(@reports.size, node => if updates[node] is some(signed) {
-    signed.content.value
+    AgreedReport { listed: signed.content.value }
   } else {
     @reports[node]
   })
@@ -157,28 +161,28 @@ fn Ledger.after(self, updates: Updates) -> Ledger {
 }
 
 // Each update is signed by its own node, and is that node's agreed report with more at its end.
-pub spec fn are_newer(updates: [SignedReport?], agreed: [Report]) -> Bool {
+pub spec fn are_newer(updates: [SignedReport?], agreed: [AgreedReport]) -> Bool {
   updates.size == agreed.size and every node, update in updates {
     if update is some(signed) {
       signed.signer == node
-        and agreed[node].is_prefix_of(signed.content.value)
-        and agreed[node].size < signed.content.value.size
+        and agreed[node].listed.is_prefix_of(signed.content.value)
+        and agreed[node].listed.size < signed.content.value.size
     }
   }
 }
 
 // A leader may leave out a few reports, since nobody can tell that it has received them.
-pub spec fn are_acceptable(updates: [SignedReport?], agreed: [Report]) -> Bool {
+pub spec fn are_acceptable(updates: [SignedReport?], agreed: [AgreedReport]) -> Bool {
   are_newer(updates, agreed)
     and (any update in updates { update is not none })
     and 3 * count_reporting(updates, agreed, agreed.size) > 2 * agreed.size
 }
 
 // How many of the nodes below `end` have an agreed report or a new one.
-spec fn count_reporting(updates: [SignedReport?], agreed: [Report], end: Int) -> Int {
+spec fn count_reporting(updates: [SignedReport?], agreed: [AgreedReport], end: Int) -> Int {
   range_list(0, end).count(
     node => updates.get(node) is some(some(_))
-      or (agreed.get(node) is some(report) and report.size > 0)
+      or (agreed.get(node) is some(report) and report.listed.size > 0)
   )
 }
 
@@ -190,10 +194,10 @@ pub fn Ledger.objection_to_reports(self, updates: Updates) -> Objection? {
   for node, update in updates {
     if update is some(signed) {
       if signed.signer != node { return :forged_report }
-      if not adds_to(signed.content.value, @reports[node]) { return :changed_report }
+      if not adds_to(signed.content.value, @reports[node].listed) { return :changed_report }
     }
 
-    if update is not none or not @reports[node].is_empty() { reporting += 1 }
+    if update is not none or not @reports[node].listed.is_empty() { reporting += 1 }
   }
 
   if updates.all(update => update is none) { return :nothing_new }

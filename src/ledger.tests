@@ -1,5 +1,7 @@
 import ./model
 
+pub fn listed(agreed: Ledger) -> List<Report> { agreed.reports.map(report => report.listed) }
+
 // Each node signs its own report. An empty one is left out.
 fn signed(reports: [Report]) -> Updates {
   keys = signing.issue_keys(reports.size)
@@ -18,7 +20,7 @@ test "a pair that waits for a report is placed in a later round" {
   expect ledger.queue == [[0]]
   ledger.agree([[], [], [], [2, 1, 0]])
   expect model.sorted_batches(ledger.queue) == [[0], [1, 2]]
-  expect ledger.reports == [[0, 1, 2], [0, 1, 2], [0, 2, 1], [2, 1, 0]]
+  expect listed(ledger) == [[0, 1, 2], [0, 1, 2], [0, 2, 1], [2, 1, 0]]
 }
 
 test "a leader can't reorder, merge, hold back or add batches" {
@@ -59,5 +61,5 @@ test "exactly two thirds isn't enough, but the reports that are already agreed c
   expect ledger.agree([[1], [1], [1], [1], [], []]) fails :too_few_reports
   ledger.agree([[1], [1], [1], [1], [1], []])
   ledger.agree([[], [], [], [], [], [1]])
-  expect ledger.reports == List.filled(6, [1])
+  expect listed(ledger) == List.filled(6, [1])
 }

@@ -14,6 +14,13 @@ pub fn votes(reports: [List<Int>], first: Int, second: Int) -> Int {
   reports.count(report => saw_first(report, first, second))
 }
 
+// A closed report has no say on a pair of which it lists neither.
+fn with_say(reports: [List<Int>], closed: [Int], first: Int, second: Int) -> Int {
+  List
+    .filled_by(reports.size, node => node)
+    .count(node => not closed.has(node) or reports[node].has(first) or reports[node].has(second))
+}
+
 // One application can't come later than another that it doesn't lose to, directly or by a chain.
 fn chains(size: Size, does_not_lose: fn(Int, Int) -> Bool) -> List<List<Bool>> {
   var not_later =
@@ -42,17 +49,20 @@ pub fn final_queue(reports: [List<Int>], size: Size) -> List<List<Int>> {
   queue
 }
 
-// The queue for reports that may be missing or cut short. A tie is placed once most of all the
-// nodes put it before everything that's left, including an application that nobody has reported.
-pub fn settled_queue(reports: [List<Int>], size: Size) -> List<List<Int>> {
-  not_later = chains(size, (a, b) => 2 * votes(reports, a, b) >= reports.size)
+// The queue for reports that may be missing or cut short. A tie is placed once most of the
+// nodes with a say put it before everything that's left, including an application that nobody has
+// reported. `closed` has the nodes whose reports are closed.
+pub fn settled_queue(reports: [List<Int>], size: Size, closed: [Int] = []) -> List<List<Int>> {
+  not_later = chains(size, (a, b) => 2 * votes(reports, a, b) >= with_say(reports, closed, a, b))
   unreported = size
   var queue = List<List<Int>>(), left = List.filled_by(size, a => a)
   loop {
     ties = left.map(a => left.filter(b => not_later[a][b] and not_later[b][a]))
     batch = ties.first_where(
       tie => tie.all(
-        a => (left + [unreported]).all(b => tie.has(b) or 2 * votes(reports, a, b) > reports.size)
+        a => (left + [unreported]).all(
+          b => tie.has(b) or 2 * votes(reports, a, b) > with_say(reports, closed, a, b)
+        )
       )
     ) else return queue
     left.retain(a => not batch.has(a))

@@ -4,7 +4,7 @@
 // A node uses no ports. It's given each input with the time on its own clock, which only decides
 // when it speaks and how long it waits, and never the order of applications.
 import ./batches { Batch, has_no_repeats }
-import ./counts { Application, Report }
+import ./counts { AgreedReport, Application, Report }
 import ./ledger { Objection, Proposal, SignedReport, Updates, adds_to, are_newer }
 import ./replica { Replica }
 import ./signing { Key, NodeId, Signed }
@@ -216,7 +216,7 @@ fn Node.note_report(edit self, report: SignedReport) {
   known = if @updates[report.signer] is some(update) {
     update.content.value
   } else {
-    @replica.ledger.reports[report.signer]
+    @replica.ledger.reports[report.signer].listed
   }
 
   if adds_to(report.content.value, known) { @updates[report.signer] = report }
@@ -257,9 +257,11 @@ fn Node.publish(edit self, edit output: Output) -> Bool {
   true
 }
 
-fn drop_stale(edit updates: Updates, agreed: [Report]) {
+fn drop_stale(edit updates: Updates, agreed: [AgreedReport]) {
   for node, edit update in updates {
-    if update is some(report) and not adds_to(report.content.value, agreed[node]) { update = none }
+    if update is some(report) and not adds_to(report.content.value, agreed[node].listed) {
+      update = none
+    }
   }
 }
 

@@ -1,6 +1,6 @@
 // Describes a finished run, as one of its nodes saw it.
 import unicode
-import ./counts { Report }
+import ./counts { AgreedReport }
 import ./node { Addition }
 import ./signing { NodeId }
 import ./simulation { History, TimedEvent }
@@ -78,14 +78,14 @@ fn summary(addition: Addition, published: Int) -> Text {
   "{added}, with reports from {node_list(addition.reporters)}"
 }
 
-fn reports(labels: [Text], agreed: [Report]) -> List<Text> {
+fn reports(labels: [Text], agreed: [AgreedReport]) -> List<Text> {
   aligned(
     List.filled_by(agreed.size, node => [
       "node {node + 1}",
-      if agreed[node].is_empty() {
+      if agreed[node].listed.is_empty() {
         "(missing)"
       } else {
-        agreed[node].map(application => labels[application]).join(", ")
+        agreed[node].listed.map(application => labels[application]).join(", ")
       },
     ]),
     [],

@@ -1,4 +1,5 @@
 import ./bias { Trick }
+import ./ledger { listed }
 import ./model
 import ./node { Outcome }
 
@@ -67,7 +68,7 @@ test "any delays end in the model's queue" (
 
   orders = List.filled_by(nodes, _ => rng.sample(List.filled_by(size, a => a), size))
   histories = run(settings, arriving_in(orders))
-  expect histories.all(history => history.ledger.reports == orders)
+  expect histories.all(history => listed(history.ledger) == orders)
   expect queues(histories).all(queue => queue == model.final_queue(orders, size))
 }
 
@@ -155,7 +156,7 @@ test "applications that come together, or within the delay, reach a node in eith
   first: Timing = if second is :arrives(_) { second } else { :sent(0s) }
   reports = List.filled_by(
     40,
-    seed => run(Settings { nodes: 1, seed }, [first, second])[0].ledger.reports[0],
+    seed => run(Settings { nodes: 1, seed }, [first, second])[0].ledger.reports[0].listed,
   )
   expect reports.has([0, 1]) and reports.has([1, 0])
 }

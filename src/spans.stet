@@ -1,14 +1,14 @@
 // The stretch of each report that a group of applications covers. It puts limits on another
-// application's counts against all of the group at once, with no need to compare each pair.
-import ./counts { Application, Report, Tally, count_before, count_earlier, position_in }
+// application's margins against all of the group at once, with no need to compare each pair.
+import ./counts { AgreedReport, Application, Tally, margin, position_in }
 
 // The group's first and last position in each node's report.
 pub type Span { first: List<Int>, last: List<Int> }
 
-pub spec fn Span.covers(self, reports: [Report], member: Application) -> Bool {
-  @first.size == reports.size
-    and @last.size == reports.size
-    and every node, report in reports { @first[node] <= position_in(report, member) <= @last[node] }
+pub spec fn Span.covers(self, reports: [AgreedReport], member: Application) -> Bool {
+  @first.size == reports.size and @last.size == reports.size and every node, report in reports {
+    @first[node] <= position_in(report.listed, member) <= @last[node]
+  }
 }
 
 pub fn Span.new(tally: Tally, group: [Application]) -> Span {
@@ -26,29 +26,29 @@ pub fn Span.new(tally: Tally, group: [Application]) -> Span {
   Span { first, last }
 }
 
-// At most this many reports put `other` before any one member.
-pub fn Span.most_for(self, tally: Tally, other: Application) -> Size {
+// The margin of `other` over any one member is at most this.
+pub fn Span.most_for(self, tally: Tally, other: Application) -> Int {
   claim every member: Application {
-    if @covers(tally.reports, member) { count_before(tally.reports, other, member) <= result }
+    if @covers(tally.reports, member) { margin(tally.reports, other, member) <= result }
   }
 
-  count_earlier(tally.positions(other), @last)
+  tally.margin_between(tally.positions(other), @last)
 }
 
-// At most this many reports put any one member before `other`.
-pub fn Span.most_against(self, tally: Tally, other: Application) -> Size {
+// Any one member's margin over `other` is at most this.
+pub fn Span.most_against(self, tally: Tally, other: Application) -> Int {
   claim every member: Application {
-    if @covers(tally.reports, member) { count_before(tally.reports, member, other) <= result }
+    if @covers(tally.reports, member) { margin(tally.reports, member, other) <= result }
   }
 
-  count_earlier(@first, tally.positions(other))
+  tally.margin_between(@first, tally.positions(other))
 }
 
-// At least this many reports put each member before `other`.
-pub fn Span.fewest_against(self, tally: Tally, other: Application) -> Size {
+// Each member's margin over `other` is at least this.
+pub fn Span.least_against(self, tally: Tally, other: Application) -> Int {
   claim every member: Application {
-    if @covers(tally.reports, member) { count_before(tally.reports, member, other) >= result }
+    if @covers(tally.reports, member) { margin(tally.reports, member, other) >= result }
   }
 
-  count_earlier(@last, tally.positions(other))
+  tally.margin_between(@last, tally.positions(other))
 }

@@ -4,7 +4,7 @@ part proofs/standing
 
 import unicode
 import ./batches { Batch, has_no_repeats, is_placed, is_settled }
-import ./counts { Application, Report, Tally, count_before }
+import ./counts { AgreedReport, Application, Tally, count_before }
 import ./ledger { Ledger }
 
 // One line of the queue. Batches are numbered from 1.
@@ -18,7 +18,7 @@ pub type Standing {
   claim follows_the_counts(@places, @tally.reports)
 
 // Whoever has the higher count against someone with a place has that place or an earlier one.
-pub spec fn follows_the_counts(places: [Place], reports: [Report]) -> Bool {
+pub spec fn follows_the_counts(places: [Place], reports: [AgreedReport]) -> Bool {
   every second in places {
     every first: Application {
       if count_before(reports, first, second.application)
@@ -107,7 +107,12 @@ pub fn Standing.counts(self, row: Application, columns: [Application], width: In
   line
 }
 
-pub spec fn cell(reports: [Report], row: Application, column: Application, width: Int) -> [u8] {
+pub spec fn cell(
+  reports: [AgreedReport],
+  row: Application,
+  column: Application,
+  width: Int,
+) -> [u8] {
   text = if row == column { ['-'] } else { signed_decimal(count_before(reports, row, column)) }
   repeated_byte(' ', width - text.size) + text
 }

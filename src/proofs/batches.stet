@@ -2,7 +2,7 @@ part of batches
 
 // A search that finds applications on both sides of a split has stepped across it.
 proof fn search_crosses(
-  reports: [Report],
+  reports: [AgreedReport],
   direction: Direction,
   found: [Application],
   front: [Application],
@@ -28,7 +28,7 @@ proof fn search_crosses(
   }
 }
 
-proof fn cycles_are_ties(reports: [Report], batch: [Application], returning: [Application]) {
+proof fn cycles_are_ties(reports: [AgreedReport], batch: [Application], returning: [Application]) {
   require batch.size > 0, returning.size > 0, batch[0] == returning[0]
   require is_search_order(reports, :backward, batch), is_search_order(reports, :forward, returning)
   require every application: Application { batch.has(application) == returning.has(application) }
@@ -47,7 +47,7 @@ proof fn cycles_are_ties(reports: [Report], batch: [Application], returning: [Ap
   }
 }
 
-pub proof fn winners_have_no_edge_back(reports: [Report]) {
+pub proof fn winners_have_no_edge_back(reports: [AgreedReport]) {
   claim every first: Application, second: Application {
     not (beats(reports, first, second) and has_edge(reports, second, first))
   } by {
@@ -57,7 +57,7 @@ pub proof fn winners_have_no_edge_back(reports: [Report]) {
 
 // A search that starts inside a ready batch never leaves it.
 proof fn search_stays_inside(
-  reports: [Report],
+  reports: [AgreedReport],
   waiting: [Application],
   ready: [Application],
   found: [Application],
@@ -74,7 +74,7 @@ proof fn search_stays_inside(
 
 // The two searches both find the whole of a ready batch, or else they'd split it.
 proof fn ready_is_found(
-  reports: [Report],
+  reports: [AgreedReport],
   waiting: [Application],
   ready: [Application],
   batch: [Application],
@@ -95,7 +95,7 @@ proof fn ready_is_found(
   prove not overrules(reports, ready, missed)
 }
 
-proof fn ready_comes_next(reports: [Report], queue: [Batch], waiting: [Application]) {
+proof fn ready_comes_next(reports: [AgreedReport], queue: [Batch], waiting: [Application]) {
   require is_waiting_list(reports, queue, waiting)
   claim every batch: List<Application> {
     is_ready(reports, waiting, batch) == comes_next(reports, queue, batch)
@@ -105,7 +105,7 @@ proof fn ready_comes_next(reports: [Report], queue: [Batch], waiting: [Applicati
 }
 
 proof fn leader_beats_the_rest(
-  reports: [Report],
+  reports: [AgreedReport],
   queue: [Batch],
   waiting: [Application],
   batch: [Application],

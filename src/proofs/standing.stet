@@ -1,6 +1,10 @@
 part of standing
 
-proof fn settled_places_follow_the_counts(places: [Place], reports: [Report], queue: [Batch]) {
+proof fn settled_places_follow_the_counts(
+  places: [Place],
+  reports: [AgreedReport],
+  queue: [Batch],
+) {
   require is_settled(reports, queue), shows(places, queue)
   claim follows_the_counts(places, reports)
 
