@@ -2,10 +2,11 @@
 part proofs/ledger
 
 import ./batches { Batch, is_settled, is_up_to_date }
+import ./closing { Closings, SignedAsks, are_allowed, count_closed }
 import ./counts { AgreedReport, Report, Tally }
 import ./fairness { can_become }
 import ./quorum { is_quorum }
-import ./signing { Signed }
+import ./signing { NodeId, Signed }
 
 // Reports are copied into many messages, so they're shared.
 pub type SignedReport = Signed<Frozen<Report>>
@@ -13,15 +14,18 @@ pub type SignedReport = Signed<Frozen<Report>>
 // A newer report for each node, or none to keep the one that's agreed.
 pub type Updates = List<SignedReport?>
 
-// The leader's choice of reports, and the batches that it says they add to the queue.
-pub data Proposal { updates: Updates, batches: List<Batch> }
+// The leader's choice of reports and closings, and the batches that it says they add to the queue.
+pub data Proposal { updates: Updates, closings: Closings = Closings {}, batches: List<Batch> }
 
 pub table Objection | reason: Str {
   wrong_size        | "it doesn't have one place for each node's report"
   forged_report     | "a report isn't signed by its node"
   changed_report    | "a report doesn't add to the one that's agreed"
+  closed_report     | "it adds to a report that's closed"
   nothing_new       | "it has no new report"
   too_few_reports   | "too few nodes have a report in it"
+  too_few_asks      | "it closes a report without enough asks"
+  too_many_closed   | "it would close a third of the reports or more"
   wrong_batches     | "its batches don't follow from its reports"
 }
 
@@ -29,6 +33,8 @@ pub type Ledger { pub readonly reports: List<AgreedReport>, pub readonly queue: 
   claim is_settled(@reports, @queue) and is_up_to_date(@reports, @queue)
   // Nothing is agreed, and so nothing is published, until more than two thirds have reported.
   claim are_from_enough(@reports) or (are_all_missing(@reports) and @queue.size == 0)
+  // Fewer than a third of the reports are ever closed.
+  claim count_closed(@reports) == 0 or 3 * count_closed(@reports) < @reports.size
   claim every method { @continues(old self) }
 
 pub spec fn are_from_enough(reports: [AgreedReport]) -> Bool {
@@ -57,16 +63,36 @@ pub fn adds_to(report: Report, earlier: Report) -> Bool {
   report.size > earlier.size and report.starts_with(earlier)
 }
 
-// What an honest leader proposes for these reports.
-pub fn Ledger.propose(self, take updates: Updates) -> Proposal {
-  claim succeeds == are_acceptable(old updates, @reports)
-  claim if succeeds { result.updates == old updates }
+// What an honest leader closes, given the reports and the asks that it holds.
+pub fn Ledger.closings_for(self, updates: Updates, asks: [SignedAsks]) -> Closings {
+  claim are_allowed(result, updated(@reports, updates), @queue)
+
+  // An idle node tries this on every input, so it's cheap unless there may be something to close.
+  if asks.is_empty()
+      or closing.room(@reports) == 0
+      or not closing.are_from_quorum(asks, @reports.size) {
+    return Closings {}
+  }
+
+  closing.chosen(asks, @reports_with(updates), @queue)
+}
+
+// What an honest leader proposes for these reports and closings.
+pub fn Ledger.propose(
+  self,
+  take updates: Updates,
+  take closings: Closings = Closings {},
+) -> Proposal {
+  claim succeeds == @allows(old updates, old closings)
+  claim if succeeds {
+    result.updates == old updates and result.closings == old closings
+  }
 
   // An honest leader is never refused by a node that has the same ledger.
   claim if succeeds { @accepts(result) }
 
-  next = @after(updates)
-  Proposal { updates, batches: next.queue[@queue.size..] }
+  next = @after(updates, closings)
+  Proposal { updates, closings, batches: next.queue[@queue.size..] }
 }
 
 // Works out the batches again, so the leader is trusted with nothing.
@@ -85,19 +111,30 @@ pub spec fn Ledger.accepts(self, proposal: Proposal) -> Bool {
   @objection(proposal) returns _ and @objection(proposal) is none
 }
 
-// The reports are the nodes' own, and the batches are all that they settle and no more.
+// The reports are the nodes' own, the closings are asked for, and the batches are all that they
+// settle and no more.
 pub spec fn Ledger.is_fair(self, proposal: Proposal) -> Bool {
-  reports = updated(@reports, proposal.updates)
-  are_acceptable(proposal.updates, @reports)
+  reports = closed(updated(@reports, proposal.updates), proposal.closings.nodes)
+  @allows(proposal.updates, proposal.closings)
     and is_settled(reports, @queue + proposal.batches)
     and is_up_to_date(reports, @queue + proposal.batches)
 }
 
-spec fn updated(agreed: [AgreedReport], updates: [SignedReport?]) -> [AgreedReport] {
+pub spec fn updated(agreed: [AgreedReport], updates: [SignedReport?]) -> [AgreedReport] {
   range_list(0, agreed.size).map(node => if updates.get(node) is some(some(signed)) {
     AgreedReport { listed: signed.content.value }
   } else {
     agreed.get(node) else AgreedReport {}
+  })
+}
+
+spec fn closed(reports: [AgreedReport], nodes: [NodeId]) -> [AgreedReport] {
+  range_list(0, reports.size).map(node => {
+    report = reports.get(node) else AgreedReport {}
+    AgreedReport {
+      ..report,
+      is_closed: report.is_closed or nodes.any(each_node => each_node == node),
+    }
   })
 }
 
@@ -112,70 +149,82 @@ pub fn Ledger.publish(edit self, proposal: Proposal) {
 
 pub spec fn Ledger.is_after_publishing(self, earlier: Ledger, proposal: Proposal) -> Bool {
   @queue == earlier.queue + proposal.batches
-    and is_updated(earlier.reports, proposal.updates, @reports)
+    and is_updated(earlier.reports, proposal.updates, proposal.closings.nodes, @reports)
+    and are_allowed(proposal.closings, updated(earlier.reports, proposal.updates), earlier.queue)
 }
 
-// Each node's report is the agreed one, or else one that the node itself has signed.
+// Each node's report is the agreed one, or else one that the node itself has signed. It's closed
+// only if it was already, or is one of `to_close`.
 spec fn is_updated(
   agreed: [AgreedReport],
   updates: [SignedReport?],
+  to_close: [NodeId],
   reports: [AgreedReport],
 ) -> Bool {
   updates.size == agreed.size and reports.size == agreed.size and every node, update in updates {
-    match update {
+    reports[node].is_closed == (agreed[node].is_closed or to_close.has(node)) and match update {
       some(signed) => signed.signer == node and reports[node].listed == signed.content.value
-      none => reports[node] == agreed[node]
+      none => reports[node].listed == agreed[node].listed
     }
   }
 }
 
 fn Ledger.checked(self, proposal: Proposal) -> Ledger {
   claim if succeeds {
-    result.continues(self) and result.queue == @queue + proposal.batches
+    result.continues(self) and result.is_after_publishing(self, proposal)
   }
 
-  claim if succeeds { is_updated(@reports, proposal.updates, result.reports) }
-
-  next = @after(proposal.updates)
+  next = @after(proposal.updates, proposal.closings)
   if next.queue[@queue.size..] != proposal.batches { fail Objection.wrong_batches }
   next
 }
 
-fn Ledger.after(self, updates: Updates) -> Ledger {
-  claim succeeds == are_acceptable(updates, @reports)
+fn Ledger.after(self, updates: Updates, closings: Closings) -> Ledger {
+  claim succeeds == @allows(updates, closings)
   claim if succeeds {
-    result.continues(self) and is_updated(@reports, updates, result.reports)
+    result.continues(self) and is_updated(@reports, updates, closings.nodes, result.reports)
   }
 
-  if @objection_to_reports(updates) is some(objection) { fail objection }
-  reports = List.filled_by(@reports.size, node => if updates[node] is some(signed) {
-    AgreedReport { listed: signed.content.value }
-  } else {
-    @reports[node]
-  })
+  if @objection_to_changes(updates, closings) is some(objection) { fail objection }
+  var reports = @reports_with(updates)
+  for node in closings.nodes { reports[node].is_closed = true }
 
-  proof reporting_nodes_have_reports(@reports, updates, reports, reports.size)
+  proof reporting_nodes_have_reports(@reports, updates, closings.nodes, reports, reports.size)
   proof fairness.stays_settled(@reports, reports, @queue)
   queue = batches.extended(Tally(reports), copy @queue)
   Ledger { reports, queue }
 }
 
-// Each update is signed by its own node, and is that node's agreed report with more at its end.
+fn Ledger.reports_with(self, updates: Updates) -> List<AgreedReport> {
+  require updates.size == @reports.size
+  claim result == updated(@reports, updates)
+
+  List.filled_by(@reports.size, node => if updates[node] is some(signed) {
+    AgreedReport { listed: signed.content.value }
+  } else {
+    @reports[node]
+  })
+}
+
+// Each update is signed by its own node, and is that node's open report with more at its end.
 pub spec fn are_newer(updates: [SignedReport?], agreed: [AgreedReport]) -> Bool {
   updates.size == agreed.size and every node, update in updates {
     if update is some(signed) {
       signed.signer == node
+        and not agreed[node].is_closed
         and agreed[node].listed.is_prefix_of(signed.content.value)
         and agreed[node].listed.size < signed.content.value.size
     }
   }
 }
 
-// A leader may leave out a few reports, since nobody can tell that it has received them.
-pub spec fn are_acceptable(updates: [SignedReport?], agreed: [AgreedReport]) -> Bool {
-  are_newer(updates, agreed)
-    and (any update in updates { update is not none })
-    and 3 * count_reporting(updates, agreed, agreed.size) > 2 * agreed.size
+// A leader may leave out a few reports or asks, since nobody can tell that it has received them.
+// An ask doesn't count if the same proposal adds its application to the report.
+pub spec fn Ledger.allows(self, updates: [SignedReport?], closings: Closings) -> Bool {
+  are_newer(updates, @reports)
+    and (closings.nodes.size > 0 or any update in updates { update is not none })
+    and 3 * count_reporting(updates, @reports, @reports.size) > 2 * @reports.size
+    and are_allowed(closings, updated(@reports, updates), @queue)
 }
 
 // How many of the nodes below `end` have an agreed report or a new one.
@@ -186,21 +235,27 @@ spec fn count_reporting(updates: [SignedReport?], agreed: [AgreedReport], end: I
   )
 }
 
-pub fn Ledger.objection_to_reports(self, updates: Updates) -> Objection? {
-  claim (result is none) == are_acceptable(updates, @reports)
+pub fn Ledger.objection_to_changes(self, updates: Updates, closings: Closings) -> Objection? {
+  claim (result is none) == @allows(updates, closings)
 
   if updates.size != @reports.size { return :wrong_size }
   var reporting = 0
   for node, update in updates {
     if update is some(signed) {
       if signed.signer != node { return :forged_report }
+      if @reports[node].is_closed { return :closed_report }
       if not adds_to(signed.content.value, @reports[node].listed) { return :changed_report }
     }
 
     if update is not none or not @reports[node].listed.is_empty() { reporting += 1 }
   }
 
-  if updates.all(update => update is none) { return :nothing_new }
+  if closings.nodes.is_empty() and updates.all(update => update is none) { return :nothing_new }
   if not is_quorum(reporting, @reports.size) { return :too_few_reports }
+  if closings.nodes.is_empty() { return none }
+
+  reports = @reports_with(updates)
+  if not closings.are_asked(reports, @queue) { return :too_few_asks }
+  if closings.nodes.size > closing.room(reports) { return :too_many_closed }
   none
 }

@@ -4,6 +4,7 @@
 // A node uses no ports. It's given each input with the time on its own clock, which only decides
 // when it speaks and how long it waits, and never the order of applications.
 import ./batches { Batch, has_no_repeats }
+import ./closing { Closings }
 import ./counts { AgreedReport, Application, Report }
 import ./ledger { Objection, Proposal, SignedReport, Updates, adds_to, are_newer }
 import ./replica { Replica }
@@ -274,7 +275,7 @@ fn Node.update_turn(edit self, now: Duration) {
 
 fn Node.can_propose(self) -> Bool {
   @replica.voter.last_prepared() is not none
-    or @replica.ledger.objection_to_reports(@updates) is none
+    or @replica.ledger.objection_to_changes(@updates, Closings {}) is none
 }
 
 // A leader waits a little for the slower reports.
