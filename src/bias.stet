@@ -63,7 +63,7 @@ fn Cheat.promoted(self, report: SignedReport) -> SignedReport {
 fn Cheat.reordered(self, fair: Proposal) -> Proposal {
   var batches: List<Batch> = [[@bias.favorite]]
   batches.append(fair.batches.map(batch => @others(batch)).filter(batch => not batch.is_empty()))
-  Proposal { updates: fair.updates, batches }
+  Proposal { ..fair, batches }
 }
 
 fn Cheat.forged(self, fair: Proposal) -> Proposal {
@@ -79,7 +79,7 @@ fn Cheat.thinned(self, fair: Proposal, agreed: Ledger) -> Proposal {
   for report in reports.sorted_by(report => -@rank(report)) {
     var fewer = thinned.updates
     fewer[report.signer] = none
-    thinned = agreed.propose(fewer) catch _ { continue }
+    thinned = agreed.propose(fewer, fair.closings) catch _ { continue }
   }
 
   thinned

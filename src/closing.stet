@@ -3,7 +3,7 @@
 import ./batches { Batch, is_placed, placed_in }
 import ./counts { AgreedReport, Application }
 import ./quorum { is_quorum }
-import ./signing { NodeId, Signed }
+import ./signing { NodeId, Signed, node_ids }
 
 // For each node's report, the overdue applications for which the signer asks to close it.
 pub type Asks = List<List<Application>>
@@ -82,11 +82,24 @@ pub fn chosen(asks: [SignedAsks], reports: [AgreedReport], queue: [Batch]) -> Cl
   }
 
   placed = placed_in(queue)
-  everyone: List<NodeId> = List.filled_by(reports.size, node => node)
-  var nodes = everyone.filter(node => has_enough_asks(asks, node, reports, placed))
+  var nodes = node_ids(reports.size).filter(node => has_enough_asks(asks, node, reports, placed))
   nodes.sort_by(node => reports[node].listed.size)
   nodes.truncate(room(reports))
   if nodes.is_empty() { Closings {} } else { Closings { nodes, asks } }
+}
+
+// Leaves out the messages whose asks have all lapsed. No ask that has lapsed can count again.
+pub fn standing(asks: [SignedAsks], reports: [AgreedReport], queue: [Batch]) -> List<SignedAsks> {
+  claim every signed in asks {
+    if any node in 0..reports.size { still_asks(signed, node, reports, queue) } {
+      result.has(signed)
+    }
+  }
+
+  if asks.is_empty() { return [] }
+  placed = placed_in(queue)
+  everyone = node_ids(reports.size)
+  asks.filter(signed => everyone.any(node => counts(signed, node, reports, placed)))
 }
 
 fn has_enough_asks(

@@ -4,24 +4,25 @@
 // A node uses no ports. It's given each input with the time on its own clock, which only decides
 // when it speaks and how long it waits, and never the order of applications.
 import ./batches { Batch, has_no_repeats }
-import ./closing { Closings }
+import ./closing { Closings, SignedAsks }
 import ./counts { AgreedReport, Application, Report }
 import ./ledger { Objection, Proposal, SignedReport, Updates, adds_to, are_newer }
 import ./replica { Replica }
-import ./signing { Key, NodeId, Signed }
+import ./signing { Key, NodeId, Signed, node_ids }
 import ./voting { Vote, Votes, has_signature }
 
 pub data Offer { round: Size, view: Size, proposal: Frozen<Proposal> }
 
-pub type Message = report(SignedReport) | offer(Signed<Offer>) | votes(Votes)
+pub type Message = report(SignedReport) | asks(SignedAsks) | offer(Signed<Offer>) | votes(Votes)
 
 pub type Input = application(Application) | message(Message) | alarm
 
 // What a node made of a leader's turn.
 pub type Outcome = refused(Objection) | timed_out | agreed(Addition)
 
-// Whose new reports a round added to the ledger, and the batches that it published.
-pub data Addition { reporters: List<NodeId>, batches: List<Batch> }
+// Whose new reports a round added to the ledger, whose it closed, and the batches that it
+// published.
+pub data Addition { reporters: List<NodeId>, closed: List<NodeId>, batches: List<Batch> }
 
 pub data Event { round: Size, leader: NodeId, outcome: Outcome }
 
@@ -48,6 +49,8 @@ pub type Node {
   report_due: Duration? = none,
   // Each node's longest report, if it's newer than the agreed one.
   updates: Updates,
+  // The asks to close a report that haven't lapsed.
+  asks: List<SignedAsks> = [],
   // The offers for this round, and for later ones from nodes that are ahead.
   offers: Map<Size, Offers> = Map(),
   turn: Turn = Turn {},
@@ -75,6 +78,7 @@ pub spec fn Node.id(self) -> NodeId { @key.node }
 pub spec fn Node.stands_by(self, message: Message) -> Bool {
   match message {
     :report(report) => report.signer == @key.node and report.content.value == @arrivals
+    :asks(_) => false
     :offer(offer) => offer.signer == @key.node and @can_defend(offer.content)
     :votes(votes) => @can_vouch_for(votes)
   }
@@ -173,6 +177,7 @@ pub fn Node.handle(edit self, input: Input, now: Duration) -> Output {
   match input {
     :application(application) => @note_arrival(application, now)
     :message(:report(report)) => @note_report(report)
+    :message(:asks(asks)) => @note_asks(asks)
     :message(:offer(offer)) => @note_offer(offer)
     :message(:votes(votes)) => @note_votes(votes, edit output)
     :alarm => {}
@@ -213,7 +218,7 @@ fn Node.send_report(edit self, now: Duration, edit output: Output) {
 }
 
 fn Node.note_report(edit self, report: SignedReport) {
-  if report.signer >= @updates.size { return }
+  if report.signer >= @updates.size or @replica.ledger.reports[report.signer].is_closed { return }
   known = if @updates[report.signer] is some(update) {
     update.content.value
   } else {
@@ -221,6 +226,14 @@ fn Node.note_report(edit self, report: SignedReport) {
   }
 
   if adds_to(report.content.value, known) { @updates[report.signer] = report }
+}
+
+fn Node.note_asks(edit self, asks: SignedAsks) {
+  if not @asks.has(asks) { @asks.append(@standing([asks])) }
+}
+
+fn Node.standing(self, asks: [SignedAsks]) -> List<SignedAsks> {
+  closing.standing(asks, @replica.ledger.reports, @replica.ledger.queue)
 }
 
 fn Node.note_offer(edit self, signed: Signed<Offer>) {
@@ -251,15 +264,18 @@ fn Node.publish(edit self, edit output: Output) -> Bool {
   drop_stale(edit @updates, @replica.ledger.reports)
   _ = @offers.swap_remove(round)
   @turn = Turn {}
+  @asks = @standing(@asks)
 
   reporters = decision.proposal.updates.filter_map(update => update?.signer)
-  addition = Addition { reporters, batches: decision.proposal.batches }
+  closed = node_ids(@updates.size).filter(node => decision.proposal.closings.nodes.has(node))
+  addition = Addition { reporters, closed, batches: decision.proposal.batches }
   @record(round, decision.view, :agreed(addition), edit output)
   true
 }
 
 fn drop_stale(edit updates: Updates, agreed: [AgreedReport]) {
   for node, edit update in updates {
+    if agreed[node].is_closed { update = none }
     if update is some(report) and not adds_to(report.content.value, agreed[node].listed) {
       update = none
     }
@@ -275,8 +291,10 @@ fn Node.update_turn(edit self, now: Duration) {
 
 fn Node.can_propose(self) -> Bool {
   @replica.voter.last_prepared() is not none
-    or @replica.ledger.objection_to_changes(@updates, Closings {}) is none
+    or @replica.ledger.objection_to_changes(@updates, @closings()) is none
 }
+
+fn Node.closings(self) -> Closings { @replica.ledger.closings_for(@updates, @asks) }
 
 // A leader waits a little for the slower reports.
 fn Node.offer_due(self) -> Duration? {
@@ -290,7 +308,7 @@ fn Node.lead(edit self, now: Duration, edit output: Output) {
 
   if not is_due(@offer_due(), now) { return }
   proposal = @replica.voter.last_prepared()
-    else Frozen.of(@replica.ledger.propose(@updates) catch _ {
+    else Frozen.of(@replica.ledger.propose(@updates, @closings()) catch _ {
       panic("a turn starts only when there's something to propose")
     })
 

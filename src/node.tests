@@ -1,3 +1,5 @@
+import ./ledger { asks_from }
+
 const keys: List<Key> = signing.issue_keys(4)
 
 fn report(signer: NodeId, take arrivals: Report) -> SignedReport {
@@ -145,4 +147,60 @@ test "the first offer for a later round is kept, and backed when that round come
 
   node.hear_commits(0, fair_proposal())
   expect node.replica.voter.cast == [Vote { round: 1, view: 0, choice: :prepare(Frozen.of(next)) }]
+}
+
+// Applications 7 and 8 wait for the last node's report.
+fn split_proposal() -> Proposal {
+  Proposal { updates: [report(0, [7, 8]), report(1, [7, 8]), report(2, [8, 7]), none], batches: [] }
+}
+
+fn Node.hear_asks(edit self, askers: [NodeId], application: Application) {
+  for asks in asks_from(askers, [3], application) { _ = @handle(:message(:asks(asks)), 0s) }
+}
+
+fn closing_proposal() -> Proposal {
+  Proposal {
+    updates: List.filled(4, none),
+    closings: Closings { nodes: [3], asks: asks_from([0, 1, 2], [3], 7) },
+    batches: [[7], [8]],
+  }
+}
+
+test "a quorum's asks start a round, even if nothing else is new" {
+  var node = Node(keys[1], 4, 1s)
+  node.hear_commits(0, split_proposal())
+  node.hear_asks([0, 1, 1], 7)
+  expect node.next_alarm() is none
+  node.hear_asks([2], 7)
+  expect node.handle(:alarm, 2s).messages == [offer_in(1, 0, closing_proposal())]
+}
+
+test "asks that come before their round are kept, and those that have lapsed start nothing" {
+  var node = Node(keys[1], 4, 1s), placing = copy node
+  node.hear_asks([0, 1, 2], 7)
+  expect node.next_alarm() is none
+  node.hear_commits(0, split_proposal())
+  expect node.next_alarm() == 2s
+
+  placing.hear_asks([0, 1, 2], 7)
+  placing.hear_commits(0, fair_proposal())
+  expect placing.next_alarm() is none and placing.asks == []
+}
+
+test "a leader that gets the report in time offers that, and closes nothing" {
+  var node = Node(keys[1], 4, 1s)
+  node.hear_commits(0, split_proposal())
+  node.hear_asks([0, 1, 2], 7)
+  _ = node.handle(:message(:report(report(3, [7]))), 1s)
+  next = Proposal { updates: [none, none, none, report(3, [7])], batches: [[7], [8]] }
+  expect node.handle(:alarm, 2s).messages == [offer_in(1, 0, next)]
+}
+
+test "a node drops what it holds of a report that's closed, and ignores later versions" {
+  var node = Node(keys[2], 4, 1s)
+  node.hear_commits(0, split_proposal())
+  _ = node.handle(:message(:report(report(3, [8]))), 0s)
+  node.hear_commits(1, closing_proposal())
+  _ = node.handle(:message(:report(report(3, [8, 7]))), 0s)
+  expect node.replica.ledger.queue == [[7], [8]] and node.next_alarm() is none
 }

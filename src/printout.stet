@@ -2,7 +2,7 @@
 import unicode
 import ./counts { AgreedReport }
 import ./node { Addition }
-import ./signing { NodeId }
+import ./signing { NodeId, node_ids }
 import ./simulation { History, TimedEvent }
 import ./standing { Place, Standing }
 
@@ -10,8 +10,8 @@ pub fn render(names: [Text], histories: [History], witness: NodeId, with_rounds:
   history = histories[witness]
   shown = Standing(names, history.ledger)
   labels = names.map(name => label_for(name))
-  holders = numbers_below(histories.size)
-    .filter(node => histories[node].ledger.queue == history.ledger.queue)
+  holders =
+    node_ids(histories.size).filter(node => histories[node].ledger.queue == history.ledger.queue)
 
   [
     if with_rounds {
@@ -133,8 +133,6 @@ fn node_list(nodes: [NodeId]) -> Text {
   numbers = nodes.map(node => "{node + 1}").join(", ")
   if nodes.size == 1 { "node {numbers}" } else { "nodes {numbers}" }
 }
-
-fn numbers_below(end: Size) -> List<Size> { List.filled_by(end, number => number) }
 
 fn aligned(rows: [List<Text>], alignments: [unicode.Align]) -> List<Text> {
   unicode.format_table(rows, alignments).lines().map(line => "{line}")

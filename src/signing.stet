@@ -5,6 +5,8 @@
 // Nodes are numbered from 0 here, and from 1 where a person sees them.
 pub type NodeId = Size
 
+pub fn node_ids(nodes: Size) -> List<NodeId> { List.filled_by(nodes, node => node) }
+
 pub type Key { pub readonly node: NodeId }
 
 pub type Signed<T> { pub readonly signer: NodeId, pub readonly content: T }
