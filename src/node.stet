@@ -4,9 +4,10 @@
 // A node uses no ports. It's given each input with the time on its own clock, which only decides
 // when it speaks and how long it waits, and never the order of applications.
 import ./batches { Batch, has_no_repeats }
-import ./closing { Closings, SignedAsks }
+import ./closing { Asks, Closings, SignedAsks }
 import ./counts { AgreedReport, Application, Report }
 import ./ledger { Objection, Proposal, SignedReport, Updates, adds_to, are_newer }
+import ./overdue { Watch, is_held_up, is_lacking }
 import ./replica { Replica }
 import ./signing { Key, NodeId, Signed, node_ids }
 import ./voting { Vote, Votes, has_signature }
@@ -49,6 +50,8 @@ pub type Node {
   report_due: Duration? = none,
   // Each node's longest report, if it's newer than the agreed one.
   updates: Updates,
+  // If it's none, the node never asks to close a report.
+  watch: Watch?,
   // The asks to close a report that haven't lapsed.
   asks: List<SignedAsks> = [],
   // The offers for this round, and for later ones from nodes that are ahead.
@@ -59,6 +62,11 @@ pub type Node {
 
   // No bad report gets in to spoil what this node proposes.
   claim are_newer(@updates, @replica.ledger.reports)
+
+  // Nothing can be overdue but what's held up.
+  claim if @watch is some(watch) {
+    every application, _ in watch.deadlines { is_held_up(@replica.ledger, application) }
+  }
 
   // A leader is refused only for an offer that fails the check.
   claim if @turn.has_refused {
@@ -78,9 +86,20 @@ pub spec fn Node.id(self) -> NodeId { @key.node }
 pub spec fn Node.stands_by(self, message: Message) -> Bool {
   match message {
     :report(report) => report.signer == @key.node and report.content.value == @arrivals
-    :asks(_) => false
+    :asks(asks) => asks.signer == @key.node and @has_grounds_for(asks.content.value)
     :offer(offer) => offer.signer == @key.node and @can_defend(offer.content)
     :votes(votes) => @can_vouch_for(votes)
+  }
+}
+
+// Each ask is for an application that's held up, and that's in no version of the report that the
+// node holds.
+pub spec fn Node.has_grounds_for(self, asks: Asks) -> Bool {
+  @watch is not none and asks.size == @updates.size and every node, asked in asks {
+    every application in asked {
+      is_held_up(@replica.ledger, application)
+        and is_lacking(@replica.ledger.reports[node], @updates[node], application)
+    }
   }
 }
 
@@ -140,14 +159,15 @@ spec fn Node.has_only_spoken(self, earlier: Node, before: Output, after: Output)
     and if has_report(before) { has_report(after) }
 }
 
-pub fn Node.new(take key: Key, nodes: Size, pace: Duration) -> Node {
+pub fn Node.new(take key: Key, nodes: Size, pace: Duration, close_after: Duration? = none) -> Node {
   require key.node < nodes, pace > 0s
   claim result.id() == (old key).node
     and result.arrivals.size == 0
     and result.replica.voter.nodes == nodes
   claim every signer: NodeId, vote: Vote { not result.replica.holds(signer, vote) }
 
-  Node { key, pace, replica: Replica(nodes), updates: List.filled(nodes, none) }
+  watch = close_after.map(time => Watch(time))
+  Node { key, pace, watch, replica: Replica(nodes), updates: List.filled(nodes, none) }
 }
 
 pub fn Node.handle(edit self, input: Input, now: Duration) -> Output {
@@ -184,7 +204,7 @@ pub fn Node.handle(edit self, input: Input, now: Duration) -> Output {
   }
 
   spec informed = self
-  while @publish(edit output) {
+  while @publish(now, edit output) {
     invariant @replica.continues(informed.replica) and @replica.holds_no_more_than(informed.replica)
   }
 
@@ -194,6 +214,7 @@ pub fn Node.handle(edit self, input: Input, now: Duration) -> Output {
   @check_offer(edit output)
   @commit(edit output)
   @give_up_if_late(now, edit output)
+  @ask_if_overdue(now, edit output)
   output
 }
 
@@ -201,7 +222,7 @@ pub fn Node.handle(edit self, input: Input, now: Duration) -> Output {
 pub fn Node.next_alarm(self) -> Duration? {
   claim if @report_due is some(due) { result is some(alarm) and alarm <= due }
 
-  [@report_due, @offer_due(), @deadline()].filter_map(time => time).min()
+  [@report_due, @offer_due(), @deadline(), @watch?.review_due].filter_map(time => time).min()
 }
 
 // Arrivals that come close together share a report.
@@ -254,7 +275,7 @@ fn Node.round(self) -> Size { @replica.voter.round }
 fn Node.leader(self, round: Size, view: Size) -> NodeId { (round + view) % @updates.size }
 
 // Publishes this round if it's decided, and returns whether it was.
-fn Node.publish(edit self, edit output: Output) -> Bool {
+fn Node.publish(edit self, now: Duration, edit output: Output) -> Bool {
   claim @key == old @key and @arrivals == old @arrivals and @report_due == old @report_due
   claim @replica.continues(old @replica) and @replica.holds_no_more_than(old @replica)
   claim identical(output.messages, old output.messages)
@@ -265,6 +286,7 @@ fn Node.publish(edit self, edit output: Output) -> Bool {
   _ = @offers.swap_remove(round)
   @turn = Turn {}
   @asks = @standing(@asks)
+  if edit @watch is some(watch) { watch.note_round(@replica.ledger, now) }
 
   reporters = decision.proposal.updates.filter_map(update => update?.signer)
   closed = node_ids(@updates.size).filter(node => decision.proposal.closings.nodes.has(node))
@@ -353,6 +375,20 @@ fn Node.give_up_if_late(edit self, now: Duration, edit output: Output) {
   if not is_due(@deadline(), now) { return }
   @record(@round(), @turn.view, :timed_out, edit output)
   @send_vote(@replica.replace_leader(), edit output)
+}
+
+// A node asks again after each round, since that may have ruled out a newer version that it held.
+fn Node.ask_if_overdue(edit self, now: Duration, edit output: Output) {
+  claim identical(@replica, old @replica)
+  claim if (old self).has_answered_offer() { @has_answered_offer() }
+  claim @has_only_spoken(old self, old output, output)
+
+  edit watch = @watch else return
+  if not is_due(watch.review_due, now) { return }
+  asks = overdue.asks_for(watch.review(now), @replica.ledger.reports, @updates)
+  if asks.any(asked => not asked.is_empty()) {
+    output.messages.push(:asks(@key.sign(Frozen.of(asks))))
+  }
 }
 
 fn Node.send_vote(self, take vote: Vote?, edit output: Output) {

@@ -204,3 +204,72 @@ test "a node drops what it holds of a report that's closed, and ignores later ve
   _ = node.handle(:message(:report(report(3, [8, 7]))), 0s)
   expect node.replica.ledger.queue == [[7], [8]] and node.next_alarm() is none
 }
+
+fn asks_in(output: Output) -> List<Asks> {
+  output.messages.filter_map(message => if message is :asks(asks) {
+    some(asks.content.value)
+  } else {
+    none
+  })
+}
+
+// At 10s, the node sees a round that leaves 7 and 8 waiting. They're overdue at 110s.
+fn watching_node() -> Node {
+  var node = Node(keys[2], 4, 1s, close_after: 100s)
+  node.hear_quorum(Vote { round: 0, view: 0, choice: :commit(Frozen.of(split_proposal())) }, 10s)
+  node
+}
+
+fn Node.hear_second_round(edit self, take updates: Updates, now: Duration) -> Output {
+  vote = Vote { round: 1, view: 0, choice: :commit(Frozen.of(@replica.ledger.propose(updates))) }
+  var votes = keys[0].cosign(vote)
+  for signer in 1..3 { votes.add_signers(keys[signer].cosign(vote)) }
+  @handle(:message(:votes(votes)), now)
+}
+
+test "a node asks to close a report that lacks an overdue application, and no sooner" {
+  var node = watching_node()
+  expect node.next_alarm() == 110s
+  expect node.handle(:alarm, 110s - 1us) == Output {}
+  expect asks_in(node.handle(:alarm, 110s)) == [[[], [], [], [7, 8]]]
+  expect node.next_alarm() is none
+}
+
+test "a node that isn't told to close reports never asks" {
+  var node = Node(keys[2], 4, 1s)
+  node.hear_commits(0, split_proposal())
+  expect node.next_alarm() is none and node.handle(:alarm, 24h) == Output {}
+}
+
+test "an application's time starts once a quorum's agreed reports have it, and isn't put off" {
+  var node = watching_node()
+  _ = node.hear_second_round(
+    [report(0, [7, 8, 9, 6]), report(1, [7, 8, 9, 6]), report(2, [8, 7, 9]), none],
+    50s,
+  )
+  expect asks_in(node.handle(:alarm, 110s)) == [[[], [], [], [7, 8]]]
+  expect node.next_alarm() == 150s
+  expect asks_in(node.handle(:alarm, 150s)) == [[[], [], [], [7, 8, 9]]]
+  expect node.next_alarm() is none
+}
+
+test "an application that's placed in time is never overdue" {
+  var node = watching_node()
+  _ = node.hear_second_round([none, none, none, report(3, [7])], 109s)
+  expect node.next_alarm() is none and node.handle(:alarm, 110s) == Output {}
+}
+
+test "a node doesn't ask for what a newer version lists, even one that a leader left out" {
+  var node = watching_node()
+  _ = node.handle(:message(:report(report(3, [7]))), 20s)
+  _ = node.hear_second_round([report(0, [7, 8, 9]), none, none, none], 21s)
+  expect asks_in(node.handle(:alarm, 110s)) == [[[], [], [], [8]]]
+}
+
+test "a node asks once a round has ruled out the newer version that it held" {
+  var node = watching_node()
+  _ = node.handle(:message(:report(report(3, [7, 8]))), 109s)
+  expect asks_in(node.handle(:alarm, 110s)) == []
+  expect asks_in(node.hear_second_round([none, none, none, report(3, [9])], 111s))
+    == [[[], [], [], [7, 8]]]
+}
