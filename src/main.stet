@@ -23,15 +23,21 @@ data Options {
   trick: Trick?,            // what the biased node does (reorder by default)
   offline: List<Int>,       // cut this node off from the others
   back_at: Duration?,       // reconnect the offline nodes at this time
+  close_after: Duration?,   // close a report that holds up an application for this long
   no_rounds: Bool,          // leave out the rounds, and so all timings
 }
   where Size.of(nodes) is not none, "--nodes is too large",
     offline.all(node => 1 <= node <= nodes), "--offline needs a node from 1 to --nodes",
     back_at is none or not offline.is_empty(), "--back-at needs --offline",
-    trick is none or favor is not none, "--trick needs --favor"
+    trick is none or favor is not none, "--trick needs --favor",
+    close_after != 0s, "--close-after has to be more than zero"
 
 Options is cli.Cli {
-  file as "FILE", favor as "--favor NAME", trick as "--trick", offline as "--offline NODE"
+  file as "FILE",
+  favor as "--favor NAME",
+  trick as "--trick",
+  offline as "--offline NODE",
+  close_after as "--close-after TIME"
 }
 
 // Each case holds the message for the user.
@@ -64,6 +70,7 @@ fn run(options: Options) {
     offline: options.offline.map(node => node - 1),
     back_at: options.back_at,
     bias: chosen_bias(options, listed),
+    close_after: options.close_after,
   }
 
   histories = simulation.run(settings, listed.timings) catch _ {

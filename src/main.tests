@@ -124,6 +124,8 @@ test "bad input and options are refused" with scenarios {
     expect run_command("cycle --favor Oak") == refusal("--favor: no application is named Oak")
     expect run_command("cycle --trick lie") == refusal("--trick needs --favor (see --help)")
     expect run_command("cycle --back-at 1s") == refusal("--back-at needs --offline (see --help)")
+    expect run_command("cycle --close-after 0s")
+      == refusal("--close-after has to be more than zero (see --help)")
     expect run_command("", input: "A: sent 36100y")
       == refusal("the run would outlast the simulated clock's 36,000 years")
     for options in [
@@ -131,6 +133,8 @@ test "bad input and options are refused" with scenarios {
       "--nodes {1 << 60}",
       "--offline 0",
       "--delay -1s",
+      "--close-after -1s",
+      "--close-after 1ns",
       "--offline 1 --back-at -1s",
     ] {
       expect run_command("opening {options}").exit_code == 2
@@ -185,7 +189,7 @@ test "the printout says what the model does, whatever the input and the options"
 }
 
 const bits_of_layout: List<Text> = [
-  "a", "1", " ", "  ", ",", ", ", "\"", "(tied)", "(missing)", "(none)",
+  "a", "1", " ", "  ", ",", ", ", "\"", "(tied)", "(missing)", "(none)", "(closed)",
 ]
 
 test "no name can pass for part of the printout" (seed: u32) with scenarios {
@@ -230,12 +234,23 @@ fn expect_printout_of_model(names: [Text], nodes: Size, seed: u32, edit rng: ran
     if offline.has(node) or 3 * online.size <= 2 * nodes { reports[node] = [] }
   }
 
-  queue = model.settled_queue(reports, size)
+  // By then, every report that's ever going to be agreed is complete.
+  var closed = List<Int>()
+  if rng.below(2) == 0 {
+    options.add(" --close-after 1m")
+    missing = everyone.filter(node => reports[node].is_empty())
+    is_held_up = model.settled_queue(reports, size).sum(batch => batch.size) < size
+    if is_held_up and 3 * missing.size < nodes { closed = missing }
+  }
+
+  queue = model.settled_queue(reports, size, closed)
   waiting = List.filled_by(size, a => a).filter(a => not queue.any(batch => batch.has(a)))
   order = queue.flat_map(batch => batch) + waiting
   expected = read_back.Printed {
     batches_announced: queue.size,
+    closings_announced: closed,
     reports,
+    closed,
     holders: if queue.is_empty() { everyone } else { online },
     queue,
     waiting,
@@ -271,5 +286,200 @@ test "a name with a comma doesn't hide the order of a report" with scenarios {
     """
   with_tool(() => {
     expect run_command("--nodes 2", input: input).stdout.split_text("\n\n").get(1) == reports
+  })
+}
+
+fn expect_printout(options: Str, input: Str, expected: Str) {
+  with_tool(() => {
+    expect run_command(options, input: input) == CommandResult { stdout: expected }
+  })
+}
+
+test "closing a dead node's report places what waited for it" with scenarios {
+  input = """
+    Aster:  arrives 10ms 10ms 10ms 10ms 50ms
+    Birch:  arrives 20ms 20ms 40ms 30ms 30ms
+    Cedar:  arrives 30ms 30ms 20ms 40ms 40ms
+    Dahlia: arrives 40ms 40ms 30ms 20ms 20ms
+    Elm:    arrives 50ms 50ms 50ms 50ms 10ms
+    """
+  expected = """
+    Agreed reports
+      node 1  Aster, Birch, Cedar, Dahlia, Elm
+      node 2  Aster, Birch, Cedar, Dahlia, Elm
+      node 3  Aster, Cedar, Dahlia, Birch, Elm
+      node 4  Aster, Dahlia, Birch, Cedar, Elm
+      node 5  (closed)
+
+    Queue, as published by nodes 1, 2, 3, 4
+      1  Aster
+      2  Birch   (tied)
+      2  Cedar   (tied)
+      2  Dahlia  (tied)
+      3  Elm
+
+    Pairwise counts: how many of the 5 nodes reported the row before the column
+                 A  B  C  D  E
+      A  Aster   -  4  4  4  4
+      B  Birch   0  -  3  2  4
+      C  Cedar   0  1  -  3  4
+      D  Dahlia  0  2  1  -  4
+      E  Elm     0  0  0  0  -
+
+    """
+  expect_printout("--offline 5 --close-after 2s --no-rounds", input, expected)
+}
+
+test "a node that's back in time isn't closed" with scenarios {
+  input = """
+    Aster: arrives 10ms 10ms 20ms 20ms 20ms
+    Birch: arrives 20ms 20ms 10ms 10ms 10ms
+    """
+  expected = """
+    Agreed reports
+      node 1  Aster, Birch
+      node 2  Aster, Birch
+      node 3  Birch, Aster
+      node 4  Birch, Aster
+      node 5  Birch, Aster
+
+    Queue, as published by nodes 1, 2, 3, 4, 5
+      1  Birch
+      2  Aster
+
+    Pairwise counts: how many of the 5 nodes reported the row before the column
+                A  B
+      A  Birch  -  3
+      B  Aster  2  -
+
+    """
+  expect_printout("--offline 5 --back-at 5s --close-after 30s --no-rounds", input, expected)
+}
+
+test "a closed report stays closed when its node comes back" with scenarios {
+  input = """
+    Aster: arrives 10ms 10ms 20ms 20ms 20ms
+    Birch: arrives 20ms 20ms 10ms 10ms 10ms
+    Cedar: arrives 90s 90s 90s 90s 90s
+    """
+  expected = """
+    Agreed reports
+      node 1  Aster, Birch, Cedar
+      node 2  Aster, Birch, Cedar
+      node 3  Birch, Aster, Cedar
+      node 4  Birch, Aster, Cedar
+      node 5  (closed)
+
+    Queue, as published by nodes 1, 2, 3, 4, 5
+      1  Aster  (tied)
+      1  Birch  (tied)
+      2  Cedar
+
+    Pairwise counts: how many of the 5 nodes reported the row before the column
+                A  B  C
+      A  Aster  -  2  4
+      B  Birch  2  -  4
+      C  Cedar  0  0  -
+
+    """
+  expect_printout("--offline 5 --back-at 60s --close-after 5s --no-rounds", input, expected)
+}
+
+test "a closed report keeps what was agreed, and has a say on that" with scenarios {
+  input = """
+    Aster: arrives 10ms 10ms 20ms 20ms 10ms
+    Birch: arrives 20ms 20ms 10ms 10ms 600s
+    Cedar: arrives 30ms 40ms 30ms 40ms 601s
+    Dahlia: arrives 40ms 30ms 40ms 30ms 602s
+    """
+  expected = """
+    Agreed reports
+      node 1  Aster, Birch, Cedar, Dahlia
+      node 2  Aster, Birch, Dahlia, Cedar
+      node 3  Birch, Aster, Cedar, Dahlia
+      node 4  Birch, Aster, Dahlia, Cedar
+      node 5  Aster  (closed)
+
+    Queue, as published by nodes 1, 2, 3, 4, 5
+      1  Aster
+      2  Birch
+      3  Cedar   (tied)
+      3  Dahlia  (tied)
+
+    Pairwise counts: how many of the 5 nodes reported the row before the column
+                 A  B  C  D
+      A  Aster   -  3  5  5
+      B  Birch   2  -  4  4
+      C  Cedar   0  0  -  2
+      D  Dahlia  0  0  2  -
+
+    """
+  expect_printout("--close-after 10s --no-rounds", input, expected)
+}
+
+test "two of seven reports are closed, and then 3 to 2 wins" with scenarios {
+  input = """
+    Aster: arrives 10ms 10ms 10ms 20ms 20ms 20ms 20ms
+    Birch: arrives 20ms 20ms 20ms 10ms 10ms 10ms 10ms
+    """
+  expected = """
+    Agreed reports
+      node 1  Aster, Birch
+      node 2  Aster, Birch
+      node 3  Aster, Birch
+      node 4  Birch, Aster
+      node 5  Birch, Aster
+      node 6  (closed)
+      node 7  (closed)
+
+    Queue, as published by nodes 1, 2, 3, 4, 5
+      1  Aster
+      2  Birch
+
+    Pairwise counts: how many of the 7 nodes reported the row before the column
+                A  B
+      A  Aster  -  3
+      B  Birch  2  -
+
+    """
+  expect_printout("--nodes 7 --offline 6 --offline 7 --close-after 5s --no-rounds", input, expected)
+}
+
+test "a missing report that holds up nothing stays open" with scenarios {
+  input = """
+    Aster: arrives 10ms 10ms 10ms 20ms 20ms
+    Birch: arrives 20ms 20ms 20ms 10ms 10ms
+    Cedar: arrives 60s 60s 60s 60s 60s
+    """
+  expected = """
+    Agreed reports
+      node 1  Aster, Birch, Cedar
+      node 2  Aster, Birch, Cedar
+      node 3  Aster, Birch, Cedar
+      node 4  Birch, Aster, Cedar
+      node 5  (missing)
+
+    Queue, as published by nodes 1, 2, 3, 4
+      1  Aster
+      2  Birch
+      3  Cedar
+
+    Pairwise counts: how many of the 5 nodes reported the row before the column
+                A  B  C
+      A  Aster  -  3  4
+      B  Birch  1  -  4
+      C  Cedar  0  0  -
+
+    """
+  expect_printout("--offline 5 --close-after 5s --no-rounds", input, expected)
+}
+
+test "a round says whose reports it closes" with scenarios {
+  seven = "A: arrives 0s 0s 0s 1ms 1ms 0s 0s\nB: arrives 1ms 1ms 1ms 0s 0s 1ms 1ms"
+  with_tool(() => {
+    expect run_command("cycle --offline 5 --close-after 2s").stdout
+      .contains("round 2  agreed node 2's proposal: batches 2 to 3, closing node 5\n")
+    expect run_command("--nodes 7 --offline 7 --offline 6 --close-after 2s", input: seven).stdout
+      .contains("proposal: batches 1 to 2, closing nodes 6, 7\n")
   })
 }

@@ -69,27 +69,34 @@ fn rounds(events: [TimedEvent]) -> List<Text> {
 }
 
 fn summary(addition: Addition, published: Int) -> Text {
-  added = match addition.batches.size {
+  var text = match addition.batches.size {
     0 => "no batch yet"
     1 => "batch {published + 1}"
     else => "batches {published + 1} to {published + addition.batches.size}"
   }
 
-  "{added}, with reports from {node_list(addition.reporters)}"
+  if not addition.reporters.is_empty() {
+    text.add(", with reports from {node_list(addition.reporters)}")
+  }
+
+  if not addition.closed.is_empty() { text.add(", closing {node_list(addition.closed)}") }
+  text
 }
 
 fn reports(labels: [Text], agreed: [AgreedReport]) -> List<Text> {
   aligned(
-    List.filled_by(agreed.size, node => [
-      "node {node + 1}",
-      if agreed[node].listed.is_empty() {
-        "(missing)"
-      } else {
-        agreed[node].listed.map(application => labels[application]).join(", ")
-      },
-    ]),
+    List.filled_by(agreed.size, node => ["node {node + 1}", report_text(labels, agreed[node])]),
     [],
   )
+}
+
+fn report_text(labels: [Text], report: AgreedReport) -> Text {
+  if report.listed.is_empty() {
+    return if report.is_closed { "(closed)" } else { "(missing)" }
+  }
+
+  listed = report.listed.map(application => labels[application]).join(", ")
+  if report.is_closed { "{listed}  (closed)" } else { listed }
 }
 
 fn batch_lines(labels: [Text], places: [Place]) -> List<Text> {

@@ -5,7 +5,10 @@ import unicode
 pub data Printed {
   // How many batches the rounds say that they published.
   batches_announced: Int,
+  // Whose reports the rounds say that they closed.
+  closings_announced: List<Int>,
   reports: List<List<Int>>,
+  closed: List<Int>,
   holders: List<Int>,
   queue: List<List<Int>>,
   waiting: List<Int>,
@@ -20,7 +23,13 @@ pub fn read(printout: Str, names: [Text]) -> Printed {
     section(printout, "Pairwise counts: how many of the {reports.size} nodes reported ").lines
   Printed {
     batches_announced: read_rounds(section(printout, "Rounds, ").lines),
+    closings_announced: section(printout, "Rounds, ").lines
+      .flat_map(line => numbers(line.cut_text(", closing ").1 else ""))
+      .map(number => number - 1),
     reports: List.filled_by(reports.size, node => read_report(reports[node], node, names)),
+    closed: List
+      .filled_by(reports.size, node => node)
+      .filter(node => cells(reports[node]).last() == "(closed)"),
     holders: numbers(queue.title).map(number => number - 1),
     queue: read_queue(queue.lines, names),
     waiting: section(printout, "Waiting for missing reports").lines
@@ -88,9 +97,9 @@ fn read_rounds(lines: [Text]) -> Int {
 }
 
 fn read_report(line: Str, node: Int, names: [Text]) -> List<Int> {
-  expect cells(line) is [label, _] and label == "node {node + 1}"
+  expect cells(line) is [label, _] | [label, _, "(closed)"] and label == "node {node + 1}"
   listed = cells(line)[1]
-  if listed == "(missing)" {
+  if listed is "(missing)" | "(closed)" {
     []
   } else {
     split_outside_quotes(listed, ", ").map(name => find(name, names))

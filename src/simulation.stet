@@ -20,7 +20,13 @@ pub data Settings {
   offline: List<NodeId> = [],
   back_at: Duration? = none,
   bias: Bias? = none,
-} where nodes > 0, max_delay >= 0s, bias is none or nodes > 1
+  // How long an application may be held up before the nodes ask to close the reports that lack it.
+  close_after: Duration? = none,
+}
+  where nodes > 0,
+    max_delay >= 0s,
+    bias is none or nodes > 1,
+    not (close_after is some(time) and time <= 0s)
 
 // The first node is the one that may be biased, since it's the first to lead.
 pub fn Settings.is_biased(self, node: NodeId) -> Bool { node == 0 and @bias is not none }
@@ -62,7 +68,7 @@ pub fn run(settings: Settings, timings: [Timing]) -> List<History> {
 
   pace = settings.pace else max(settings.max_delay, 1ms)
   var hosts = signing.issue_keys(settings.nodes).map(key => Host {
-    node: Node(key, settings.nodes, pace),
+    node: Node(key, settings.nodes, pace, settings.close_after),
     cheat: if settings.is_biased(key.node) {
       settings.bias.map(bias => Cheat(key, bias))
     } else {
@@ -74,7 +80,15 @@ pub fn run(settings: Settings, timings: [Timing]) -> List<History> {
   for to in 0..settings.nodes { network.send_applications(to, timings) }
 
   while network.due.pop(is_earlier) is some(delivery) {
-    if delivery.time >= end_of_time { fail OutOfTime {} }
+    if delivery.time >= end_of_time {
+      // A very long `close_after` leaves alarms behind for applications that were placed in time.
+      if settings.close_after is not none and hosts[delivery.to].has_no_use_for(delivery) {
+        continue
+      }
+
+      fail OutOfTime {}
+    }
+
     hosts[delivery.to].receive(delivery, edit network)
   }
 
@@ -83,6 +97,10 @@ pub fn run(settings: Settings, timings: [Timing]) -> List<History> {
 
 fn is_earlier(one: Delivery, other: Delivery) -> Bool {
   (one.time, one.serial) < (other.time, other.serial)
+}
+
+fn Host.has_no_use_for(self, delivery: Delivery) -> Bool {
+  delivery.input.value is :alarm and @alarm is none
 }
 
 fn Host.receive(edit self, delivery: Delivery, edit network: Network) {

@@ -176,3 +176,53 @@ test "a biased node leads fairly once its favorite is placed" {
   last = run(settings, timings)[1].events.filter(timed => timed.event.round == 4)
   expect last is [only] and only.event.leader == 0 and only.event.outcome is :agreed(_)
 }
+
+fn closed_nodes(history: History) -> List<NodeId> {
+  signing.node_ids(history.ledger.reports.size)
+    .filter(node => history.ledger.reports[node].is_closed)
+}
+
+test "once one of five reports is closed, a pair waits for another, however late it is" {
+  // Node 5 is late with the first pair, and node 4 with the second.
+  histories = run(Settings { nodes: 5, close_after: 1s }, [
+    :arrives([0s, 0s, 1ms, 1ms, 10s]),
+    :arrives([1ms, 1ms, 0s, 0s, 11s]),
+    :arrives([20s, 20s, 21s, 2h, 20s]),
+    :arrives([21s, 21s, 20s, 1h, 21s]),
+  ])
+  expect histories.all(history => closed_nodes(history) == [4])
+  expect queues(histories).all(queue => queue == [[0, 1], [2, 3]])
+  expect histories[0].events.last() is some(last) and last.time > 1h
+}
+
+test "a time to close that outlasts the clock fails only if it's needed" {
+  away = Settings { nodes: 5, offline: [4], close_after: end_of_time * each(1, 1000) }
+  expect run(away, arriving_in(split_orders)) fails OutOfTime {}
+  back = run(Settings { ..away, back_at: 1h }, arriving_in(split_orders))
+  expect queues(back).all(queue => queue == [[0], [2], [1]])
+}
+
+type Ten = Int where 4 <= it <= 10
+
+// With so short a time, honest nodes are closed too, but they mustn't crowd out the silent ones.
+test "however soon reports are closed, all are placed while under a third are offline" (
+  nodes: Ten,
+  seed: u32,
+  close_after_ms: u8,
+) {
+  set_time_limit(120s)
+  var rng = random.new(seed)
+  offline = rng.sample(signing.node_ids(nodes), rng.below((nodes + 2) / 3))
+  settings = Settings { nodes, seed, offline, close_after: 1ms * close_after_ms + 1us }
+  size = rng.between(1, 15)
+  spread_ms = rng.between(1, 2000)
+  histories = run(settings, List.filled_by(size, _ => Timing.sent(1ms * rng.below(spread_ms))))
+
+  witness = histories[settings.witness()]
+  expect 3 * closed_nodes(witness).size < nodes
+  expect model.sorted_batches(witness.ledger.queue)
+    == model.final_queue(listed(witness.ledger), size)
+  for node, history in histories {
+    if not offline.has(node) { expect history.ledger == witness.ledger }
+  }
+}
