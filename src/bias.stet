@@ -1,6 +1,7 @@
 // A node that favors one application. It runs the usual rules, and tampers with what it sends. It
 // has its own key and no other.
 import ./batches { Batch }
+import ./closing { Asks }
 import ./counts { Application, Report }
 import ./ledger { Ledger, Proposal, SignedReport }
 import ./node { Message, Offer }
@@ -14,6 +15,8 @@ pub type Trick =
   | lie         // reports that it received the favorite before anything else
   | equivocate  // gives half of the nodes a proposal that omits reports, and votes for both
   | stall       // proposes nothing
+  | withhold    // never lets its report out
+  | silence     // proposes closing the report that's worst for the favorite, on its own ask alone
 
 pub data Bias { trick: Trick, favorite: Application }
 
@@ -25,6 +28,8 @@ pub fn Cheat.new(take key: Key, bias: Bias) -> Cheat { Cheat { key, bias } }
 pub fn Cheat.tamper(self, message: Message, to: NodeId, agreed: Ledger) -> List<Message> {
   match message {
     :report(report) if @bias.trick is :lie => [:report(@promoted(report))]
+    // It keeps the report from itself too, or it would put that in its own proposals.
+    :report(_) if @bias.trick is :withhold => []
     :offer(offer) => @tamper_with_offer(offer.content, to, agreed)
     else => [message]
   }
@@ -35,11 +40,12 @@ fn Cheat.tamper_with_offer(self, honest: Offer, to: NodeId, agreed: Ledger) -> L
   is_placed = agreed.queue.any(batch => batch.has(@bias.favorite))
   proposal = match @bias.trick {
     _ if is_placed => fair
-    :lie => fair
+    :lie | :withhold => fair
     :reorder => @reordered(fair)
     :forge => @forged(fair)
     :omit => @thinned(fair, agreed)
     :equivocate => if to % 2 == 0 { @thinned(fair, agreed) } else { fair }
+    :silence => @silencing(fair, agreed)
     :stall => return []
   }
 
@@ -74,9 +80,10 @@ fn Cheat.forged(self, fair: Proposal) -> Proposal {
 // Drops each report that has another application ahead of the favorite, as long as the others would
 // still accept the proposal. The reports that rank it lowest go first.
 fn Cheat.thinned(self, fair: Proposal, agreed: Ledger) -> Proposal {
-  reports = fair.updates.filter_map(update => update).filter(report => @rank(report) > 0)
+  reports =
+    fair.updates.filter_map(update => update).filter(report => @rank(report.content.value) > 0)
   var thinned = fair
-  for report in reports.sorted_by(report => -@rank(report)) {
+  for report in reports.sorted_by(report => -@rank(report.content.value)) {
     var fewer = thinned.updates
     fewer[report.signer] = none
     thinned = agreed.propose(fewer, fair.closings) catch _ { continue }
@@ -85,9 +92,25 @@ fn Cheat.thinned(self, fair: Proposal, agreed: Ledger) -> Proposal {
   thinned
 }
 
-fn Cheat.rank(self, report: SignedReport) -> Int {
-  report.content.value.find(@bias.favorite) else report.content.value.size
+fn Cheat.silencing(self, fair: Proposal, agreed: Ledger) -> Proposal {
+  nodes = signing.node_ids(agreed.reports.size)
+  victim = nodes
+      .filter(
+        node => node != @key.node
+          and not agreed.reports[node].is_closed
+          and not fair.closings.nodes.has(node)
+      )
+      .max_by(node => @rank(fair.updates[node]?.content.value else agreed.reports[node].listed))
+    else panic("over two thirds of the reports stay open, and a biased node has company")
+
+  asks: Asks = nodes.map(node => if node == victim { [@bias.favorite] } else { [] })
+  var proposal = fair
+  proposal.closings.nodes.push(victim)
+  proposal.closings.asks.push(@key.sign(Frozen.of(asks)))
+  proposal
 }
+
+fn Cheat.rank(self, report: Report) -> Int { report.find(@bias.favorite) else report.size }
 
 fn Cheat.others(self, applications: [Application]) -> List<Application> {
   applications.filter(application => application != @bias.favorite)

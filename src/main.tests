@@ -86,7 +86,7 @@ test "a biased leader is refused, and the queue is the same" with scenarios {
     expect printed.contains("round 1  agreed node 2's proposal: batches 1 to 3")
 
     fair_queue = run_command("cycle").stdout.cut_text("Queue").1
-    for trick in ["reorder", "forge", "omit", "equivocate", "stall"] {
+    for trick in ["reorder", "forge", "omit", "equivocate", "stall", "silence"] {
       biased = run_command("cycle --favor Elm --trick {trick}")
       expect biased.exit_code == 0 and biased.stdout.cut_text("Queue").1 == fair_queue
     }
@@ -226,12 +226,15 @@ fn expect_printout_of_model(names: [Text], nodes: Size, seed: u32, edit rng: ran
     if trick is :lie {
       reports[0] = reports[0].sorted_by(application => application != favorite)
     }
+
+    if trick is :withhold { reports[0] = [] }
   }
 
   everyone = List.filled_by(nodes, node => node)
   online = everyone.filter(node => not offline.has(node))
+  reporting = online.count(node => not reports[node].is_empty())
   for node in everyone {
-    if offline.has(node) or 3 * online.size <= 2 * nodes { reports[node] = [] }
+    if offline.has(node) or 3 * reporting <= 2 * nodes { reports[node] = [] }
   }
 
   // By then, every report that's ever going to be agreed is complete.
@@ -472,6 +475,58 @@ test "a missing report that holds up nothing stays open" with scenarios {
 
     """
   expect_printout("--offline 5 --close-after 5s --no-rounds", input, expected)
+}
+
+test "a node that withholds its report has it closed" with scenarios {
+  input = """
+    Aster: arrives 10ms 10ms 10ms 20ms 20ms
+    Birch: arrives 20ms 20ms 20ms 10ms 10ms
+    """
+  expected = """
+    Agreed reports
+      node 1  (closed)
+      node 2  Aster, Birch
+      node 3  Aster, Birch
+      node 4  Birch, Aster
+      node 5  Birch, Aster
+
+    Queue, as published by nodes 1, 2, 3, 4, 5
+      1  Aster  (tied)
+      1  Birch  (tied)
+
+    Pairwise counts: how many of the 5 nodes reported the row before the column
+                A  B
+      A  Aster  -  2
+      B  Birch  2  -
+
+    """
+  expect_printout("--favor Birch --trick withhold --close-after 5s --no-rounds", input, expected)
+}
+
+test "a leader can't close a report by itself" with scenarios {
+  input = """
+    Aster: arrives 20ms 10ms 10ms 10ms 20ms
+    Birch: arrives 10ms 20ms 20ms 20ms 10ms
+    """
+  expected = """
+    Agreed reports
+      node 1  Birch, Aster
+      node 2  Aster, Birch
+      node 3  Aster, Birch
+      node 4  Aster, Birch
+      node 5  Birch, Aster
+
+    Queue, as published by nodes 1, 2, 3, 4, 5
+      1  Aster
+      2  Birch
+
+    Pairwise counts: how many of the 5 nodes reported the row before the column
+                A  B
+      A  Aster  -  3
+      B  Birch  2  -
+
+    """
+  expect_printout("--favor Birch --trick silence --close-after 5s --no-rounds", input, expected)
 }
 
 test "a round says whose reports it closes" with scenarios {

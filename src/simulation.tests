@@ -83,14 +83,17 @@ test "applications that are sent further apart than the delay keep their order" 
 // Application 2 is last but for one node, and only the last node decides between 0 and 1.
 const close_orders: List<List<Int>> = [[0, 1, 2], [0, 1, 2], [1, 0, 2], [2, 1, 0], [0, 1, 2]]
 
-// What an honest node made of each leader's turn.
-fn outcomes(trick: Trick, favorite: Application) -> List<Outcome> {
-  at_once = arriving_in(close_orders).map(timing => if timing is :arrives(times) {
+fn arriving_at_once(orders: [List<Int>]) -> List<Timing> {
+  arriving_in(orders).map(timing => if timing is :arrives(times) {
     Timing.arrives(times.map(time => time / 1000))
   } else {
     timing
   })
+}
 
+// What an honest node made of each leader's turn.
+fn outcomes(trick: Trick, favorite: Application) -> List<Outcome> {
+  at_once = arriving_at_once(close_orders)
   history = run(Settings { nodes: 5, bias: Bias { trick, favorite } }, at_once)[1]
   expect history.ledger.queue == [[0], [1], [2]]
   history.events.map(timed => timed.event.outcome)
@@ -100,6 +103,28 @@ test "a leader that reorders, forges or stalls is replaced" {
   expect outcomes(:reorder, 2) is [:refused(:wrong_batches), :agreed(_)]
   expect outcomes(:forge, 2) is [:refused(:forged_report), :agreed(_)]
   expect outcomes(:stall, 2) is [:timed_out, :agreed(_)]
+}
+
+test "a leader that closes a report without enough asks is replaced" {
+  expect outcomes(:silence, 2) is [:refused(:too_few_asks), :agreed(addition)]
+    and addition.closed == []
+}
+
+test "a node that withholds its report still leads, and holds up what it would decide" {
+  settings = Settings { nodes: 5, bias: Bias { trick: :withhold, favorite: 0 } }
+  histories = run(settings, arriving_in(split_orders.reversed()))
+  expect histories.all(history => history.ledger.reports[0].listed == [])
+  expect histories[1].events.all(timed => timed.event.outcome is :agreed(_))
+  expect queues(histories).all(queue => queue == [[0]])
+}
+
+test "a leader that leaves out a report can't get it closed that way" (seed: u32) {
+  // The time is up long before the next leader can agree the report that was left out.
+  settings = Settings { nodes: 5, seed, bias: Bias { trick: :omit, favorite: 1 }, close_after: 1us }
+  histories = run(settings, arriving_at_once(close_orders))
+  expect histories.all(
+    history => listed(history.ledger) == close_orders and closed_nodes(history) == []
+  )
 }
 
 test "a leader that leaves out the deciding report only delays the queue by a round" {
@@ -148,7 +173,16 @@ test "no trick changes the queue that the reports give" (
     orders[0] = orders[0].sorted_by(application => application != favorite)
   }
 
-  expect queues(histories).all(queue => queue == model.final_queue(orders, size))
+  expected = if trick is not :withhold {
+    model.final_queue(orders, size)
+  } else if nodes > 3 {
+    orders[0] = []
+    model.settled_queue(orders, size)
+  } else {
+    []
+  }
+
+  expect queues(histories).all(queue => queue == expected)
 }
 
 test "applications that come together, or within the delay, reach a node in either order" {
@@ -209,12 +243,24 @@ test "however soon reports are closed, all are placed while under a third are of
   nodes: Ten,
   seed: u32,
   close_after_ms: u8,
+  trick: Trick?,
 ) {
   set_time_limit(120s)
   var rng = random.new(seed)
   offline = rng.sample(signing.node_ids(nodes), rng.below((nodes + 2) / 3))
-  settings = Settings { nodes, seed, offline, close_after: 1ms * close_after_ms + 1us }
   size = rng.between(1, 15)
+
+  // A biased node counts toward the third.
+  has_room = 3 * (offline.size + 1) < nodes
+  bias = trick.map(chosen => Bias { trick: chosen, favorite: rng.below(size) })
+  settings = Settings {
+    nodes,
+    seed,
+    offline,
+    bias: if has_room { bias } else { none },
+    close_after: 1ms * close_after_ms + 1us,
+  }
+
   spread_ms = rng.between(1, 2000)
   histories = run(settings, List.filled_by(size, _ => Timing.sent(1ms * rng.below(spread_ms))))
 
