@@ -36,7 +36,7 @@ spec fn replicas(nodes: [Node]) -> [Replica] { nodes.map(member => member.replic
 spec fn is_true(nodes: [Node], cheats: Set<NodeId>, message: Message) -> Bool {
   match message {
     :report(report) => is_true_report(nodes, cheats, report)
-    :asks(_) | :offer(_) => true
+    :passed_on(_) | :asks(_) | :offer(_) => true
     :votes(votes) => every signer in votes.signers {
       if is_honest(signer, nodes.size, cheats) { nodes[signer].replica.has_cast(votes.content) }
     }

@@ -1,6 +1,6 @@
 // Runs the nodes together under a hostile schedule. Messages come in any order, nodes are cut off
 // for a while, and clocks jump. Each cheat is two nodes with one key, so it signs conflicting
-// reports and offers, and it votes for every offer that's made.
+// reports and offers, votes for every offer that's made, and asks to close every report.
 import random
 import ./ledger { SignedReport, adds_to, listed }
 import ./model
@@ -21,18 +21,29 @@ type World {
   held: List<(Int, Message)> = [],
   hostility: Int = 0,
   last_reports: Map<Int, SignedReport> = Map(),
+  // Who has asked to close whose report.
+  asked: Set<(Int, Int)> = Set(),
 }
 
-fn World.new(nodes: Size, seed: u32) -> World {
+fn World.new(nodes: Size, seed: u32, close_after: Duration? = none) -> World {
   var rng = random.new(seed), members = List<Member>()
   keys = signing.issue_keys(nodes)
   cheats = rng.sample(keys, (nodes - 1) / 3)
   for key in keys + cheats {
     unreceived = rng.sample(applications, applications.size)
-    members.push(Member { node: Node(key, nodes, 1s), is_honest: not cheats.has(key), unreceived })
+    members.push(Member {
+      node: Node(key, nodes, 1s, close_after),
+      is_honest: not cheats.has(key),
+      unreceived,
+    })
   }
 
-  World { members, cheats, rng }
+  var world = World { members, cheats, rng }
+  for key in cheats {
+    world.send(:asks(key.sign(Frozen.of(List.filled(nodes, applications)))), false)
+  }
+
+  world
 }
 
 fn World.give(edit self, at: Int, input: Input) {
@@ -46,6 +57,13 @@ fn World.give(edit self, at: Int, input: Input) {
     }
   }
 
+  reports = @members[at].node.replica.ledger.reports
+  for node, report in reports {
+    if report.is_closed {
+      expect 3 * @asked.count(((_, asked)) => asked == node) > 2 * reports.size
+    }
+  }
+
   queue = @members[at].node.replica.ledger.queue
   for other in @honest() {
     if @members[at].is_honest {
@@ -56,6 +74,12 @@ fn World.give(edit self, at: Int, input: Input) {
 }
 
 fn World.send(edit self, message: Message, is_from_honest: Bool) {
+  if message is :asks(asks) {
+    for node, overdue in asks.content.value {
+      if not overdue.is_empty() { @asked.add((asks.signer, node)) }
+    }
+  }
+
   // The worst case is that one node sees a decision, while the rest go on to another leader.
   is_commit = message is :votes(votes) and votes.content.choice is :commit(_)
   is_held = @rng.below(if is_commit { 30 } else { 300 }) < @hostility
@@ -128,7 +152,7 @@ fn World.misbehave(edit self) {
 }
 
 // From here on, messages are prompt, clocks run at one speed, and the cheats keep no time.
-fn World.calm_down(edit self) {
+fn World.calm_down(edit self, until: Duration? = none) {
   @hostility = 0
   @in_flight.append(replace(edit @held, []))
   honest = List.filled_by(@members.size, at => at).filter(at => @members[at].is_honest)
@@ -142,6 +166,7 @@ fn World.calm_down(edit self) {
     while not @in_flight.is_empty() { @deliver_any() }
     wait = honest.filter_map(at => (try @members[at].node.next_alarm()) - @members[at].clock).min()
       else return
+    if until is some(end) and @members[honest[0]].clock + wait > end { return }
     for at in honest {
       @members[at].clock += wait
       @give(at, :alarm)
@@ -178,4 +203,45 @@ test "honest nodes publish one fair queue, whatever the network and the cheats d
   )
   expect model.final_queue(completed, applications.size)
     .starts_with(model.sorted_batches(agreed.queue))
+}
+
+test "closing keeps one fair queue, and nobody waits while another report could be closed" (
+  nodes: Nodes,
+  seed: u32,
+) {
+  set_time_limit(120s)
+  var world = World(nodes, seed, close_after: 1s * (1 + seed % 40))
+  world.misbehave()
+  world.calm_down()
+
+  agreed = world.honest()[0].replica.ledger
+  expect world.honest().all(other => other.replica.ledger == agreed)
+  closed = signing.node_ids(nodes).filter(node => agreed.reports[node].is_closed)
+  expect 3 * closed.size < nodes
+  expect model.sorted_batches(agreed.queue)
+    == model.settled_queue(listed(agreed), applications.size, closed)
+  expect agreed.queue.sum(batch => batch.size) == applications.size
+    or 3 * (closed.size + 1) >= nodes
+}
+
+test "a node that dies as it sends its report holds up nobody, whoever received that" {
+  keys = signing.issue_keys(5)
+  members = keys[..4].map(key => Member {
+    node: Node(key, 5, 1s, close_after: 1m),
+    is_honest: true,
+    unreceived: if key.node < 2 { [0, 1] } else { [1, 0] },
+  })
+
+  var world = World { members, cheats: [], rng: random.new(1) }
+  world.calm_down(until: 30s)
+  receivers = each(0..16)
+  for to in 0..4 {
+    if (receivers >> to) % 2 == 1 {
+      world.give(to, :message(:report(keys[4].sign(Frozen.of([1, 0])))))
+    }
+  }
+
+  world.calm_down()
+  expected: List<List<Int>> = if receivers == 0 { [[0, 1]] } else { [[1], [0]] }
+  expect world.honest().all(node => model.sorted_batches(node.replica.ledger.queue) == expected)
 }

@@ -14,7 +14,12 @@ import ./voting { Vote, Votes, has_signature }
 
 pub data Offer { round: Size, view: Size, proposal: Frozen<Proposal> }
 
-pub type Message = report(SignedReport) | asks(SignedAsks) | offer(Signed<Offer>) | votes(Votes)
+pub type Message =
+  | report(SignedReport)
+  | passed_on(SignedReport)
+  | asks(SignedAsks)
+  | offer(Signed<Offer>)
+  | votes(Votes)
 
 pub type Input = application(Application) | message(Message) | alarm
 
@@ -86,6 +91,7 @@ pub spec fn Node.id(self) -> NodeId { @key.node }
 pub spec fn Node.stands_by(self, message: Message) -> Bool {
   match message {
     :report(report) => report.signer == @key.node and report.content.value == @arrivals
+    :passed_on(report) => @updates.has(some(report))
     :asks(asks) => asks.signer == @key.node and @has_grounds_for(asks.content.value)
     :offer(offer) => offer.signer == @key.node and @can_defend(offer.content)
     :votes(votes) => @can_vouch_for(votes)
@@ -196,7 +202,7 @@ pub fn Node.handle(edit self, input: Input, now: Duration) -> Output {
   var output = Output {}
   match input {
     :application(application) => @note_arrival(application, now)
-    :message(:report(report)) => @note_report(report)
+    :message(:report(report) | :passed_on(report)) => @note_report(report)
     :message(:asks(asks)) => @note_asks(asks)
     :message(:offer(offer)) => @note_offer(offer)
     :message(:votes(votes)) => @note_votes(votes, edit output)
@@ -385,7 +391,12 @@ fn Node.ask_if_overdue(edit self, now: Duration, edit output: Output) {
 
   edit watch = @watch else return
   if not is_due(watch.review_due, now) { return }
-  asks = overdue.asks_for(watch.review(now), @replica.ledger.reports, @updates)
+  applications = watch.review(now)
+  for report in overdue.to_pass_on(applications, @replica.ledger.reports, @updates) {
+    output.messages.push(:passed_on(report))
+  }
+
+  asks = overdue.asks_for(applications, @replica.ledger.reports, @updates)
   if asks.any(asked => not asked.is_empty()) {
     output.messages.push(:asks(@key.sign(Frozen.of(asks))))
   }

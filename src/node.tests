@@ -266,10 +266,10 @@ test "a node doesn't ask for what a newer version lists, even one that a leader 
   expect asks_in(node.handle(:alarm, 110s)) == [[[], [], [], [8]]]
 }
 
-test "a node asks once a round has ruled out the newer version that it held" {
+test "a node passes on the newer version that it holds, and asks once a round rules that out" {
   var node = watching_node()
   _ = node.handle(:message(:report(report(3, [7, 8]))), 109s)
-  expect asks_in(node.handle(:alarm, 110s)) == []
+  expect node.handle(:alarm, 110s).messages == [:passed_on(report(3, [7, 8]))]
   expect asks_in(node.hear_second_round([none, none, none, report(3, [9])], 111s))
     == [[[], [], [], [7, 8]]]
 }

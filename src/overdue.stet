@@ -3,7 +3,7 @@
 import ./batches { is_placed }
 import ./closing { Asks }
 import ./counts { AgreedReport, Application, Tally, count_listing }
-import ./ledger { Ledger, SignedReport }
+import ./ledger { Ledger, SignedReport, are_newer }
 import ./quorum { is_quorum }
 
 pub type Watch {
@@ -111,4 +111,21 @@ fn lacking(
   var listed = Set.of(report.listed)
   if newer is some(signed) { listed.extend(signed.content.value) }
   overdue.filter(application => not listed.has(application))
+}
+
+// The newer reports that add something overdue. A node passes these on in place of asking, since
+// their node may have gone silent before it told the leader.
+pub fn to_pass_on(
+  overdue: [Application],
+  agreed: [AgreedReport],
+  updates: [SignedReport?],
+) -> List<SignedReport> {
+  proved require are_newer(updates, agreed)
+  claim every signed in result { updates.has(some(signed)) }
+
+  is_overdue = Set.of(overdue)
+  updates.filter_map(update => update).filter(signed => {
+    added = signed.content.value[agreed[signed.signer].listed.size..]
+    added.any(application => is_overdue.has(application))
+  })
 }
