@@ -79,7 +79,10 @@ pub type Tally {
   listed: Positions,
   // The positions of an application that no report has.
   nowhere: List<Int>,
+  // While no report is closed, every node has a say, and margins are quicker to count.
+  has_closed: Bool,
 }
+  claim @has_closed == @reports.any(report => report.is_closed)
   claim @nowhere.size == @reports.size and every at in @nowhere { at == unlisted }
   claim every _, positions in @listed { positions.size == @reports.size }
   claim every node, report in @reports {
@@ -122,7 +125,8 @@ pub fn Tally.new(take reports: List<AgreedReport>) -> Tally {
     }
   }
 
-  Tally { listed, nowhere: List.filled(reports.size, unlisted), reports }
+  has_closed = reports.any(report => report.is_closed)
+  Tally { listed, nowhere: List.filled(reports.size, unlisted), has_closed, reports }
 }
 
 // Where each node's report has the application.
@@ -223,13 +227,17 @@ pub fn Tally.margin_between(self, positions: [Int], others: [Int]) -> Int {
   require positions.size == @reports.size, others.size == @reports.size
   claim result == margin_below(@reports, positions, others, @reports.size)
 
-  var ahead = 0, without_say = 0
-  for node, at in positions {
-    if at < others[node] { ahead += 1 }
-    if at == unlisted and others[node] == unlisted and @reports[node].is_closed { without_say += 1 }
+  without_say = if @has_closed { @count_without_say(positions, others) } else { 0 }
+  2 * count_earlier(positions, others) - (positions.size - without_say)
+}
+
+fn Tally.count_without_say(self, positions: [Int], others: [Int]) -> Size {
+  var count = 0
+  for node, report in @reports {
+    if report.is_closed and positions[node] == unlisted and others[node] == unlisted { count += 1 }
   }
 
-  2 * ahead - (positions.size - without_say)
+  count
 }
 
 // The application's margin over one that nobody has reported.
