@@ -65,8 +65,8 @@ pub fn room(reports: [AgreedReport]) -> Int {
 pub fn Closings.are_asked(self, reports: [AgreedReport], queue: [Batch]) -> Bool {
   claim result == every node in @nodes { is_asked(@asks, node, reports, queue) }
 
-  placed = placed_in(queue)
-  @nodes.all(node => has_enough_asks(@asks, node, reports, placed))
+  asked = asked_among(@nodes, @asks, reports, queue)
+  @nodes.all(node => asked.has(node))
 }
 
 // What an honest leader closes. If there isn't room for all, the shortest reports go first, so that
@@ -81,8 +81,7 @@ pub fn chosen(asks: [SignedAsks], reports: [AgreedReport], queue: [Batch]) -> Cl
     }
   }
 
-  placed = placed_in(queue)
-  var nodes = node_ids(reports.size).filter(node => has_enough_asks(asks, node, reports, placed))
+  var nodes = asked_among(node_ids(reports.size), asks, reports, queue)
   nodes.sort_by(node => reports[node].listed.size)
   nodes.truncate(room(reports))
   if nodes.is_empty() { Closings {} } else { Closings { nodes, asks } }
@@ -102,16 +101,47 @@ pub fn standing(asks: [SignedAsks], reports: [AgreedReport], queue: [Batch]) -> 
   asks.filter(signed => everyone.any(node => counts(signed, node, reports, placed)))
 }
 
-fn has_enough_asks(
+// Those of `nodes` whose reports more than two thirds of all the nodes ask to close.
+fn asked_among(
+  nodes: [NodeId],
   asks: [SignedAsks],
-  node: NodeId,
   reports: [AgreedReport],
-  placed: Set<Application>,
-) -> Bool {
-  are_from_quorum(asks.filter(signed => counts(signed, node, reports, placed)), reports.size)
+  queue: [Batch],
+) -> List<NodeId> {
+  claim every node: NodeId {
+    result.has(node) == (nodes.has(node) and is_asked(asks, node, reports, queue))
+  }
+
+  placed = placed_in(queue)
+  var asked = List<NodeId>()
+  for at, node in nodes {
+    invariant every other: NodeId {
+      asked.has(other) == (nodes[..at].has(other) and is_asked(asks, other, reports, queue))
+    }
+
+    counted = asks.filter(signed => counts(signed, node, reports, placed))
+    prove every signed in asks {
+      counted.has(signed) == still_asks(signed, node, reports, queue)
+    }
+
+    proof count_same(
+      range_list(0, reports.size),
+      asker => any signed in counted { signed.signer == asker },
+      asker => any signed in asks {
+        signed.signer == asker and still_asks(signed, node, reports, queue)
+      },
+    )
+    if are_from_quorum(counted, reports.size) { asked.push(node) }
+  }
+
+  asked
 }
 
 pub fn are_from_quorum(asks: [SignedAsks], nodes: Size) -> Bool {
+  claim result
+    == (3 * range_list(0, nodes).count(asker => any signed in asks { signed.signer == asker })
+      > 2 * nodes)
+
   signers = Set.of(asks.map(signed => signed.signer))
   var count = 0
   for node in 0..nodes {

@@ -227,11 +227,41 @@ pub fn Tally.margin_between(self, positions: [Int], others: [Int]) -> Int {
   require positions.size == @reports.size, others.size == @reports.size
   claim result == margin_below(@reports, positions, others, @reports.size)
 
+  proof shares_add_up(@reports, positions, others, @reports.size)
   without_say = if @has_closed { @count_without_say(positions, others) } else { 0 }
   2 * count_earlier(positions, others) - (positions.size - without_say)
 }
 
+spec fn without_say_below(
+  reports: [AgreedReport],
+  positions: [Int],
+  others: [Int],
+  end: Int,
+) -> Int {
+  range_list(0, end).count(
+    node => reports.get(node) is some(report)
+      and report.is_closed
+      and positions.get(node) == unlisted
+      and others.get(node) == unlisted
+  )
+}
+
+proof fn shares_add_up(reports: [AgreedReport], positions: [Int], others: [Int], end: Int) {
+  require positions.size == reports.size, others.size == reports.size, 0 <= end <= reports.size
+  claim margin_below(reports, positions, others, end)
+    == 2 * earlier_below(positions, others, end)
+      - (end - without_say_below(reports, positions, others, end))
+  claim without_say_below(reports, positions, others, end) == 0
+    or reports.any(report => report.is_closed)
+  decreases end
+
+  if end > 0 { shares_add_up(reports, positions, others, end - 1) }
+}
+
 fn Tally.count_without_say(self, positions: [Int], others: [Int]) -> Size {
+  require positions.size == @reports.size, others.size == @reports.size
+  claim result == without_say_below(@reports, positions, others, @reports.size)
+
   var count = 0
   for node, report in @reports {
     if report.is_closed and positions[node] == unlisted and others[node] == unlisted { count += 1 }

@@ -187,12 +187,28 @@ fn Ledger.after(self, updates: Updates, closings: Closings) -> Ledger {
 
   if @objection_to_changes(updates, closings) is some(objection) { fail objection }
   var reports = @reports_with(updates)
-  for node in closings.nodes { reports[node].is_closed = true }
+  proof updates_close_nothing(@reports, updates, reports, reports.size)
+  close_each(edit reports, closings.nodes)
 
   proof reporting_nodes_have_reports(@reports, updates, closings.nodes, reports, reports.size)
   proof fairness.stays_settled(@reports, reports, @queue)
   queue = batches.extended(Tally(reports), copy @queue)
   Ledger { reports, queue }
+}
+
+fn close_each(edit reports: List<AgreedReport>, nodes: [NodeId]) {
+  claim reports.size == old reports.size and every node, report in reports {
+    report.listed == (old reports)[node].listed
+      and report.is_closed == ((old reports)[node].is_closed or nodes.has(node))
+  }
+
+  claim count_closed(reports) <= count_closed(old reports) + nodes.size
+
+  for at, node in nodes {
+    invariant count_closed(reports) <= count_closed(old reports) + at
+
+    reports[node].is_closed = true
+  }
 }
 
 fn Ledger.reports_with(self, updates: Updates) -> List<AgreedReport> {

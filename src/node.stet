@@ -291,8 +291,8 @@ fn Node.publish(edit self, now: Duration, edit output: Output) -> Bool {
   drop_stale(edit @updates, @replica.ledger.reports)
   _ = @offers.swap_remove(round)
   @turn = Turn {}
-  @asks = @standing(@asks)
   if edit @watch is some(watch) { watch.note_round(@replica.ledger, now) }
+  @asks = @standing(@asks)
 
   reporters = decision.proposal.updates.filter_map(update => update?.signer)
   closed = node_ids(@updates.size).filter(node => decision.proposal.closings.nodes.has(node))
@@ -302,9 +302,15 @@ fn Node.publish(edit self, now: Duration, edit output: Output) -> Bool {
 }
 
 fn drop_stale(edit updates: Updates, agreed: [AgreedReport]) {
+  proved require updates.size == agreed.size and every node, update in updates {
+    if update is some(report) { report.signer == node }
+  }
+
+  claim are_newer(updates, agreed)
+
   for node, edit update in updates {
-    if agreed[node].is_closed { update = none }
-    if update is some(report) and not adds_to(report.content.value, agreed[node].listed) {
+    if update is some(report)
+        and (agreed[node].is_closed or not adds_to(report.content.value, agreed[node].listed)) {
       update = none
     }
   }

@@ -5,6 +5,7 @@ part proofs/standing
 import unicode
 import ./batches { Batch, has_no_repeats, is_placed, is_settled }
 import ./counts { AgreedReport, Application, Tally, count_before }
+import ./fairness
 import ./ledger { Ledger }
 
 // One line of the queue. Batches are numbered from 1.

@@ -16,6 +16,9 @@ proof fn settled_places_follow_the_counts(
       }
     }
   } by {
-    prove is_placed(queue[..second.number - 1], first) or queue[second.number - 1].has(first)
+    if count_before(reports, first, second.application)
+        > count_before(reports, second.application, first) {
+      fairness.majority_is_never_later(reports, queue, first, second.application, second.number - 1)
+    }
   }
 }
