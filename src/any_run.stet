@@ -3,6 +3,9 @@
 // time, so it can lose, repeat, delay and invent messages. All that it can't do is forge an honest
 // node's signature. The command doesn't use this module.
 import ./agreement { are_few }
+import ./batches { Batch }
+import ./counts { AgreedReport }
+import ./closing { SignedAsks, still_asks }
 import ./ledger { SignedReport }
 import ./node { Input, Message, Node, Output }
 import ./one_queue { are_sound, is_honest }
@@ -26,6 +29,15 @@ pub type Run {
     every signer: NodeId, vote: Vote {
       if not @cheats.has(at) and holder.replica.holds(signer, vote) {
         has_true_reports(@nodes, @cheats, vote)
+      }
+    }
+  }
+
+  // Nor one to commit to an ask that an honest node hasn't sent.
+  claim every at, holder in @nodes {
+    every signer: NodeId, vote: Vote {
+      if not @cheats.has(at) and holder.replica.holds(signer, vote) {
+        has_sent_asks(@sent, @nodes.size, @cheats, vote)
       }
     }
   }
@@ -57,15 +69,32 @@ spec fn has_true_reports(nodes: [Node], cheats: Set<NodeId>, vote: Vote) -> Bool
   }
 }
 
-pub fn Run.new(keys: [Key], take cheats: Set<NodeId>, pace: Duration) -> Run {
+spec fn has_sent_asks(sent: [Message], nodes: Int, cheats: Set<NodeId>, vote: Vote) -> Bool {
+  if vote.choice is :commit(proposal) {
+    every asks in proposal.closings.asks {
+      if is_honest(asks.signer, nodes, cheats) { was_sent(sent, asks) }
+    }
+  }
+}
+
+spec fn was_sent(sent: [Message], asks: SignedAsks) -> Bool {
+  any message in sent { message is :asks(seen) and seen == asks }
+}
+
+pub fn Run.new(
+  keys: [Key],
+  take cheats: Set<NodeId>,
+  pace: Duration,
+  close_after: Duration? = none,
+) -> Run {
   proved require every at, key in keys { key.node == at }
   proved require are_few(cheats, keys.size)
 
-  Run { nodes: keys.map(key => Node(key, keys.size, pace)), cheats }
+  Run { nodes: keys.map(key => Node(key, keys.size, pace, close_after)), cheats }
 }
 
-// The honest nodes' signatures on a vote, and on the reports that it commits to, are copied from
-// messages that have been sent. Agreement doesn't depend on any other signature.
+// The honest nodes' signatures on a vote, and on the reports and asks that it commits to, are
+// copied from messages that have been sent. Agreement doesn't depend on any other signature.
 pub spec fn Run.is_unforged(self, input: Input) -> Bool {
   if input is :message(:votes(votes)) {
     (every signer in votes.signers {
@@ -75,6 +104,7 @@ pub spec fn Run.is_unforged(self, input: Input) -> Bool {
         }
       }
     })
+      and has_sent_asks(@sent, @nodes.size, @cheats, votes.content)
       and if votes.content.choice is :commit(proposal) {
         every update in proposal.updates {
           if update is some(report) and is_honest(report.signer, @nodes.size, @cheats) {
@@ -103,6 +133,12 @@ pub fn Run.step(edit self, to: NodeId, input: Input, now: Duration) -> Output {
 
   prove every vote: Vote {
     if has_true_reports(before, @cheats, vote) { has_true_reports(@nodes, @cheats, vote) }
+  }
+
+  prove every vote: Vote {
+    if has_sent_asks(@sent, @nodes.size, @cheats, vote) {
+      has_sent_asks(@sent + output.messages, @nodes.size, @cheats, vote)
+    }
   }
 
   @sent = proof_only(@sent + output.messages)
@@ -151,6 +187,80 @@ proof fn reports_stay_true(run: Run, holder: NodeId, reporter: NodeId, round: Si
       prove any signer in 0..run.nodes.size { held.holds(signer, votes.content) }
       prove has_true_reports(run.nodes, run.cheats, votes.content)
     }
+  }
+}
+
+// The asker is a cheat, or else it has really sent an ask to close the reporter's report.
+pub spec fn Run.may_have_asked(self, asker: Int, reporter: NodeId) -> Bool {
+  not is_honest(asker, @nodes.size, @cheats) or any message in @sent {
+    message is :asks(asks)
+      and asks.signer == asker
+      and asks.content.value.get(reporter) is some(overdue)
+      and overdue.size > 0
+  }
+}
+
+// No report is closed unless more than two thirds of the nodes asked for it.
+pub proof fn closings_were_asked_for(run: Run, holder: NodeId, reporter: NodeId) {
+  require is_honest(holder, run.nodes.size, run.cheats)
+  require run.nodes[holder].replica.ledger.reports.get(reporter) is some(report)
+    and report.is_closed
+  claim 3 * range_list(0, run.nodes.size).count(asker => run.may_have_asked(asker, reporter))
+    > 2 * run.nodes.size
+
+  asked_by_round(run, holder, reporter, run.nodes[holder].replica.voter.round)
+}
+
+proof fn asked_by_round(run: Run, holder: NodeId, reporter: NodeId, round: Size) {
+  require is_honest(holder, run.nodes.size, run.cheats),
+    round <= run.nodes[holder].replica.voter.round
+  require run.nodes[holder].replica.ledger_in(round).reports.get(reporter) is some(report)
+    and report.is_closed
+  claim 3 * range_list(0, run.nodes.size).count(asker => run.may_have_asked(asker, reporter))
+    > 2 * run.nodes.size
+  decreases round
+
+  held = run.nodes[holder].replica
+  prove identical(replicas(run.nodes)[holder], held) and held.voter.nodes == run.nodes.size
+  prove round > 0
+  earlier = held.ledger_in(round - 1)
+  if earlier.reports[reporter].is_closed {
+    asked_by_round(run, holder, reporter, round - 1)
+  } else if held.published_in(round - 1) is some(proposal)
+      and held.voter_in(round - 1).certificates
+          .first_where(votes => votes.content.choice == :commit(proposal))
+        is some(votes) {
+    prove any signer in 0..run.nodes.size { votes.signers.has(signer) }
+    prove any signer in 0..run.nodes.size { held.holds(signer, votes.content) }
+    prove has_sent_asks(run.sent, run.nodes.size, run.cheats, votes.content)
+    prove proposal.closings.nodes.has(reporter)
+    sent_asks_count(
+      run,
+      proposal.closings.asks,
+      reporter,
+      ledger.updated(earlier.reports, proposal.updates),
+      earlier.queue,
+    )
+  }
+}
+
+proof fn sent_asks_count(
+  run: Run,
+  asks: [SignedAsks],
+  reporter: NodeId,
+  reports: [AgreedReport],
+  queue: [Batch],
+) {
+  require reports.size == run.nodes.size, closing.is_asked(asks, reporter, reports, queue)
+  require every signed in asks {
+    if is_honest(signed.signer, run.nodes.size, run.cheats) { was_sent(run.sent, signed) }
+  }
+
+  claim 3 * range_list(0, run.nodes.size).count(asker => run.may_have_asked(asker, reporter))
+    > 2 * run.nodes.size
+
+  prove every signed in asks {
+    if still_asks(signed, reporter, reports, queue) { run.may_have_asked(signed.signer, reporter) }
   }
 }
 
