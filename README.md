@@ -10,10 +10,11 @@ simulated network, and prints the rounds, the agreed reports, the queue and the 
 
     stet build    # writes tmp/main
 
-    tmp/main examples/cycle.txt                            # a cycle becomes a tie
-    tmp/main examples/cycle.txt --favor Elm                # a biased leader is voted out
-    tmp/main examples/cycle.txt --offline 5                # the tie waits for a missing report
-    tmp/main examples/cycle.txt --offline 5 --back-at 5s   # and is published when that comes
+    tmp/main examples/cycle.txt                                # a cycle becomes a tie
+    tmp/main examples/cycle.txt --favor Elm                    # a biased leader is voted out
+    tmp/main examples/cycle.txt --offline 5                    # the tie waits for a missing report
+    tmp/main examples/cycle.txt --offline 5 --back-at 5s       # and is published when that comes
+    tmp/main examples/cycle.txt --offline 5 --close-after 2s   # or when that report is closed
     tmp/main examples/opening.txt --nodes 7 --delay 300ms --seed 4
 
 The first one ends like this:
@@ -35,7 +36,15 @@ The first one ends like this:
 
 The file, or standard input, has a line for each application. `Aster: sent 40ms` reaches each node
 after a random delay of up to `--delay`. `Birch: arrives 20ms 20ms 40ms 30ms 30ms` gives the exact
-time at each node. A line that begins with `# ` is a comment.
+time at each node. A line that begins with `# ` is a comment. `--no-rounds` begins the printout at
+the agreed reports, so that results can be compared without the timings.
+
+A silent node holds up the queue until its report is closed, and only `--close-after TIME` allows
+that. If an application is still unplaced TIME after more than two thirds of the agreed reports have
+it, each node asks to close the reports that lack it. It takes asks from more than two thirds of the
+nodes, and fewer than a third of the reports are ever closed. A closed report is final, and is
+marked `(closed)`. It has a say only on pairs of which it lists one or both, and majorities are
+counted among the nodes with a say. Its node still votes, leads and publishes.
 
 `--favor NAME` makes node 1, the first leader, biased. `--trick` says how:
 
@@ -47,6 +56,8 @@ time at each node. A line that begins with `# ` is a comment.
 | `equivocate` | sends different proposals to different nodes | one at most is agreed |
 | `stall` | proposes nothing | it's replaced after a timeout |
 | `lie` | reports that its favorite came first | it counts as one report, which can swing a close pair, or make or break a tie |
+| `withhold` | never lets its report out | what it could change waits until that report is closed |
+| `silence` | proposes closing another node's report without enough asks | it's refused and replaced |
 
 The exit code is 0 even if some applications are left waiting, 2 for bad options or input, 3 if the
 output couldn't be written, 102 if memory ran out, and 141 if the output's pipe was closed.
@@ -54,30 +65,37 @@ output couldn't be written, 102 if memory ran out, and 141 if the output's pipe 
 Time and output grow with the square of the applications or faster. With five nodes, 2,000 usually
 take a second or two, and 10,000 up to a minute. A large tie that waits through many rounds makes
 that five to ten times as long. Nodes cost more: ten applications take under a second with 200, and
-about 40 s with 1,000.
+about 40 s with 1,000. A rush of 2,000 with one report closed takes about a second.
 
 ## What's proved
 All of this holds for any number of nodes and applications.
 
 **The order,** for any reports (src/fairness.stet, src/batches.stet):
-- If most of the agreed reports put one application before another, it isn't in a later batch.
-- The missing reports can't change a published batch. Whatever they say, a queue that's worked out
-  from scratch once they're agreed begins with the same batches.
-- A tie can't be split without overruling at least half of the nodes on some pair in it.
-- Nobody is placed twice, and once the agreed reports all list the same applications, none of those
-  is left waiting.
+- If more agreed reports put one application before another than after, it isn't in a later batch.
+- No open report or later closing can change a published batch. Whatever the open reports go on to
+  say, and whichever are closed, a queue that's then worked out from scratch begins with the same
+  batches.
+- A tie can't be split without overruling at least half of the nodes with a say on some pair in it.
+- Nobody is placed twice, and once each open report lists every application that's in any report,
+  none of those is left waiting.
 
-**The check of a leader's proposal** (src/ledger.stet):
+**The check of a leader's proposal** (src/ledger.stet, src/closing.stet):
 - It passes only if the batches are the ones that the reports give, and each new report is signed by
   its own node and only adds to the agreed one.
+- It closes a report only with signed asks from more than two thirds of the nodes, each for an
+  application that's unplaced and that the report lacks.
+- A closed report never changes, and fewer than a third of the reports are ever closed.
 - The agreed reports come from more than two thirds of the nodes. Until then, nothing is published.
 - An honest leader's proposal passes at any node that has the same ledger.
 - The check before a vote and the check at publication always give the same answer.
 - It always ends, and no proposal can crash it, short of using up the memory or the stack.
 
 **An honest node,** whatever it's sent and when (src/node.stet, src/replica.stet, src/voting.stet):
-- Each report that it sends is all of its arrivals so far, in order, once each. An arrival makes a
-  report due, and later arrivals don't put that off.
+- Each report that it sends as its own is all of its arrivals so far, in order, once each. An arrival
+  makes a report due, and later arrivals don't put that off.
+- It asks to close a report only for an application that's unplaced, that more than two thirds of the
+  agreed reports have, and that neither that report nor a newer version that it holds lists. When it
+  asks is only tested.
 - It sends only votes that it cast under the voting rules, and signatures that it was given.
 - It counts a signature only for the vote that it's on. Its voter has a quorum for a vote just when
   it has counted more than two thirds of the nodes, however those were split among messages.
@@ -90,6 +108,8 @@ repeated, delayed or made up (src/any_run.stet, src/one_queue.stet, src/agreemen
 - Of any two honest nodes, one's queue is the start of the other's. If they've finished the same
   rounds, they have the same queue and the same agreed reports.
 - An honest node's agreed report is the start of what really reached it, in that order.
+- A report is closed only if more than two thirds of the nodes have really asked for that, even
+  supposing that every cheat has.
 - A proposal that a quorum has backed passes the check at each honest node that's in that round.
 
 **What a gallery is shown** (src/standing.stet):
@@ -120,9 +140,13 @@ repeated, delayed or made up (src/any_run.stet, src/one_queue.stet, src/agreemen
 - That the nodes get anywhere: votes are sent, bad leaders are replaced, and every honest node's
   report is agreed in the end. This is tried against cheats and a hostile schedule. It needs each
   message between honest nodes to arrive in the end, since a lost one isn't sent again.
+- That a node asks when an application is overdue, no sooner, and never without `--close-after`.
+- That enough asks lead to a closing, so that every application is placed while fewer than a third
+  of the nodes are silent. This is tried with nodes that are offline, that withhold their report, and
+  that die partway through sending it.
 - That a node takes a proposal only from the leader whose turn it is.
 - Reading the input and the options, the simulated network and the tricks. Simulated runs are
   compared with a plain model of the ordering.
-- The rest of the printout: the rounds, the agreed reports, which nodes hold the queue, and that
-  each name is beside its own place and counts. Generated inputs and options are run through the
-  command, and what it prints is read back and compared with the model.
+- The rest of the printout: the rounds, the agreed reports and which are closed, which nodes hold
+  the queue, and that each name is beside its own place and counts. Generated inputs and options are
+  run through the command, and what it prints is read back and compared with the model.
