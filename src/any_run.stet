@@ -177,7 +177,6 @@ proof fn reports_stay_true(run: Run, holder: NodeId, reporter: NodeId, round: Si
   decreases round
 
   held = run.nodes[holder].replica
-  prove identical(replicas(run.nodes)[holder], held) and held.voter.nodes == run.nodes.size
   if round > 0 and held.published_in(round - 1) is some(proposal) {
     reports_stay_true(run, holder, reporter, round - 1)
     if held.voter_in(round - 1).certificates
@@ -222,7 +221,6 @@ proof fn asked_by_round(run: Run, holder: NodeId, reporter: NodeId, round: Size)
 
   held = run.nodes[holder].replica
   prove identical(replicas(run.nodes)[holder], held) and held.voter.nodes == run.nodes.size
-  prove round > 0
   earlier = held.ledger_in(round - 1)
   if earlier.reports[reporter].is_closed {
     asked_by_round(run, holder, reporter, round - 1)
@@ -232,8 +230,6 @@ proof fn asked_by_round(run: Run, holder: NodeId, reporter: NodeId, round: Size)
         is some(votes) {
     prove any signer in 0..run.nodes.size { votes.signers.has(signer) }
     prove any signer in 0..run.nodes.size { held.holds(signer, votes.content) }
-    prove has_sent_asks(run.sent, run.nodes.size, run.cheats, votes.content)
-    prove proposal.closings.nodes.has(reporter)
     sent_asks_count(
       run,
       proposal.closings.asks,
@@ -258,10 +254,6 @@ proof fn sent_asks_count(
 
   claim 3 * range_list(0, run.nodes.size).count(asker => run.may_have_asked(asker, reporter))
     > 2 * run.nodes.size
-
-  prove every signed in asks {
-    if still_asks(signed, reporter, reports, queue) { run.may_have_asked(signed.signer, reporter) }
-  }
 }
 
 proof fn stays_sound(before: [Node], after: [Node], cheats: Set<NodeId>, to: NodeId, input: Input) {

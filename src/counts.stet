@@ -167,8 +167,6 @@ pub proof fn positions_give_the_count(
 
   if end > 0 {
     positions_give_the_count(reports, first, second, positions, others, end - 1)
-    prove puts_before(reports[end - 1].listed, first, second)
-      == (positions[end - 1] < others[end - 1])
   }
 }
 

@@ -149,10 +149,6 @@ proof fn some_batch_comes_next(reports: [AgreedReport], queue: [Batch], group: [
   claim not is_up_to_date(reports, queue)
   decreases group.size
 
-  prove every member in group { is_known_to_most(reports, member) } by {
-    listed_pairs_are_decided(reports, member, member)
-  }
-
   prove every front: List<Application> {
     if splits(group, front) and not overrules(reports, group, front) {
       not is_up_to_date(reports, queue)
@@ -164,7 +160,6 @@ proof fn some_batch_comes_next(reports: [AgreedReport], queue: [Batch], group: [
     } by {
       listed_pairs_are_decided(reports, member, other)
       counts_share_the_reports(reports, member, other)
-      prove smaller.has(other) or not batches.has_edge(reports, other, member)
     }
 
     some_batch_comes_next(reports, queue, smaller)

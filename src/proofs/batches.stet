@@ -89,7 +89,6 @@ proof fn ready_is_found(
   claim every member in batch { returning.has(member) }
 
   search_stays_inside(reports, waiting, ready, batch)
-  prove not overrules(reports, ready, batch)
   prove not splits(ready, batch)
   missed = ready.filter(member => not returning.has(member))
   prove not overrules(reports, ready, missed)
