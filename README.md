@@ -91,11 +91,11 @@ All of this holds for any number of nodes and applications.
 - It always ends, and no proposal can crash it, short of using up the memory or the stack.
 
 **An honest node,** whatever it's sent and when (src/node.stet, src/replica.stet, src/voting.stet):
-- Each report that it sends as its own is all of its arrivals so far, in order, once each. An arrival
-  makes a report due, and later arrivals don't put that off.
-- It asks to close a report only for an application that's unplaced, that more than two thirds of the
-  agreed reports have, and that neither that report nor a newer version that it holds lists. When it
-  asks is only tested.
+- Each report that it sends as its own is all of its arrivals so far, in order, once each. An
+  arrival makes a report due, and later arrivals don't put that off.
+- It asks to close a report only for an application that's unplaced, that more than two thirds of
+  the agreed reports have, and that neither that report nor a newer version that it holds lists.
+  When it asks is only tested.
 - It sends only votes that it cast under the voting rules, and signatures that it was given.
 - It counts a signature only for the vote that it's on. Its voter has a quorum for a vote just when
   it has counted more than two thirds of the nodes, however those were split among messages.
@@ -142,8 +142,8 @@ repeated, delayed or made up (src/any_run.stet, src/one_queue.stet, src/agreemen
   message between honest nodes to arrive in the end, since a lost one isn't sent again.
 - That a node asks when an application is overdue, no sooner, and never without `--close-after`.
 - That enough asks lead to a closing, so that every application is placed while fewer than a third
-  of the nodes are silent. This is tried with nodes that are offline, that withhold their report, and
-  that die partway through sending it.
+  of the nodes are silent. This is tried with nodes that are offline, that withhold their report,
+  and that die partway through sending it.
 - That a node takes a proposal only from the leader whose turn it is.
 - Reading the input and the options, the simulated network and the tricks. Simulated runs are
   compared with a plain model of the ordering.
