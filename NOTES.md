@@ -1,10 +1,10 @@
 # Notes
 
 ## Open questions
-- **Should a report that was closed for being slow ever make way for a dead node's?** Closing is
-  final, and five nodes can close only one report. So if a node that's merely later than
-  `--close-after` is closed first, a node that dies afterwards holds up the queue for good. The
-  ticket seems to accept this, as its promise is for nodes that are prompt.
+- **Should a returning gallery go ahead of a tied newcomer that most reports put before it?** The
+  ticket puts it ahead of all the newcomers in its tie, but in a circle that would break rule 1,
+  which is SPEC.md's promise. Rule 1 is kept, so returning only decides even splits. With
+  `examples/cycle.txt --returning Cedar`, Cedar stays tied with Birch, which beats it 4 to 1.
 
 ## Rules that must always hold
 1. If more agreed reports put my application before yours than after, mine is never in a later
@@ -12,7 +12,7 @@
 2. My application is placed only when no open report, and no later closing, can change its batch.
 3. A published batch never changes, even when a report is closed.
 4. I'm tied with others only if the nodes with a say really disagree about us, in a circle or
-   evenly. An even split is a tie.
+   evenly. An even split is a tie between two returning galleries, or between two newcomers.
 5. A leader can't publish any order but the one that the reports give, nor alter another's report.
 6. Honest nodes publish the same queue, if fewer than a third of the nodes cheat.
 7. Once every open report has my application and the others, it's placed, and only once.
@@ -25,11 +25,21 @@
 12. Fewer than a third of the reports are ever closed.
 13. With `--close-after`, if fewer than a third of the nodes go silent and the rest are honest and
     prompt, every application is placed.
+14. A returning gallery goes ahead of the newcomers that it would otherwise be tied with, unless a
+    newcomer in that tie has a majority over a returning gallery in it. Even then, it's never behind
+    a newcomer with which it's evenly split.
+15. Galleries that wouldn't have been tied keep their order, whoever is returning.
+16. All the nodes know from the start who is returning, and no leader can change that.
 
 ## Other rules
 - A report that lists one of a pair counts for that one, since the other can only come after it.
 - A majority is counted among the nodes with a say on the pair: each whose report is open, even if
   it's missing, and each whose closed report lists one or both.
+- An even split between a returning gallery and a newcomer counts as a win for the returning one.
+  Any circle that's left is still a tie, even if it runs through such a win.
+- Galleries that were tied only by way of such a split are no longer tied, and go by their counts.
+- A returning gallery doesn't wait for a report that could at worst bring a newcomer level with it.
+  Like any other, it does wait until most of the nodes with a say have listed it.
 - It takes more than two thirds of all the nodes to agree anything, and the agreed reports come from
   that many. With two or three nodes, that's all of them.
 - Batches are published in order, so one that waits holds up all that are behind it.
@@ -42,13 +52,15 @@
   same round adds to that report. The asks to close one report may be for different applications.
 - Enough asks start a round, even if nothing else is new. If more reports have enough than may be
   closed, the shortest go first, and then the lowest node.
+- A report that was closed for being slow never makes way for a dead node's, even if the queue then
+  waits for good. The owner has settled this.
 - A node whose report is closed still votes, leads and publishes.
 - A tied batch is listed by name. Its order means nothing.
 - Applications that reach a node at the same instant are put in a random order there.
 - A time has to be a whole number of microseconds. Digits past the nanosecond are ignored.
 - Lines end with LF or CR LF. Any other line break inside a line is refused, even in a comment.
-- Names have to differ by more than case, and `--favor` ignores case. Names that only look alike are
-  distinct.
+- Names have to differ by more than case, and `--favor` and `--returning` ignore case. Names that
+  only look alike are distinct.
 - A name with a comma, a double quote, a `(` or two spaces in a row is printed in quotes, as in CSV.
 - The network is only ever simulated, and `--nodes` has no limit.
 - An offline node still receives applications. Its messages, and those for it, wait for `--back-at`.
