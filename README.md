@@ -46,6 +46,10 @@ nodes, and fewer than a third of the reports are ever closed. A closed report is
 marked `(closed)`. It has a say only on pairs of which it lists one or both, and majorities are
 counted among the nodes with a say. Its node still votes, leads and publishes.
 
+**Set `--close-after` well above the delay of the slowest working node.** A report that was closed
+for being slow never makes way for a dead node's. Five nodes can close only one report, so if a slow
+node has used that up, a node that dies later can hold up the queue for good.
+
 `--favor NAME` makes node 1, the first leader, biased. `--trick` says how:
 
 | Trick | What node 1 does | What comes of it |
