@@ -1,8 +1,11 @@
 // Turns reports into a queue of batches.
 //
 // The graph has an edge from one application to another if at least half of the nodes with a say
-// on that pair saw it first. Its strongly connected components are the batches, so a cycle becomes
-// a tie. A node whose report is open has a say, whether or not it has reported. Counts only grow as
+// on that pair saw it first, though a newcomer needs more than half against a returning gallery.
+// Its strongly connected components are the batches, so a cycle becomes a tie. Returning galleries
+// can't simply be moved to the front of that tie, since that would overrule a majority.
+//
+// A node whose report is open has a say, whether or not it has reported. Counts only grow as
 // reports come in, and the number with a say only falls as reports close, so nothing that's
 // concluded here is ever taken back.
 part proofs/batches
@@ -16,14 +19,41 @@ import ./spans { Span }
 // Applications that share a place in the queue. Their order in the list means nothing.
 pub type Batch = List<Application>
 
+// An even split goes to a returning gallery over a newcomer.
+pub spec fn is_preferred(
+  returning: [Application],
+  first: Application,
+  second: Application,
+) -> Bool {
+  returning.has(first) and not returning.has(second)
+}
+
 // `first` wins, whatever the missing reports say.
-pub spec fn beats(reports: [AgreedReport], first: Application, second: Application) -> Bool {
-  2 * count_before(reports, first, second) > count_with_say(reports, first, second)
+pub spec fn beats(
+  reports: [AgreedReport],
+  returning: [Application],
+  first: Application,
+  second: Application,
+) -> Bool {
+  if is_preferred(returning, first, second) {
+    2 * count_before(reports, first, second) >= count_with_say(reports, first, second)
+  } else {
+    2 * count_before(reports, first, second) > count_with_say(reports, first, second)
+  }
 }
 
 // `first` wins or draws, whatever the missing reports say.
-pub spec fn has_edge(reports: [AgreedReport], first: Application, second: Application) -> Bool {
-  2 * count_before(reports, first, second) >= count_with_say(reports, first, second)
+pub spec fn has_edge(
+  reports: [AgreedReport],
+  returning: [Application],
+  first: Application,
+  second: Application,
+) -> Bool {
+  if is_preferred(returning, second, first) {
+    2 * count_before(reports, first, second) > count_with_say(reports, first, second)
+  } else {
+    2 * count_before(reports, first, second) >= count_with_say(reports, first, second)
+  }
 }
 
 pub spec fn is_known_to_most(reports: [AgreedReport], application: Application) -> Bool {
@@ -37,21 +67,27 @@ pub spec fn is_placed(queue: [Batch], application: Application) -> Bool {
 // The batch beats all that isn't placed yet, even applications that nobody has reported.
 pub spec fn beats_the_rest(
   reports: [AgreedReport],
+  returning: [Application],
   earlier: [Batch],
   batch: [Application],
 ) -> Bool {
   every member in batch {
     every other: Application {
-      is_placed(earlier, other) or batch.has(other) or beats(reports, member, other)
+      is_placed(earlier, other) or batch.has(other) or beats(reports, returning, member, other)
     }
   }
 }
 
-// Putting `front` ahead of the rest of the batch would overrule at least half of those with a say.
-pub spec fn overrules(reports: [AgreedReport], batch: [Application], front: [Application]) -> Bool {
+// Putting `front` ahead of the rest of the batch would overrule a win or a draw.
+pub spec fn overrules(
+  reports: [AgreedReport],
+  returning: [Application],
+  batch: [Application],
+  front: [Application],
+) -> Bool {
   any behind in batch {
     any ahead in batch {
-      front.has(ahead) and not front.has(behind) and has_edge(reports, behind, ahead)
+      front.has(ahead) and not front.has(behind) and has_edge(reports, returning, behind, ahead)
     }
   }
 }
@@ -61,9 +97,13 @@ pub spec fn splits(batch: [Application], front: [Application]) -> Bool {
 }
 
 // There's no fair way to split the batch in two.
-pub spec fn is_honest_tie(reports: [AgreedReport], batch: [Application]) -> Bool {
+pub spec fn is_honest_tie(
+  reports: [AgreedReport],
+  returning: [Application],
+  batch: [Application],
+) -> Bool {
   every front: List<Application> {
-    if splits(batch, front) { overrules(reports, batch, front) }
+    if splits(batch, front) { overrules(reports, returning, batch, front) }
   }
 }
 
@@ -73,24 +113,33 @@ pub spec fn has_no_repeats(applications: [Application]) -> Bool {
   }
 }
 
-pub spec fn comes_next(reports: [AgreedReport], earlier: [Batch], batch: [Application]) -> Bool {
+pub spec fn comes_next(
+  reports: [AgreedReport],
+  returning: [Application],
+  earlier: [Batch],
+  batch: [Application],
+) -> Bool {
   batch.size > 0
     and (every member in batch {
       is_known_to_most(reports, member) and not is_placed(earlier, member)
     })
-    and beats_the_rest(reports, earlier, batch)
-    and is_honest_tie(reports, batch)
+    and beats_the_rest(reports, returning, earlier, batch)
+    and is_honest_tie(reports, returning, batch)
 }
 
-pub spec fn is_settled(reports: [AgreedReport], queue: [Batch]) -> Bool {
+pub spec fn is_settled(reports: [AgreedReport], returning: [Application], queue: [Batch]) -> Bool {
   every at in 0..queue.size {
-    comes_next(reports, queue[..at], queue[at]) and has_no_repeats(queue[at])
+    comes_next(reports, returning, queue[..at], queue[at]) and has_no_repeats(queue[at])
   }
 }
 
 // No batch is being held back.
-pub spec fn is_up_to_date(reports: [AgreedReport], queue: [Batch]) -> Bool {
-  every batch: List<Application> { not comes_next(reports, queue, batch) }
+pub spec fn is_up_to_date(
+  reports: [AgreedReport],
+  returning: [Application],
+  queue: [Batch],
+) -> Bool {
+  every batch: List<Application> { not comes_next(reports, returning, queue, batch) }
 }
 
 // `waiting` is all that's been reported and isn't in the queue.
@@ -125,14 +174,17 @@ pub fn placed_in(queue: [Batch]) -> Set<Application> {
 // Adds to the queue all the batches that the missing reports can't change.
 pub fn extended(tally: Tally, take queue: List<Batch>) -> List<Batch> {
   claim (old queue).is_prefix_of(result)
-  claim if is_settled(tally.reports, old queue) { is_settled(tally.reports, result) }
-  claim is_up_to_date(tally.reports, result)
+  claim if is_settled(tally.reports, tally.returning, old queue) {
+    is_settled(tally.reports, tally.returning, result)
+  }
+
+  claim is_up_to_date(tally.reports, tally.returning, result)
 
   var waiting = waiting_list(tally, queue)
   loop {
     decreases waiting.size
 
-    proof ready_comes_next(tally.reports, queue, waiting)
+    proof ready_comes_next(tally.reports, tally.returning, queue, waiting)
     batch = next_batch(tally, waiting) else return queue
     waiting = without(waiting, batch)
     queue.push(batch)
@@ -140,44 +192,56 @@ pub fn extended(tally: Tally, take queue: List<Batch>) -> List<Batch> {
 }
 
 // This is `beats_the_rest`, in a form that code can test.
-spec fn leads(reports: [AgreedReport], waiting: [Application], batch: [Application]) -> Bool {
+spec fn leads(
+  reports: [AgreedReport],
+  returning: [Application],
+  waiting: [Application],
+  batch: [Application],
+) -> Bool {
   every member in batch {
     is_known_to_most(reports, member)
-      and every other in waiting { batch.has(other) or beats(reports, member, other) }
+      and every other in waiting { batch.has(other) or beats(reports, returning, member, other) }
   }
 }
 
-spec fn is_ready(reports: [AgreedReport], waiting: [Application], batch: [Application]) -> Bool {
+spec fn is_ready(
+  reports: [AgreedReport],
+  returning: [Application],
+  waiting: [Application],
+  batch: [Application],
+) -> Bool {
   batch.size > 0
     and (every member in batch { waiting.has(member) })
-    and leads(reports, waiting, batch)
-    and is_honest_tie(reports, batch)
+    and leads(reports, returning, waiting, batch)
+    and is_honest_tie(reports, returning, batch)
 }
 
 // Returns none if the missing reports could still change what comes next.
 fn next_batch(tally: Tally, waiting: [Application]) -> Batch? {
   claim if result is some(batch) {
-    is_ready(tally.reports, waiting, batch) and has_no_repeats(batch)
+    is_ready(tally.reports, tally.returning, waiting, batch) and has_no_repeats(batch)
   } else {
-    every batch: List<Application> { not is_ready(tally.reports, waiting, batch) }
+    every batch: List<Application> { not is_ready(tally.reports, tally.returning, waiting, batch) }
   }
 
   start = try front_runner(tally, waiting)
 
   // Every member has a path to `start`. They're tied only if there are paths back too.
   batch = reach(tally, start, waiting, :backward)
-  returning = reach(tally, start, batch, :forward)
-  if not (without(batch, returning).is_empty() and is_leading(tally, waiting, batch)) {
-    prove every ready: List<Application> { not is_ready(tally.reports, waiting, ready) } by {
-      if is_ready(tally.reports, waiting, ready) {
-        ready_is_found(tally.reports, waiting, ready, batch, returning)
+  onward = reach(tally, start, batch, :forward)
+  if not (without(batch, onward).is_empty() and is_leading(tally, waiting, batch)) {
+    prove every ready: List<Application> {
+      not is_ready(tally.reports, tally.returning, waiting, ready)
+    } by {
+      if is_ready(tally.reports, tally.returning, waiting, ready) {
+        ready_is_found(tally.reports, tally.returning, waiting, ready, batch, onward)
       }
     }
 
     return none
   }
 
-  proof cycles_are_ties(tally.reports, batch, returning)
+  proof cycles_are_ties(tally.reports, tally.returning, batch, onward)
   batch
 }
 
@@ -185,33 +249,36 @@ fn next_batch(tally: Tally, waiting: [Application]) -> Batch? {
 fn front_runner(tally: Tally, waiting: [Application]) -> Application? {
   claim if result is some(best) { waiting.has(best) } else { waiting.is_empty() }
   claim every batch: List<Application> {
-    if is_ready(tally.reports, waiting, batch) { result is some(best) and batch.has(best) }
+    if is_ready(tally.reports, tally.returning, waiting, batch) {
+      result is some(best) and batch.has(best)
+    }
   }
 
-  proof winners_have_no_edge_back(tally.reports)
+  proof winners_have_no_edge_back(tally.reports, tally.returning)
   var best = try waiting.first()
   for at, other in waiting {
     invariant waiting.has(best)
     invariant every batch: List<Application> {
-      if leads(tally.reports, waiting, batch) and any seen in waiting[..at] { batch.has(seen) } {
+      if leads(tally.reports, tally.returning, waiting, batch)
+          and any seen in waiting[..at] { batch.has(seen) } {
         batch.has(best)
       }
     }
 
-    if tally.margin(other, best) > 0 { best = other }
+    if tally.advantage(other, best) > 0 { best = other }
   }
 
   best
 }
 
 fn is_leading(tally: Tally, waiting: [Application], batch: [Application]) -> Bool {
-  claim result == leads(tally.reports, waiting, batch)
+  claim result == leads(tally.reports, tally.returning, waiting, batch)
 
   span = Span(tally, batch)
   batch.all(member => tally.margin_over_unreported(member) > 0)
     and without(waiting, batch).all(
       other => span.least_against(tally, other) > 0
-        or batch.all(member => tally.margin(member, other) > 0)
+        or batch.all(member => tally.advantage(member, other) > 0)
     )
 }
 
@@ -219,37 +286,42 @@ type Direction = forward | backward
 
 spec fn is_step(
   reports: [AgreedReport],
+  returning: [Application],
   direction: Direction,
   from: Application,
   to: Application,
 ) -> Bool {
   match direction {
-    :forward => has_edge(reports, from, to)
-    :backward => has_edge(reports, to, from)
+    :forward => has_edge(reports, returning, from, to)
+    :backward => has_edge(reports, returning, to, from)
   }
 }
 
 // Each application but the first is one step from an earlier one.
 spec fn is_search_order(
   reports: [AgreedReport],
+  returning: [Application],
   direction: Direction,
   found: [Application],
 ) -> Bool {
   every i in 1..found.size {
-    any j in 0..i { is_step(reports, direction, found[j], found[i]) }
+    any j in 0..i { is_step(reports, returning, direction, found[j], found[i]) }
   }
 }
 
 // No step leads from one of `done` to a part of `among` that hasn't been found.
 spec fn is_explored(
   reports: [AgreedReport],
+  returning: [Application],
   direction: Direction,
   among: [Application],
   done: [Application],
   found: [Application],
 ) -> Bool {
   every from in done {
-    every to in among { found.has(to) or not is_step(reports, direction, from, to) }
+    every to in among {
+      found.has(to) or not is_step(reports, returning, direction, from, to)
+    }
   }
 }
 
@@ -262,8 +334,8 @@ fn reach(
 ) -> List<Application> {
   claim result.size > 0 and result[0] == start and has_no_repeats(result)
   claim every application in result { application == start or among.has(application) }
-  claim is_search_order(tally.reports, direction, result)
-  claim is_explored(tally.reports, direction, among, result, result)
+  claim is_search_order(tally.reports, tally.returning, direction, result)
+  claim is_explored(tally.reports, tally.returning, direction, among, result, result)
 
   var found: List<Application> = [start], rest = without(among, [start]), done = 0
   while done < found.size {
@@ -273,10 +345,10 @@ fn reach(
     }
 
     invariant every application in found { application == start or among.has(application) }
-    invariant is_search_order(tally.reports, direction, found)
+    invariant is_search_order(tally.reports, tally.returning, direction, found)
 
     invariant done <= found.size
-      and is_explored(tally.reports, direction, among, found[..done], found)
+      and is_explored(tally.reports, tally.returning, direction, among, found[..done], found)
 
     decreases (rest.size, found.size - done)
 
@@ -304,7 +376,8 @@ fn one_step(
 ) -> Set<Application> {
   claim every to: Application {
     result.has(to)
-      == (among.has(to) and any from in group { is_step(tally.reports, direction, from, to) })
+      == (among.has(to)
+        and any from in group { is_step(tally.reports, tally.returning, direction, from, to) })
   }
 
   decreases group.size
@@ -331,14 +404,14 @@ fn might_step(tally: Tally, direction: Direction, from: Span, to: Application) -
 }
 
 fn can_step(tally: Tally, direction: Direction, from: Application, to: Application) -> Bool {
-  claim result == is_step(tally.reports, direction, from, to)
+  claim result == is_step(tally.reports, tally.returning, direction, from, to)
 
-  margin = match direction {
-    :forward => tally.margin(from, to)
-    :backward => tally.margin(to, from)
+  advantage = match direction {
+    :forward => tally.advantage(from, to)
+    :backward => tally.advantage(to, from)
   }
 
-  margin >= 0
+  advantage >= 0
 }
 
 fn without(applications: [Application], removed: [Application]) -> List<Application> {

@@ -2,8 +2,8 @@ import random
 import ./counts { Report, tally_of }
 import ./model
 
-fn queue_of(reports: [Report], closed: [Int] = []) -> List<Batch> {
-  model.sorted_batches(extended(tally_of(reports, closed), []))
+fn queue_of(reports: [Report], closed: [Int] = [], returning: [Int] = []) -> List<Batch> {
+  model.sorted_batches(extended(tally_of(reports, closed, returning), []))
 }
 
 test "the majority's order is the queue" {
@@ -53,6 +53,37 @@ test "a closed report still decides the pairs of which it lists one" {
   expect queue_of([[1, 2], [1, 2], [2, 1], [2, 1], [2]], closed: [4]) == [[2], [1]]
 }
 
+test "an even split goes to a returning gallery, unless both are returning" {
+  reports: List<Report> = [[1, 2], [1, 2], [2, 1], [2, 1]]
+  expect queue_of(reports, returning: [1]) == [[1], [2]]
+  expect queue_of(reports, returning: [2]) == [[2], [1]]
+  expect queue_of(reports, returning: [1, 2]) == [[1, 2]]
+}
+
+test "a cycle of majorities stays tied, whoever is returning" {
+  expect queue_of([[1, 2, 3], [2, 3, 1], [3, 1, 2]], returning: [each(1..=3), each(1..=3)])
+    == [[1, 2, 3]]
+}
+
+test "a cycle through an even split is broken only if that goes the way of the majorities" {
+  // 1 beats 2, which beats 3, which is evenly split with 1.
+  reports: List<Report> = [[1, 2, 3], [1, 2, 3], [2, 3, 1], [3, 1, 2]]
+  expect queue_of(reports, returning: [1]) == [[1], [2], [3]]
+  expect queue_of(reports, returning: [each(2, 3)]) == [[1, 2, 3]]
+}
+
+test "a returning gallery waits for a missing report only if that could make it lose or tie" {
+  reports: List<Report> = [[1, 2], [1, 2], [2, 1], []]
+  expect queue_of(reports, returning: [1]) == [[1], [2]]
+  expect queue_of(reports, returning: [2]) == []
+  expect queue_of(reports, returning: [1, 2]) == []
+  expect queue_of([[1, 2], [1, 2], [2, 1], [2, 1], []], returning: [1]) == []
+}
+
+test "a returning gallery waits while another that nobody has reported could tie with it" {
+  expect queue_of([[1], [1], [], []], returning: [1, 2]) == []
+}
+
 type Few = Int where 1 <= it <= 8
 
 test "as reports come in, the queue only grows, into the model's" (
@@ -62,16 +93,17 @@ test "as reports come in, the queue only grows, into the model's" (
 ) {
   var rng = random.new(seed)
   complete = List.filled_by(nodes, _ => rng.sample(List.filled_by(size, a => a), size))
-  expected = model.final_queue(complete, size)
+  returning = rng.sample(List.filled_by(size, a => a), each(0, rng.between(1, size)))
+  expected = model.final_queue(complete, size, returning)
 
   var reports = List.filled(nodes, List<Application>()), queue = List<Batch>()
   while reports != complete {
     node = rng.below(nodes)
     next = complete[node].get(reports[node].size) else continue
     reports[node].push(next)
-    queue = extended(tally_of(reports), queue)
+    queue = extended(tally_of(reports, [], returning), queue)
     expect expected.starts_with(model.sorted_batches(queue))
-    expect model.sorted_batches(queue) == model.settled_queue(reports, size)
+    expect model.sorted_batches(queue) == model.settled_queue(reports, size, [], returning)
   }
 
   expect model.sorted_batches(queue) == expected
@@ -86,7 +118,8 @@ test "whenever reports are closed, the queue only grows, and ends with everyone 
   var complete = List.filled_by(nodes, _ => rng.sample(List.filled_by(size, a => a), size))
   to_close = rng.sample(List.filled_by(nodes, node => node), rng.below(nodes))
   for node in to_close { complete[node].truncate(rng.below(size + 1)) }
-  expected = model.final_queue(complete, size)
+  returning = rng.sample(List.filled_by(size, a => a), each(0, rng.between(1, size)))
+  expected = model.final_queue(complete, size, returning)
 
   var reports = List.filled(nodes, Report()), closed = List<Int>(), queue = List<Batch>()
   while reports != complete or closed.size < to_close.size {
@@ -97,10 +130,44 @@ test "whenever reports are closed, the queue only grows, and ends with everyone 
       closed.push_unique(node)
     }
 
-    queue = extended(tally_of(reports, closed), queue)
+    queue = extended(tally_of(reports, closed, returning), queue)
     expect expected.starts_with(model.sorted_batches(queue))
-    expect model.sorted_batches(queue) == model.settled_queue(reports, size, closed)
+    expect model.sorted_batches(queue) == model.settled_queue(reports, size, closed, returning)
   }
 
   expect model.sorted_batches(queue) == expected
+}
+
+fn batch_of(queue: [Batch], application: Application) -> Int {
+  queue.find_where(batch => batch.has(application)) else panic("complete reports place everyone")
+}
+
+test "returning galleries go first in a tie, but never against a majority" (
+  nodes: Few,
+  size: Few,
+  seed: u32,
+) {
+  var rng = random.new(seed)
+  everyone: List<Application> = List.filled_by(size, a => a)
+  reports = List.filled_by(nodes, _ => rng.sample(everyone, size))
+  returning = rng.sample(everyone, rng.between(1, size))
+  queue = queue_of(reports, returning: returning)
+  plain = queue_of(reports)
+
+  for a in everyone {
+    tie = plain[batch_of(plain, a)]
+    newcomers = tie.filter(member => not returning.has(member))
+    has_clash = tie.any(
+      member => returning.has(member)
+        and newcomers.any(newcomer => 2 * model.votes(reports, newcomer, member) > nodes)
+    )
+    for b in everyone {
+      lead = batch_of(queue, b) - batch_of(queue, a)
+      margin = model.votes(reports, a, b) - model.votes(reports, b, a)
+      if margin > 0 { expect lead >= 0 }
+      if margin == 0 and (returning.has(a) or not returning.has(b)) { expect lead >= 0 }
+      if batch_of(plain, a) < batch_of(plain, b) { expect lead > 0 }
+      if returning.has(a) and newcomers.has(b) and not has_clash { expect lead > 0 }
+    }
+  }
 }

@@ -40,6 +40,21 @@ pub spec fn margin(reports: [AgreedReport], first: Application, second: Applicat
   2 * count_before(reports, first, second) - count_with_say(reports, first, second)
 }
 
+pub spec fn preference(returning: [Application], application: Application) -> Int {
+  if returning.has(application) { 1 } else { 0 }
+}
+
+// The margin, but with an even split going to a returning gallery over a newcomer.
+pub spec fn advantage(
+  reports: [AgreedReport],
+  returning: [Application],
+  first: Application,
+  second: Application,
+) -> Int {
+  counted = margin(reports, first, second)
+  if counted != 0 { counted } else { preference(returning, first) - preference(returning, second) }
+}
+
 // No report counts for both sides of a pair, and a missing one counts for neither.
 pub proof fn counts_share_the_reports(
   reports: [AgreedReport],
@@ -76,12 +91,19 @@ spec fn indexed_at(listed: Positions, application: Application, node: Int) -> In
 // One report from each node, indexed so that a count takes no search.
 pub type Tally {
   pub readonly reports: List<AgreedReport>,
+  // Last year's exhibitors. Every other gallery is a newcomer.
+  pub readonly returning: List<Application>,
+  returning_set: Set<Application>,
   listed: Positions,
   // The positions of an application that no report has.
   nowhere: List<Int>,
   // While no report is closed, every node has a say, and margins are quicker to count.
   has_closed: Bool,
 }
+  claim every application: Application {
+    @returning_set.has(application) == @returning.has(application)
+  }
+
   claim @has_closed == @reports.any(report => report.is_closed)
   claim @nowhere.size == @reports.size and every at in @nowhere { at == unlisted }
   claim every _, positions in @listed { positions.size == @reports.size }
@@ -91,8 +113,8 @@ pub type Tally {
     }
   }
 
-pub fn Tally.new(take reports: List<AgreedReport>) -> Tally {
-  claim result.reports == old reports
+pub fn Tally.new(take reports: List<AgreedReport>, take returning: List<Application>) -> Tally {
+  claim result.reports == old reports and result.returning == old returning
 
   var listed = Positions()
   for node, report in reports {
@@ -126,7 +148,8 @@ pub fn Tally.new(take reports: List<AgreedReport>) -> Tally {
   }
 
   has_closed = reports.any(report => report.is_closed)
-  Tally { listed, nowhere: List.filled(reports.size, unlisted), has_closed, reports }
+  nowhere = List.filled(reports.size, unlisted)
+  Tally { listed, nowhere, has_closed, reports, returning_set: Set.of(returning), returning }
 }
 
 // Where each node's report has the application.
@@ -187,7 +210,20 @@ fn count_earlier(positions: [Int], others: [Int]) -> Size {
   count
 }
 
+pub fn Tally.preference(self, application: Application) -> Int {
+  claim result == preference(@returning, application)
+
+  if @returning_set.has(application) { 1 } else { 0 }
+}
+
 // It's above 0 if `first` is sure to win, and 0 if it's sure of a draw.
+pub fn Tally.advantage(self, first: Application, second: Application) -> Int {
+  claim result == advantage(@reports, @returning, first, second)
+
+  counted = @margin(first, second)
+  if counted != 0 { counted } else { @preference(first) - @preference(second) }
+}
+
 pub fn Tally.margin(self, first: Application, second: Application) -> Int {
   claim result == margin(@reports, first, second)
 

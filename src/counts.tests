@@ -1,9 +1,11 @@
 // The reports of the nodes in `closed` are closed.
-pub fn tally_of(reports: [Report], closed: [Int] = []) -> Tally {
-  Tally(List.filled_by(reports.size, node => AgreedReport {
+pub fn tally_of(reports: [Report], closed: [Int] = [], returning: [Int] = []) -> Tally {
+  agreed = List.filled_by(reports.size, node => AgreedReport {
     listed: reports[node],
     is_closed: closed.has(node),
-  }))
+  })
+
+  Tally(agreed, returning)
 }
 
 test "a report counts for the application that it lists first" {

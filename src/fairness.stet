@@ -28,12 +28,13 @@ pub spec fn have_same_members(one: [Application], other: [Application]) -> Bool 
 // then `first` is in that batch or an earlier one.
 pub proof fn majority_is_never_later(
   reports: [AgreedReport],
+  returning: [Application],
   queue: [Batch],
   first: Application,
   second: Application,
   at: Int,
 ) {
-  require is_settled(reports, queue), 0 <= at < queue.size, queue[at].has(second)
+  require is_settled(reports, returning, queue), 0 <= at < queue.size, queue[at].has(second)
   require count_before(reports, first, second) > count_before(reports, second, first)
   claim is_placed(queue[..at], first) or queue[at].has(first)
 
@@ -42,22 +43,30 @@ pub proof fn majority_is_never_later(
 
 pub proof fn placed_only_once(
   reports: [AgreedReport],
+  returning: [Application],
   queue: [Batch],
   application: Application,
   at: Int,
   other: Int,
 ) {
-  require is_settled(reports, queue), 0 <= at < other < queue.size, queue[at].has(application)
+  require is_settled(reports, returning, queue),
+    0 <= at < other < queue.size,
+    queue[at].has(application)
   claim not queue[other].has(application)
 }
 
 // No later report or closing takes away the grounds for a batch.
-pub proof fn stays_settled(reports: [AgreedReport], later: [AgreedReport], queue: [Batch]) {
-  require is_settled(reports, queue), can_become(reports, later)
-  claim is_settled(later, queue)
+pub proof fn stays_settled(
+  reports: [AgreedReport],
+  returning: [Application],
+  later: [AgreedReport],
+  queue: [Batch],
+) {
+  require is_settled(reports, returning, queue), can_become(reports, later)
+  claim is_settled(later, returning, queue)
 
-  prove every at in 0..queue.size { comes_next(later, queue[..at], queue[at]) } by {
-    still_comes_next(reports, later, queue[..at], queue[at])
+  prove every at in 0..queue.size { comes_next(later, returning, queue[..at], queue[at]) } by {
+    still_comes_next(reports, returning, later, queue[..at], queue[at])
   }
 }
 
@@ -65,24 +74,27 @@ pub proof fn stays_settled(reports: [AgreedReport], later: [AgreedReport], queue
 // from scratch has the same batches in the same places.
 pub proof fn missing_reports_change_nothing(
   reports: [AgreedReport],
+  returning: [Application],
   queue: [Batch],
   later: [AgreedReport],
   later_queue: [Batch],
 ) {
-  require is_settled(reports, queue), can_become(reports, later), is_settled(later, later_queue)
-  require is_up_to_date(later, later_queue)
+  require is_settled(reports, returning, queue),
+    can_become(reports, later),
+    is_settled(later, returning, later_queue)
+  require is_up_to_date(later, returning, later_queue)
   claim queue.size <= later_queue.size
   claim every at in 0..queue.size { have_same_members(queue[at], later_queue[at]) }
 
-  stays_settled(reports, later, queue)
-  queues_match(later, queue, later_queue, min(queue.size, later_queue.size))
+  stays_settled(reports, returning, later, queue)
+  queues_match(later, returning, queue, later_queue, min(queue.size, later_queue.size))
   if queue.size > later_queue.size {
     at = later_queue.size
     prove every application: Application {
       is_placed(queue[..at], application) == is_placed(later_queue, application)
     }
 
-    prove comes_next(later, queue[..at], queue[at])
+    prove comes_next(later, returning, queue[..at], queue[at])
   }
 }
 
@@ -98,24 +110,25 @@ pub spec fn is_complete(reports: [AgreedReport]) -> Bool {
 // When no report is missing anything, nobody is left waiting.
 pub proof fn complete_reports_place_everyone(
   reports: [AgreedReport],
+  returning: [Application],
   queue: [Batch],
   waiting: [Application],
 ) {
   require is_complete(reports),
-    is_up_to_date(reports, queue),
+    is_up_to_date(reports, returning, queue),
     batches.is_waiting_list(reports, queue, waiting)
   claim waiting.size == 0
 
   if waiting.size > 0 {
     prove every member in waiting {
       every other: Application {
-        is_placed(queue, other) or waiting.has(other) or beats(reports, member, other)
+        is_placed(queue, other) or waiting.has(other) or beats(reports, returning, member, other)
       }
     } by {
       listed_pairs_are_decided(reports, member, other)
     }
 
-    some_batch_comes_next(reports, queue, waiting)
+    some_batch_comes_next(reports, returning, queue, waiting)
   }
 }
 
@@ -138,31 +151,38 @@ proof fn listed_pairs_are_decided(
 }
 
 // A group that beats the rest is the next batch, or else it has a smaller part that beats the rest.
-proof fn some_batch_comes_next(reports: [AgreedReport], queue: [Batch], group: [Application]) {
-  require group.size > 0, batches.beats_the_rest(reports, queue, group)
+proof fn some_batch_comes_next(
+  reports: [AgreedReport],
+  returning: [Application],
+  queue: [Batch],
+  group: [Application],
+) {
+  require group.size > 0, batches.beats_the_rest(reports, returning, queue, group)
   require every member in group {
     not is_placed(queue, member)
       and count_listing(reports, member) > 0
       and every report in reports { report.is_closed or report.listed.has(member) }
   }
 
-  claim not is_up_to_date(reports, queue)
+  claim not is_up_to_date(reports, returning, queue)
   decreases group.size
 
   prove every front: List<Application> {
-    if splits(group, front) and not overrules(reports, group, front) {
-      not is_up_to_date(reports, queue)
+    if splits(group, front) and not overrules(reports, returning, group, front) {
+      not is_up_to_date(reports, returning, queue)
     }
   } by {
     smaller = group.filter(member => front.has(member))
     prove every member in smaller {
-      every other in group { smaller.has(other) or beats(reports, member, other) }
+      every other in group {
+        smaller.has(other) or beats(reports, returning, member, other)
+      }
     } by {
       listed_pairs_are_decided(reports, member, other)
       counts_share_the_reports(reports, member, other)
     }
 
-    some_batch_comes_next(reports, queue, smaller)
+    some_batch_comes_next(reports, returning, queue, smaller)
   }
 }
 
@@ -189,12 +209,13 @@ proof fn counts_grow(
 
 proof fn still_comes_next(
   reports: [AgreedReport],
+  returning: [Application],
   later: [AgreedReport],
   earlier: [Batch],
   batch: [Application],
 ) {
-  require comes_next(reports, earlier, batch), can_become(reports, later)
-  claim comes_next(later, earlier, batch)
+  require comes_next(reports, returning, earlier, batch), can_become(reports, later)
+  claim comes_next(later, returning, earlier, batch)
 
   prove every member in batch { is_known_to_most(later, member) } by {
     counts_grow(reports, later, member, member)
@@ -211,38 +232,46 @@ proof fn still_comes_next(
 // If two batches could both come next, neither has a member that the other lacks.
 proof fn next_is_unique(
   reports: [AgreedReport],
+  returning: [Application],
   earlier: [Batch],
   batch: [Application],
   other_earlier: [Batch],
   other: [Application],
 ) {
-  require comes_next(reports, earlier, batch), comes_next(reports, other_earlier, other)
+  require comes_next(reports, returning, earlier, batch),
+    comes_next(reports, returning, other_earlier, other)
   require every application: Application {
     is_placed(earlier, application) == is_placed(other_earlier, application)
   }
 
   claim every member in batch { other.has(member) }
 
-  batches.winners_have_no_edge_back(reports)
+  batches.winners_have_no_edge_back(reports, returning)
 
   // `other` beats the rest, so it would be a fair way to split `batch`, which has none.
-  prove not overrules(reports, batch, other)
+  prove not overrules(reports, returning, batch, other)
 
   // Nor can they be disjoint, since each would beat the other.
-  prove batch.has(other[0]) or beats(reports, batch[0], other[0])
+  prove batch.has(other[0]) or beats(reports, returning, batch[0], other[0])
 }
 
-proof fn queues_match(reports: [AgreedReport], queue: [Batch], other: [Batch], size: Int) {
-  require is_settled(reports, queue),
-    is_settled(reports, other),
+proof fn queues_match(
+  reports: [AgreedReport],
+  returning: [Application],
+  queue: [Batch],
+  other: [Batch],
+  size: Int,
+) {
+  require is_settled(reports, returning, queue),
+    is_settled(reports, returning, other),
     0 <= size <= min(queue.size, other.size)
   claim every at in 0..size { have_same_members(queue[at], other[at]) }
   decreases size
 
   if size > 0 {
     at = size - 1
-    queues_match(reports, queue, other, at)
-    next_is_unique(reports, queue[..at], queue[at], other[..at], other[at])
-    next_is_unique(reports, other[..at], other[at], queue[..at], queue[at])
+    queues_match(reports, returning, queue, other, at)
+    next_is_unique(reports, returning, queue[..at], queue[at], other[..at], other[at])
+    next_is_unique(reports, returning, other[..at], other[at], queue[..at], queue[at])
   }
 }

@@ -3,7 +3,7 @@ part proofs/ledger
 
 import ./batches { Batch, is_settled, is_up_to_date }
 import ./closing { Closings, SignedAsks, are_allowed, count_closed }
-import ./counts { AgreedReport, Report, Tally }
+import ./counts { AgreedReport, Application, Report, Tally }
 import ./fairness { can_become }
 import ./quorum { is_quorum }
 import ./signing { NodeId, Signed }
@@ -29,8 +29,13 @@ pub table Objection | reason: Str {
   wrong_batches     | "its batches don't follow from its reports"
 }
 
-pub type Ledger { pub readonly reports: List<AgreedReport>, pub readonly queue: List<Batch> }
-  claim is_settled(@reports, @queue) and is_up_to_date(@reports, @queue)
+pub type Ledger {
+  pub readonly reports: List<AgreedReport>,
+  // The returning galleries are known from the start, and are no part of any proposal.
+  pub readonly returning: List<Application>,
+  pub readonly queue: List<Batch>,
+}
+  claim is_settled(@reports, @returning, @queue) and is_up_to_date(@reports, @returning, @queue)
   // Nothing is agreed, and so nothing is published, until more than two thirds have reported.
   claim are_from_enough(@reports) or (are_all_missing(@reports) and @queue.size == 0)
   // Fewer than a third of the reports are ever closed.
@@ -45,15 +50,18 @@ pub spec fn are_all_missing(reports: [AgreedReport]) -> Bool {
   every report in reports { report == AgreedReport {} }
 }
 
-pub fn Ledger.new(nodes: Size) -> Ledger {
+pub fn Ledger.new(nodes: Size, take returning: List<Application> = []) -> Ledger {
   claim result.reports.size == nodes and are_all_missing(result.reports) and result.queue.size == 0
+  claim result.returning == old returning
 
-  Ledger { reports: List.filled(nodes, AgreedReport {}), queue: [] }
+  Ledger { reports: List.filled(nodes, AgreedReport {}), returning, queue: [] }
 }
 
-// Nothing that was agreed or published in `earlier` has changed.
+// Nothing that was agreed or published in `earlier` has changed, and nor has who is returning.
 pub spec fn Ledger.continues(self, earlier: Ledger) -> Bool {
-  earlier.queue.is_prefix_of(@queue) and can_become(earlier.reports, @reports)
+  earlier.queue.is_prefix_of(@queue)
+    and can_become(earlier.reports, @reports)
+    and @returning == earlier.returning
 }
 
 // Whether `report` is `earlier` with more at its end.
@@ -116,8 +124,8 @@ pub spec fn Ledger.accepts(self, proposal: Proposal) -> Bool {
 pub spec fn Ledger.is_fair(self, proposal: Proposal) -> Bool {
   reports = closed(updated(@reports, proposal.updates), proposal.closings.nodes)
   @allows(proposal.updates, proposal.closings)
-    and is_settled(reports, @queue + proposal.batches)
-    and is_up_to_date(reports, @queue + proposal.batches)
+    and is_settled(reports, @returning, @queue + proposal.batches)
+    and is_up_to_date(reports, @returning, @queue + proposal.batches)
 }
 
 pub spec fn updated(agreed: [AgreedReport], updates: [SignedReport?]) -> [AgreedReport] {
@@ -191,9 +199,9 @@ fn Ledger.after(self, updates: Updates, closings: Closings) -> Ledger {
   close_each(edit reports, closings.nodes)
 
   proof reporting_nodes_have_reports(@reports, updates, closings.nodes, reports, reports.size)
-  proof fairness.stays_settled(@reports, reports, @queue)
-  queue = batches.extended(Tally(reports), copy @queue)
-  Ledger { reports, queue }
+  proof fairness.stays_settled(@reports, @returning, reports, @queue)
+  queue = batches.extended(Tally(reports, copy @returning), copy @queue)
+  Ledger { reports, returning: copy @returning, queue }
 }
 
 fn close_each(edit reports: List<AgreedReport>, nodes: [NodeId]) {

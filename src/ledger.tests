@@ -35,6 +35,16 @@ test "a leader can't reorder, merge, hold back or add batches" {
   }
 }
 
+test "a leader can't give a gallery the preference, or take it away" {
+  updates = signed([[1, 2], [1, 2], [2, 1], [2, 1]])
+  choices: List<List<Application>> = [[], [1], [2], [1, 2]]
+  ledger = Ledger(4, choices[each(0..4)])
+  proposal = Ledger(4, choices[each(1, 2)]).propose(updates)
+  is_right = proposal.batches[0] == ledger.returning
+  expect ledger.objection(proposal) == if is_right { none } else { some(Objection.wrong_batches) }
+  expect Ledger(4, [2]).objection(Ledger(4).propose(updates)) == :wrong_batches
+}
+
 test "a leader can't pass off its own report as another's" {
   var updates = signed([[2, 1], [1, 2], [1, 2], [1, 2]])
   updates[1] = updates[0]

@@ -21,6 +21,16 @@ fn with_say(reports: [List<Int>], closed: [Int], first: Int, second: Int) -> Int
     .count(node => not closed.has(node) or reports[node].has(first) or reports[node].has(second))
 }
 
+// An even split goes to a returning gallery over a newcomer.
+fn wins(first: Int, second: Int, in_favor: Int, against: Int, returning: [Int]) -> Bool {
+  in_favor > against or (in_favor == against and returning.has(first) and not returning.has(second))
+}
+
+// The most nodes that could end up putting `second` first.
+fn most_against(reports: [List<Int>], closed: [Int], first: Int, second: Int) -> Int {
+  with_say(reports, closed, first, second) - votes(reports, first, second)
+}
+
 // One application can't come later than another that it doesn't lose to, directly or by a chain.
 fn chains(size: Size, does_not_lose: fn(Int, Int) -> Bool) -> List<List<Bool>> {
   var not_later =
@@ -37,8 +47,9 @@ fn chains(size: Size, does_not_lose: fn(Int, Int) -> Bool) -> List<List<Bool>> {
 }
 
 // The queue for complete reports of the applications in `0..size`, with each batch sorted.
-pub fn final_queue(reports: [List<Int>], size: Size) -> List<List<Int>> {
-  not_later = chains(size, (a, b) => votes(reports, a, b) >= votes(reports, b, a))
+pub fn final_queue(reports: [List<Int>], size: Size, returning: [Int] = []) -> List<List<Int>> {
+  not_later =
+    chains(size, (a, b) => not wins(b, a, votes(reports, b, a), votes(reports, a, b), returning))
   applications = List.filled_by(size, a => a)
   var queue = List<List<Int>>()
   for ahead in 0..size {
@@ -49,19 +60,29 @@ pub fn final_queue(reports: [List<Int>], size: Size) -> List<List<Int>> {
   queue
 }
 
-// The queue for reports that may be missing or cut short. A tie is placed once most of the
-// nodes with a say put it before everything that's left, including an application that nobody has
-// reported. `closed` has the nodes whose reports are closed.
-pub fn settled_queue(reports: [List<Int>], size: Size, closed: [Int] = []) -> List<List<Int>> {
-  not_later = chains(size, (a, b) => 2 * votes(reports, a, b) >= with_say(reports, closed, a, b))
+// The queue for reports that may be missing or cut short. A tie is placed once it's sure to win
+// against everything that's left, including an application that nobody has reported, which is
+// taken to be returning. `closed` has the nodes whose reports are closed.
+pub fn settled_queue(
+  reports: [List<Int>],
+  size: Size,
+  closed: [Int] = [],
+  returning: [Int] = [],
+) -> List<List<Int>> {
+  not_later = chains(
+    size,
+    (a, b) => not wins(b, a, most_against(reports, closed, a, b), votes(reports, a, b), returning),
+  )
   unreported = size
+  preferred = returning + [unreported]
   var queue = List<List<Int>>(), left = List.filled_by(size, a => a)
   loop {
     ties = left.map(a => left.filter(b => not_later[a][b] and not_later[b][a]))
     batch = ties.first_where(
       tie => tie.all(
         a => (left + [unreported]).all(
-          b => tie.has(b) or 2 * votes(reports, a, b) > with_say(reports, closed, a, b)
+          b => tie.has(b)
+            or wins(a, b, votes(reports, a, b), most_against(reports, closed, a, b), preferred)
         )
       )
     ) else return queue

@@ -1,54 +1,70 @@
 // The stretch of each report that a group of applications covers. It puts limits on another
-// application's margins against all of the group at once, with no need to compare each pair.
-import ./counts { AgreedReport, Application, Tally, margin, position_in }
+// application's advantage over all of the group at once, with no need to compare each pair.
+import ./counts { AgreedReport, Application, Tally, advantage, position_in, preference }
 
-// The group's first and last position in each node's report.
-pub type Span { first: List<Int>, last: List<Int> }
+// The group's first and last position in each node's report, and the range of its preferences.
+pub type Span { first: List<Int>, last: List<Int>, least_preference: Int, most_preference: Int }
 
-pub spec fn Span.covers(self, reports: [AgreedReport], member: Application) -> Bool {
-  @first.size == reports.size and @last.size == reports.size and every node, report in reports {
-    @first[node] <= position_in(report.listed, member) <= @last[node]
-  }
+pub spec fn Span.covers(self, tally: Tally, member: Application) -> Bool {
+  @least_preference <= preference(tally.returning, member) <= @most_preference
+    and @first.size == tally.reports.size
+    and @last.size == tally.reports.size
+    and every node, report in tally.reports {
+      @first[node] <= position_in(report.listed, member) <= @last[node]
+    }
 }
 
 pub fn Span.new(tally: Tally, group: [Application]) -> Span {
-  claim every member in group { result.covers(tally.reports, member) }
+  claim every member in group { result.covers(tally, member) }
 
   nodes = tally.reports.size
   var first = List.filled(nodes, Int.max_value()), last = List.filled(nodes, 0)
+  var least_preference = 1, most_preference = 0
   for member in group {
+    preferred = tally.preference(member)
+    least_preference = min(least_preference, preferred)
+    most_preference = max(most_preference, preferred)
     for node, at in tally.positions(member) {
       first[node] = min(first[node], at)
       last[node] = max(last[node], at)
     }
   }
 
-  Span { first, last }
+  Span { first, last, least_preference, most_preference }
 }
 
-// The margin of `other` over any one member is at most this.
+// The advantage of `other` over any one member is at most this.
 pub fn Span.most_for(self, tally: Tally, other: Application) -> Int {
   claim every member: Application {
-    if @covers(tally.reports, member) { margin(tally.reports, other, member) <= result }
+    if @covers(tally, member) {
+      advantage(tally.reports, tally.returning, other, member) <= result
+    }
   }
 
-  tally.margin_between(tally.positions(other), @last)
+  margin = tally.margin_between(tally.positions(other), @last)
+  if margin != 0 { margin } else { tally.preference(other) - @least_preference }
 }
 
-// Any one member's margin over `other` is at most this.
+// Any one member's advantage over `other` is at most this.
 pub fn Span.most_against(self, tally: Tally, other: Application) -> Int {
   claim every member: Application {
-    if @covers(tally.reports, member) { margin(tally.reports, member, other) <= result }
+    if @covers(tally, member) {
+      advantage(tally.reports, tally.returning, member, other) <= result
+    }
   }
 
-  tally.margin_between(@first, tally.positions(other))
+  margin = tally.margin_between(@first, tally.positions(other))
+  if margin != 0 { margin } else { @most_preference - tally.preference(other) }
 }
 
-// Each member's margin over `other` is at least this.
+// Each member's advantage over `other` is at least this.
 pub fn Span.least_against(self, tally: Tally, other: Application) -> Int {
   claim every member: Application {
-    if @covers(tally.reports, member) { margin(tally.reports, member, other) >= result }
+    if @covers(tally, member) {
+      advantage(tally.reports, tally.returning, member, other) >= result
+    }
   }
 
-  tally.margin_between(@last, tally.positions(other))
+  margin = tally.margin_between(@last, tally.positions(other))
+  if margin != 0 { margin } else { @least_preference - tally.preference(other) }
 }

@@ -60,8 +60,12 @@ pub fn Standing.new(names: [Text], agreed: Ledger) -> Standing {
   claim shows_waiting(result.waiting, names, agreed.queue)
 
   places = places_in(names, agreed.queue)
-  proof settled_places_follow_the_counts(places, agreed.reports, agreed.queue)
-  Standing { tally: Tally(agreed.reports), places, waiting: unplaced(names, agreed.queue) }
+  proof settled_places_follow_the_counts(places, agreed.reports, agreed.returning, agreed.queue)
+  Standing {
+    tally: Tally(agreed.reports, agreed.returning),
+    places,
+    waiting: unplaced(names, agreed.queue),
+  }
 }
 
 fn places_in(names: [Text], queue: [Batch]) -> List<Place> {

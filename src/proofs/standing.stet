@@ -3,9 +3,10 @@ part of standing
 proof fn settled_places_follow_the_counts(
   places: [Place],
   reports: [AgreedReport],
+  returning: [Application],
   queue: [Batch],
 ) {
-  require is_settled(reports, queue), shows(places, queue)
+  require is_settled(reports, returning, queue), shows(places, queue)
   claim follows_the_counts(places, reports)
 
   prove every second in places {
@@ -18,7 +19,14 @@ proof fn settled_places_follow_the_counts(
   } by {
     if count_before(reports, first, second.application)
         > count_before(reports, second.application, first) {
-      fairness.majority_is_never_later(reports, queue, first, second.application, second.number - 1)
+      fairness.majority_is_never_later(
+        reports,
+        returning,
+        queue,
+        first,
+        second.application,
+        second.number - 1,
+      )
     }
   }
 }
