@@ -25,14 +25,14 @@ type World {
   asked: Set<(Int, Int)> = Set(),
 }
 
-fn World.new(nodes: Size, seed: u32, close_after: Duration? = none) -> World {
+fn World.new(nodes: Size, seed: u32, returning: [Int], close_after: Duration? = none) -> World {
   var rng = random.new(seed), members = List<Member>()
   keys = signing.issue_keys(nodes)
   cheats = rng.sample(keys, (nodes - 1) / 3)
   for key in keys + cheats {
     unreceived = rng.sample(applications, applications.size)
     members.push(Member {
-      node: Node(key, nodes, 1s, close_after),
+      node: Node(key, nodes, 1s, close_after, returning),
       is_honest: not cheats.has(key),
       unreceived,
     })
@@ -181,7 +181,8 @@ test "honest nodes publish one fair queue, whatever the network and the cheats d
   seed: u32,
 ) {
   set_time_limit(120s)
-  var world = World(nodes, seed)
+  returning: List<Int> = each([], [1, 3])
+  var world = World(nodes, seed, returning)
   world.misbehave()
   world.calm_down()
 
@@ -201,7 +202,7 @@ test "honest nodes publish one fair queue, whatever the network and the cheats d
     report => report + world.rng.sample(applications, applications.size)
       .filter(application => not report.has(application))
   )
-  expect model.final_queue(completed, applications.size)
+  expect model.final_queue(completed, applications.size, returning)
     .starts_with(model.sorted_batches(agreed.queue))
 }
 
@@ -210,7 +211,8 @@ test "closing keeps one fair queue, and nobody waits while another report could 
   seed: u32,
 ) {
   set_time_limit(120s)
-  var world = World(nodes, seed, close_after: 1s * (1 + seed % 40))
+  returning: List<Int> = each([], [1, 3])
+  var world = World(nodes, seed, returning, close_after: 1s * (1 + seed % 40))
   world.misbehave()
   world.calm_down()
 
@@ -219,7 +221,7 @@ test "closing keeps one fair queue, and nobody waits while another report could 
   closed = signing.node_ids(nodes).filter(node => agreed.reports[node].is_closed)
   expect 3 * closed.size < nodes
   expect model.sorted_batches(agreed.queue)
-    == model.settled_queue(listed(agreed), applications.size, closed)
+    == model.settled_queue(listed(agreed), applications.size, closed, returning)
   expect agreed.queue.sum(batch => batch.size) == applications.size
     or 3 * (closed.size + 1) >= nodes
 }

@@ -165,15 +165,22 @@ spec fn Node.has_only_spoken(self, earlier: Node, before: Output, after: Output)
     and if has_report(before) { has_report(after) }
 }
 
-pub fn Node.new(take key: Key, nodes: Size, pace: Duration, close_after: Duration? = none) -> Node {
+pub fn Node.new(
+  take key: Key,
+  nodes: Size,
+  pace: Duration,
+  close_after: Duration? = none,
+  returning: [Application] = [],
+) -> Node {
   require key.node < nodes, pace > 0s
   claim result.id() == (old key).node
     and result.arrivals.size == 0
     and result.replica.voter.nodes == nodes
+    and result.replica.ledger.returning == returning
   claim every signer: NodeId, vote: Vote { not result.replica.holds(signer, vote) }
 
   watch = close_after.map(time => Watch(time))
-  Node { key, pace, watch, replica: Replica(nodes), updates: List.filled(nodes, none) }
+  Node { key, pace, watch, replica: Replica(nodes, returning), updates: List.filled(nodes, none) }
 }
 
 pub fn Node.handle(edit self, input: Input, now: Duration) -> Output {

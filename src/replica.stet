@@ -1,5 +1,6 @@
 // The part of a node that agreement rests on: its ledger, and its voter for each round. The node
 // can't vote or publish but through these methods, whatever its timers and messages say.
+import ./counts { Application }
 import ./ledger { Ledger, Proposal, are_all_missing }
 import ./signing { NodeId }
 import ./voting { Decision, Vote, Voter, Votes, has_signature }
@@ -110,11 +111,12 @@ pub spec fn Replica.holds_no_more_than(self, earlier: Replica) -> Bool {
   }
 }
 
-pub fn Replica.new(nodes: Size) -> Replica {
+pub fn Replica.new(nodes: Size, returning: [Application] = []) -> Replica {
+  claim result.ledger.returning == returning
   claim result.voter.nodes == nodes and result.voter.round == 0
   claim every signer: NodeId, vote: Vote { not result.holds(signer, vote) }
 
-  ledger = Ledger(nodes)
+  ledger = Ledger(nodes, returning)
   Replica { ledgers: proof_only([ledger]), ledger, voter: Voter(nodes, 0) }
 }
 

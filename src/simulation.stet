@@ -22,6 +22,8 @@ pub data Settings {
   bias: Bias? = none,
   // How long an application may be held up before the nodes ask to close the reports that lack it.
   close_after: Duration? = none,
+  // Last year's exhibitors, which every node knows from the start.
+  returning: List<Application> = [],
 }
   where nodes > 0,
     max_delay >= 0s,
@@ -68,7 +70,7 @@ pub fn run(settings: Settings, timings: [Timing]) -> List<History> {
 
   pace = settings.pace else max(settings.max_delay, 1ms)
   var hosts = signing.issue_keys(settings.nodes).map(key => Host {
-    node: Node(key, settings.nodes, pace, settings.close_after),
+    node: Node(key, settings.nodes, pace, settings.close_after, settings.returning),
     cheat: if settings.is_biased(key.node) {
       settings.bias.map(bias => Cheat(key, bias))
     } else {

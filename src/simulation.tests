@@ -164,6 +164,7 @@ test "no trick changes the queue that the reports give" (
     max_delay: 1ms * delay_ms,
     pace: 100ms * (Int(pace_ms) + 1),
     bias: Bias { trick, favorite },
+    returning: List.filled_by(each(0, size), _ => rng.below(size)),
   }
 
   var orders = List.filled_by(nodes, _ => rng.sample(List.filled_by(size, a => a), size))
@@ -174,10 +175,10 @@ test "no trick changes the queue that the reports give" (
   }
 
   expected = if trick is not :withhold {
-    model.final_queue(orders, size)
+    model.final_queue(orders, size, settings.returning)
   } else if nodes > 3 {
     orders[0] = []
-    model.settled_queue(orders, size)
+    model.settled_queue(orders, size, [], settings.returning)
   } else {
     []
   }
@@ -259,6 +260,7 @@ test "however soon reports are closed, all are placed while under a third are of
     offline,
     bias: if has_room { bias } else { none },
     close_after: 1ms * close_after_ms + 1us,
+    returning: List.filled_by(each(0, size), _ => rng.below(size)),
   }
 
   spread_ms = rng.between(1, 2000)
@@ -267,7 +269,7 @@ test "however soon reports are closed, all are placed while under a third are of
   witness = histories[settings.witness()]
   expect 3 * closed_nodes(witness).size < nodes
   expect model.sorted_batches(witness.ledger.queue)
-    == model.final_queue(listed(witness.ledger), size)
+    == model.final_queue(listed(witness.ledger), size, settings.returning)
   for node, history in histories {
     if not offline.has(node) { expect history.ledger == witness.ledger }
   }
