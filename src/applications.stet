@@ -7,7 +7,11 @@ import unicode
 import ./simulation { Timing }
 
 // An application is known by its index in both lists.
-pub data Applications { names: List<Text> = [], timings: List<Timing> = [] }
+pub data Applications {
+  names: List<Text> = [],
+  timings: List<Timing> = [],
+  by_name_key: Map<Text, Int> = Map(),
+}
 
 pub table Problem | message: Str {
   bad_form        | "expected `NAME: sent TIME` or `NAME: arrives TIME TIME ...`"
@@ -21,7 +25,7 @@ pub table Problem | message: Str {
 pub data BadLine { number: Int, problem: Problem }
 
 pub fn parse(text: Str, nodes: Size) -> Applications {
-  var applications = Applications {}, taken = Set<Text>()
+  var applications = Applications {}
   for index, padded in text.trim_prefix("\u{feff}").lines() {
     line = unicode.trim(padded)
     if line.char_list().any(is_other_line_end) {
@@ -33,10 +37,12 @@ pub fn parse(text: Str, nodes: Size) -> Applications {
       fail BadLine { number: index + 1, problem }
     }
 
-    if not taken.add(unicode.name_key(name)) {
+    key = unicode.name_key(name)
+    if applications.by_name_key.has(key) {
       fail BadLine { number: index + 1, problem: :repeated_name }
     }
 
+    applications.by_name_key[key] = applications.names.size
     applications.names.push(name)
     applications.timings.push(timing)
   }
@@ -80,7 +86,4 @@ fn parse_time(word: Str) -> Duration {
 }
 
 // Ignores case, as the test for a repeated name does.
-pub fn Applications.find(self, name: Str) -> Int? {
-  wanted = unicode.name_key(name)
-  @names.find_where(each_name => unicode.name_key(each_name) == wanted)
-}
+pub fn Applications.find(self, name: Str) -> Int? { @by_name_key.get(unicode.name_key(name)) }

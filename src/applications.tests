@@ -8,6 +8,7 @@ test "both kinds of line are read, and comments are skipped" {
     == Applications {
       names: ["Art: Now", "#1 Gallery"],
       timings: [:sent(1500ms), :arrives([0s, 2m])],
+      by_name_key: Map.of_pairs([("art: now", 0), ("#1 gallery", 1)]),
     }
 }
 
