@@ -6,6 +6,7 @@ import io
 import system
 import ./applications
 import ./bias { Bias, Trick }
+import ./counts { Application }
 import ./printout
 import ./simulation { Settings }
 
@@ -19,6 +20,7 @@ data Options {
   nodes: NodeCount = 5,     // how many nodes receive applications
   delay: Duration = 100ms,  // the longest that an application or a message takes
   seed: Int = 1,            // which random delays to use
+  returning: List<Text>,    // let this gallery win an even split with a newcomer
   favor: Text?,             // make node 1 biased toward this application
   trick: Trick?,            // what the biased node does (reorder by default)
   offline: List<Int>,       // cut this node off from the others
@@ -34,6 +36,7 @@ data Options {
 
 Options is cli.Cli {
   file as "FILE",
+  returning as "--returning NAME",
   favor as "--favor NAME",
   trick as "--trick",
   offline as "--offline NODE",
@@ -54,10 +57,12 @@ fn read_applications(options: Options) -> applications.Applications {
   }
 }
 
+fn named_by(option: Str, name: Str, listed: applications.Applications) -> Application {
+  listed.find(name) else fail Failure.bad_input("{option}: no application is named {name}")
+}
+
 fn chosen_bias(options: Options, listed: applications.Applications) -> Bias? {
-  name = try options.favor
-  favorite =
-    listed.find(name) else fail Failure.bad_input("--favor: no application is named {name}")
+  favorite = named_by("--favor", try options.favor, listed)
   Bias { trick: options.trick else :reorder, favorite }
 }
 
@@ -71,6 +76,7 @@ fn run(options: Options) {
     back_at: options.back_at,
     bias: chosen_bias(options, listed),
     close_after: options.close_after,
+    returning: options.returning.map(name => named_by("--returning", name, listed)),
   }
 
   histories = simulation.run(settings, listed.timings) catch _ {

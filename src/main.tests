@@ -122,6 +122,8 @@ test "bad input and options are refused" with scenarios {
     expect run_command("cycle --offline 6")
       == refusal("--offline needs a node from 1 to --nodes (see --help)")
     expect run_command("cycle --favor Oak") == refusal("--favor: no application is named Oak")
+    expect run_command("cycle --returning Elm --returning Fern")
+      == refusal("--returning: no application is named Fern")
     expect run_command("cycle --trick lie") == refusal("--trick needs --favor (see --help)")
     expect run_command("cycle --back-at 1s") == refusal("--back-at needs --offline (see --help)")
     expect run_command("cycle --close-after 0s")
@@ -189,7 +191,7 @@ test "the printout says what the model does, whatever the input and the options"
 }
 
 const bits_of_layout: List<Text> = [
-  "a", "1", " ", "  ", ",", ", ", "\"", "(tied)", "(missing)", "(none)", "(closed)",
+  "a", "1", " ", "  ", ",", ", ", "\"", "(tied)", "(missing)", "(none)", "(closed)", "(returning)",
 ]
 
 test "no name can pass for part of the printout" (seed: u32) with scenarios {
@@ -203,6 +205,8 @@ test "no name can pass for part of the printout" (seed: u32) with scenarios {
 
   expect_printout_of_model(names.keys().sorted(), rng.between(2, 5), seed, edit rng)
 }
+
+fn is_one_word(name: Str) -> Bool { not name.has(' ') and not name.has('"') }
 
 // Runs the command with random arrivals and options. The names have to be in the order of a tie.
 fn expect_printout_of_model(names: [Text], nodes: Size, seed: u32, edit rng: random.Rng) {
@@ -220,7 +224,7 @@ fn expect_printout_of_model(names: [Text], nodes: Size, seed: u32, edit rng: ran
   }
 
   favorite = rng.below(size)
-  if rng.below(2) == 0 and not names[favorite].has(' ') and not names[favorite].has('"') {
+  if rng.below(2) == 0 and is_one_word(names[favorite]) {
     trick = Trick.all[rng.below(Trick.all.size)]
     options.add(" --favor {names[favorite]} --trick {trick.name}")
     if trick is :lie {
@@ -228,6 +232,12 @@ fn expect_printout_of_model(names: [Text], nodes: Size, seed: u32, edit rng: ran
     }
 
     if trick is :withhold { reports[0] = [] }
+  }
+
+  returning =
+    List.filled_by(rng.below(2) * size, _ => rng.below(size)).filter(a => is_one_word(names[a]))
+  for application in returning {
+    options.add(" --returning {names[application].upper_ascii()}")
   }
 
   everyone = List.filled_by(nodes, node => node)
@@ -242,11 +252,11 @@ fn expect_printout_of_model(names: [Text], nodes: Size, seed: u32, edit rng: ran
   if rng.below(2) == 0 {
     options.add(" --close-after 1m")
     missing = everyone.filter(node => reports[node].is_empty())
-    is_held_up = model.settled_queue(reports, size).sum(batch => batch.size) < size
+    is_held_up = model.settled_queue(reports, size, [], returning).sum(batch => batch.size) < size
     if is_held_up and 3 * missing.size < nodes { closed = missing }
   }
 
-  queue = model.settled_queue(reports, size, closed)
+  queue = model.settled_queue(reports, size, closed, returning)
   waiting = List.filled_by(size, a => a).filter(a => not queue.any(batch => batch.has(a)))
   order = queue.flat_map(batch => batch) + waiting
   expected = read_back.Printed {
@@ -256,6 +266,7 @@ fn expect_printout_of_model(names: [Text], nodes: Size, seed: u32, edit rng: ran
     closed,
     holders: if queue.is_empty() { everyone } else { online },
     queue,
+    returning: queue.flat_map(batch => batch).filter(a => returning.has(a)),
     waiting,
     rows: order,
     counts: order.map(row => order.map(column => model.votes(reports, row, column))),
@@ -536,5 +547,183 @@ test "a round says whose reports it closes" with scenarios {
       .contains("round 2  agreed node 2's proposal: batches 2 to 3, closing node 5\n")
     expect run_command("--nodes 7 --offline 7 --offline 6 --close-after 2s", input: seven).stdout
       .contains("proposal: batches 1 to 2, closing nodes 6, 7\n")
+  })
+}
+
+test "2 to 2 goes to a returning gallery over a newcomer" with scenarios {
+  input = """
+    Aster: arrives 10ms 10ms 20ms 20ms
+    Birch: arrives 20ms 20ms 10ms 10ms
+    Dahlia: arrives 30ms 30ms 30ms 30ms
+    """
+  expected = """
+    Agreed reports
+      node 1  Aster, Birch, Dahlia
+      node 2  Aster, Birch, Dahlia
+      node 3  Birch, Aster, Dahlia
+      node 4  Birch, Aster, Dahlia
+
+    Queue, as published by nodes 1, 2, 3, 4
+      1  Birch   (returning)
+      2  Aster
+      3  Dahlia
+
+    Pairwise counts: how many of the 4 nodes reported the row before the column
+                 A  B  C
+      A  Birch   -  2  4
+      B  Aster   2  -  4
+      C  Dahlia  0  0  -
+
+    """
+  expect_printout("--nodes 4 --returning Birch --no-rounds", input, expected)
+}
+
+test "a gallery that's named twice in any case is returning, and wins once a report is closed"
+    with scenarios {
+  input = """
+    Aster: arrives 10ms 10ms 20ms 20ms 10ms
+    Birch: arrives 20ms 20ms 10ms 10ms 20ms
+    """
+  expected = """
+    Agreed reports
+      node 1  Aster, Birch
+      node 2  Aster, Birch
+      node 3  Birch, Aster
+      node 4  Birch, Aster
+      node 5  (closed)
+
+    Queue, as published by nodes 1, 2, 3, 4
+      1  Birch  (returning)
+      2  Aster
+
+    Pairwise counts: how many of the 5 nodes reported the row before the column
+                A  B
+      A  Birch  -  2
+      B  Aster  2  -
+
+    """
+  expect_printout(
+    "--offline 5 --close-after 2s --returning birch --returning BIRCH --no-rounds",
+    input,
+    expected,
+  )
+}
+
+test "a tie is split into its returning galleries and its newcomers" with scenarios {
+  input = """
+    Aster: arrives 10ms 10ms 40ms 40ms
+    Birch: arrives 20ms 20ms 30ms 30ms
+    Cedar: arrives 30ms 30ms 20ms 20ms
+    Dahlia: arrives 40ms 40ms 10ms 10ms
+    Elm: arrives 50ms 50ms 50ms 50ms
+    """
+  expected = """
+    Agreed reports
+      node 1  Aster, Birch, Cedar, Dahlia, Elm
+      node 2  Aster, Birch, Cedar, Dahlia, Elm
+      node 3  Dahlia, Cedar, Birch, Aster, Elm
+      node 4  Dahlia, Cedar, Birch, Aster, Elm
+
+    Queue, as published by nodes 1, 2, 3, 4
+      1  Birch   (tied, returning)
+      1  Dahlia  (tied, returning)
+      2  Aster   (tied)
+      2  Cedar   (tied)
+      3  Elm
+
+    Pairwise counts: how many of the 4 nodes reported the row before the column
+                 A  B  C  D  E
+      A  Birch   -  2  2  2  4
+      B  Dahlia  2  -  2  2  4
+      C  Aster   2  2  -  2  4
+      D  Cedar   2  2  2  -  4
+      E  Elm     0  0  0  0  -
+
+    """
+  expect_printout("--nodes 4 --returning Dahlia --returning Birch --no-rounds", input, expected)
+}
+
+test "a returning gallery that wasn't tied keeps its place" with scenarios {
+  input = """
+    Aster: arrives 10ms 10ms 20ms 20ms
+    Birch: arrives 20ms 20ms 10ms 10ms
+    Cedar: arrives 30ms 30ms 30ms 30ms
+    """
+  expected = """
+    Agreed reports
+      node 1  Aster, Birch, Cedar
+      node 2  Aster, Birch, Cedar
+      node 3  Birch, Aster, Cedar
+      node 4  Birch, Aster, Cedar
+
+    Queue, as published by nodes 1, 2, 3, 4
+      1  Aster  (tied)
+      1  Birch  (tied)
+      2  Cedar  (returning)
+
+    Pairwise counts: how many of the 4 nodes reported the row before the column
+                A  B  C
+      A  Aster  -  2  4
+      B  Birch  2  -  4
+      C  Cedar  0  0  -
+
+    """
+  expect_printout("--nodes 4 --returning Cedar --no-rounds", input, expected)
+}
+
+test "two returning galleries are still tied" with scenarios {
+  input = """
+    Aster: arrives 10ms 10ms 20ms 20ms
+    Birch: arrives 20ms 20ms 10ms 10ms
+    """
+  expected = """
+    Agreed reports
+      node 1  Aster, Birch
+      node 2  Aster, Birch
+      node 3  Birch, Aster
+      node 4  Birch, Aster
+
+    Queue, as published by nodes 1, 2, 3, 4
+      1  Aster  (tied, returning)
+      1  Birch  (tied, returning)
+
+    Pairwise counts: how many of the 4 nodes reported the row before the column
+                A  B
+      A  Aster  -  2
+      B  Birch  2  -
+
+    """
+  expect_printout("--nodes 4 --returning Aster --returning Birch --no-rounds", input, expected)
+}
+
+test "a biased leader can't take the preference away" with scenarios {
+  input = """
+    Aster: arrives 10ms 10ms 20ms 20ms
+    Birch: arrives 20ms 20ms 10ms 10ms
+    """
+  expected = """
+    Agreed reports
+      node 1  Aster, Birch
+      node 2  Aster, Birch
+      node 3  Birch, Aster
+      node 4  Birch, Aster
+
+    Queue, as published by nodes 1, 2, 3, 4
+      1  Birch  (returning)
+      2  Aster
+
+    Pairwise counts: how many of the 4 nodes reported the row before the column
+                A  B
+      A  Birch  -  2
+      B  Aster  2  -
+
+    """
+  expect_printout("--nodes 4 --returning Birch --favor Aster --no-rounds", input, expected)
+}
+
+test "a returning gallery stays tied with a newcomer that most nodes saw before it" with scenarios {
+  with_tool(() => {
+    expect run_command("cycle --returning Cedar").stdout
+      .contains("  2  Birch   (tied)\n  2  Cedar   (tied, returning)\n  2  Dahlia  (tied)\n")
   })
 }

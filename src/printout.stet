@@ -102,11 +102,18 @@ fn report_text(labels: [Text], report: AgreedReport) -> Text {
 fn batch_lines(labels: [Text], places: [Place]) -> List<Text> {
   rows = places.map(place => {
     var row: List<Text> = ["{place.number}", labels[place.application]]
-    if place.is_tied { row.push("(tied)") }
+    if mark(place.is_tied, place.is_returning) is some(text) { row.push(text) }
     row
   })
 
   aligned(rows, [:right])
+}
+
+table mark(is_tied: Bool, is_returning: Bool) -> Str? {
+  true  | true  => "(tied, returning)"
+  true  | false => "(tied)"
+  false | true  => "(returning)"
+  false | false => none
 }
 
 // The columns have letters, since names are too wide and numbers would look like batches.

@@ -11,6 +11,8 @@ pub data Printed {
   closed: List<Int>,
   holders: List<Int>,
   queue: List<List<Int>>,
+  // Who is marked as returning, in the order of the queue.
+  returning: List<Int>,
   waiting: List<Int>,
   rows: List<Int>,
   counts: List<List<Int>>,
@@ -32,6 +34,10 @@ pub fn read(printout: Str, names: [Text]) -> Printed {
       .filter(node => cells(reports[node]).last() == "(closed)"),
     holders: numbers(queue.title).map(number => number - 1),
     queue: read_queue(queue.lines, names),
+    returning: queue.lines
+      .map(line => cells(line))
+      .filter(row => is_returning(row))
+      .map(row => find(row[1], names)),
     waiting: section(printout, "Waiting for missing reports").lines
       .map(line => find(line.trim(), names)),
     rows: counts[1..].map(line => find(cells(line)[1], names)),
@@ -106,11 +112,20 @@ fn read_report(line: Str, node: Int, names: [Text]) -> List<Int> {
   }
 }
 
+fn is_returning(row: [Text]) -> Bool { row[2..].any(mark => mark.contains("returning")) }
+
 fn read_queue(lines: [Text], names: [Text]) -> List<List<Int>> {
   var queue = List<List<Int>>()
   for batch in lines.map(line => cells(line)).chunks_by(row => "{row[0]}") {
     expect batch[0][0] == "{queue.size + 1}"
-    expect batch.all(row => row[2..] == if batch.size > 1 { ["(tied)"] } else { [] })
+    for row in batch {
+      if is_returning(row) {
+        expect row[2..] == if batch.size > 1 { ["(tied, returning)"] } else { ["(returning)"] }
+      } else {
+        expect row[2..] == if batch.size > 1 { ["(tied)"] } else { [] }
+      }
+    }
+
     queue.push(batch.map(row => find(row[1], names)))
   }
 

@@ -9,7 +9,7 @@ import ./fairness
 import ./ledger { Ledger }
 
 // One line of the queue. Batches are numbered from 1.
-pub data Place { number: Int, application: Application, is_tied: Bool }
+pub data Place { number: Int, application: Application, is_tied: Bool, is_returning: Bool }
 
 pub type Standing {
   pub readonly tally: Tally,
@@ -46,6 +46,10 @@ pub spec fn shows(places: [Place], queue: [Batch]) -> Bool {
     and places.size == queue.sum(batch => batch.size)
 }
 
+pub spec fn marks_returning(places: [Place], returning: [Application]) -> Bool {
+  every place in places { place.is_returning == returning.has(place.application) }
+}
+
 // Each application that has a name and no place is waiting, once, even if no report has it.
 pub spec fn shows_waiting(waiting: [Application], names: [Text], queue: [Batch]) -> Bool {
   has_no_repeats(waiting) and every application: Application {
@@ -56,10 +60,10 @@ pub spec fn shows_waiting(waiting: [Application], names: [Text], queue: [Batch])
 
 pub fn Standing.new(names: [Text], agreed: Ledger) -> Standing {
   claim result.tally.reports == agreed.reports
-  claim shows(result.places, agreed.queue)
+  claim shows(result.places, agreed.queue) and marks_returning(result.places, agreed.returning)
   claim shows_waiting(result.waiting, names, agreed.queue)
 
-  places = places_in(names, agreed.queue)
+  places = places_in(names, agreed.queue, agreed.returning)
   proof settled_places_follow_the_counts(places, agreed.reports, agreed.returning, agreed.queue)
   Standing {
     tally: Tally(agreed.reports, agreed.returning),
@@ -68,13 +72,18 @@ pub fn Standing.new(names: [Text], agreed: Ledger) -> Standing {
   }
 }
 
-fn places_in(names: [Text], queue: [Batch]) -> List<Place> {
-  claim shows(result, queue)
+fn places_in(names: [Text], queue: [Batch], returning: [Application]) -> List<Place> {
+  claim shows(result, queue) and marks_returning(result, returning)
 
+  returning_set = Set.of(returning)
   var places = List<Place>()
   for at, batch in queue {
-    places.append(by_name(names, batch)
-      .map(application => Place { number: at + 1, application, is_tied: batch.size > 1 }))
+    places.append(by_name(names, batch).map(application => Place {
+      number: at + 1,
+      application,
+      is_tied: batch.size > 1,
+      is_returning: returning_set.has(application),
+    }))
   }
 
   places
