@@ -4,7 +4,7 @@
 // node's signature. The command doesn't use this module.
 import ./agreement { are_few }
 import ./batches { Batch }
-import ./counts { AgreedReport }
+import ./counts { AgreedReport, Application }
 import ./closing { SignedAsks, still_asks }
 import ./ledger { SignedReport }
 import ./node { Input, Message, Node, Output }
@@ -17,12 +17,17 @@ pub type Run {
   // The entries for the cheats are never used. The attacker speaks for them.
   pub readonly nodes: List<Node>,
   pub readonly cheats: Set<NodeId>,
+  pub readonly returning: List<Application>,
   // All that the honest nodes have sent.
   pub readonly sent: ProofOnly<List<Message>> = proof_only([]),
 }
   claim every at, member in @nodes { member.id() == at }
   claim are_sound(replicas(@nodes), @cheats)
   claim every message in @sent { is_true(@nodes, @cheats, message) }
+
+  // Whatever a leader does, each node's queue goes by the returning galleries that it began with.
+  claim every member in @nodes { member.replica.ledger.returning == @returning }
+  claim every method { @returning == old @returning }
 
   // No honest node counts a vote to commit to a false report of an honest node's arrivals.
   claim every at, holder in @nodes {
@@ -86,11 +91,17 @@ pub fn Run.new(
   take cheats: Set<NodeId>,
   pace: Duration,
   close_after: Duration? = none,
+  returning: [Application] = [],
 ) -> Run {
   proved require every at, key in keys { key.node == at }
   proved require are_few(cheats, keys.size)
+  claim result.returning == returning
 
-  Run { nodes: keys.map(key => Node(key, keys.size, pace, close_after)), cheats }
+  Run {
+    nodes: keys.map(key => Node(key, keys.size, pace, close_after, returning)),
+    cheats,
+    returning,
+  }
 }
 
 // The honest nodes' signatures on a vote, and on the reports and asks that it commits to, are

@@ -40,6 +40,9 @@ pub spec fn margin(reports: [AgreedReport], first: Application, second: Applicat
   2 * count_before(reports, first, second) - count_with_say(reports, first, second)
 }
 
+// It's 1 for a returning gallery, and 0 for a newcomer.
+pub type Preference = Int where 0 <= it <= 1
+
 pub spec fn preference(returning: [Application], application: Application) -> Int {
   if returning.has(application) { 1 } else { 0 }
 }
@@ -210,7 +213,7 @@ fn count_earlier(positions: [Int], others: [Int]) -> Size {
   count
 }
 
-pub fn Tally.preference(self, application: Application) -> Int {
+pub fn Tally.preference(self, application: Application) -> Preference {
   claim result == preference(@returning, application)
 
   if @returning_set.has(application) { 1 } else { 0 }

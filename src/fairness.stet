@@ -1,8 +1,8 @@
 // What a settled queue means for the galleries. These are the spec's promises, proved from the
 // definition of `is_settled`, which every published queue meets.
 import ./batches {
-  Batch, beats, comes_next, is_known_to_most, is_placed, is_up_to_date, is_settled, overrules,
-  splits,
+  Batch, beats, comes_next, has_edge, is_known_to_most, is_placed, is_preferred, is_up_to_date,
+  is_settled, overrules, splits,
 }
 import ./counts {
   AgreedReport, Application, count_before, count_listing, count_with_say, counts_share_the_reports,
@@ -39,6 +39,111 @@ pub proof fn majority_is_never_later(
   claim is_placed(queue[..at], first) or queue[at].has(first)
 
   counts_share_the_reports(reports, first, second)
+}
+
+// In an even split, only a newcomer can be the later one, and only behind a returning gallery. So
+// two returning galleries are tied, and so are two newcomers.
+pub proof fn only_newcomers_lose_even_splits(
+  reports: [AgreedReport],
+  returning: [Application],
+  queue: [Batch],
+  first: Application,
+  second: Application,
+  at: Int,
+) {
+  require is_settled(reports, returning, queue), 0 <= at < queue.size, queue[at].has(second)
+  require count_before(reports, first, second) == count_before(reports, second, first)
+  require returning.has(first) or not returning.has(second)
+  claim is_placed(queue[..at], first) or queue[at].has(first)
+
+  counts_share_the_reports(reports, first, second)
+}
+
+// If `second` has a batch, then `first` is in an earlier one.
+pub spec fn is_ahead(queue: [Batch], first: Application, second: Application) -> Bool {
+  every at in 0..queue.size {
+    if queue[at].has(second) { is_placed(queue[..at], first) }
+  }
+}
+
+// `plain` is the queue with nobody returning, or any start of that. Whoever is in it stays ahead of
+// whoever isn't.
+pub proof fn untied_keep_their_order(
+  reports: [AgreedReport],
+  returning: [Application],
+  queue: [Batch],
+  plain: [Batch],
+  first: Application,
+  second: Application,
+) {
+  require is_settled(reports, returning, queue), is_settled(reports, [], plain)
+  require is_placed(plain, first), not is_placed(plain, second)
+  claim is_ahead(queue, first, second)
+
+  no_edge_leads_back(reports, returning, plain, plain.size)
+  prove every at in 0..queue.size {
+    if queue[at].has(second) { is_placed(queue[..at], first) }
+  } by {
+    front = queue[at].filter(member => is_placed(plain, member))
+    prove not overrules(reports, returning, queue[at], front)
+    prove not has_edge(reports, returning, second, first)
+  }
+}
+
+// A returning gallery goes ahead of a newcomer that it's tied with when nobody is returning, unless
+// some newcomer in that tie has a majority over some returning gallery in it.
+pub proof fn returning_go_first_in_a_tie(
+  reports: [AgreedReport],
+  returning: [Application],
+  queue: [Batch],
+  plain: [Batch],
+  tie: Int,
+  first: Application,
+  second: Application,
+) {
+  require is_settled(reports, returning, queue), is_settled(reports, [], plain)
+  require 0 <= tie < plain.size, plain[tie].has(first), plain[tie].has(second)
+  require returning.has(first), not returning.has(second)
+  require every member in plain[tie] {
+    every newcomer in plain[tie] {
+      if returning.has(member) and not returning.has(newcomer) {
+        2 * count_before(reports, newcomer, member) <= count_with_say(reports, newcomer, member)
+      }
+    }
+  }
+
+  claim is_ahead(queue, first, second)
+
+  no_edge_leads_back(reports, returning, plain, tie)
+  no_edge_leads_back(reports, returning, plain, tie + 1)
+  prove every at in 0..queue.size {
+    if queue[at].has(second) { is_placed(queue[..at], first) }
+  } by {
+    front = queue[at].filter(
+      member => is_placed(plain[..tie], member)
+        or (plain[tie].has(member) and returning.has(member))
+    )
+    prove not overrules(reports, returning, queue[at], front)
+    prove not has_edge(reports, returning, second, first)
+  }
+}
+
+// Those in the first batches of `plain` beat the rest by majorities, which no preference can undo.
+proof fn no_edge_leads_back(
+  reports: [AgreedReport],
+  returning: [Application],
+  plain: [Batch],
+  end: Int,
+) {
+  require is_settled(reports, [], plain), 0 <= end <= plain.size
+  claim every ahead: Application, behind: Application {
+    if is_placed(plain[..end], ahead) and not is_placed(plain[..end], behind) {
+      not has_edge(reports, returning, behind, ahead)
+    }
+  } by {
+    counts_share_the_reports(reports, ahead, behind)
+    prove beats(reports, [], ahead, behind)
+  }
 }
 
 pub proof fn placed_only_once(

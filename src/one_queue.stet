@@ -23,6 +23,17 @@ pub spec fn are_sound(replicas: [Replica], cheats: Set<NodeId>) -> Bool {
   }
 }
 
+// The honest nodes were all told of the same returning galleries.
+pub spec fn have_same_returning(replicas: [Replica], cheats: Set<NodeId>) -> Bool {
+  every one in 0..replicas.size {
+    every other in 0..replicas.size {
+      cheats.has(one)
+        or cheats.has(other)
+        or replicas[one].ledger.returning == replicas[other].ledger.returning
+    }
+  }
+}
+
 // A node that's behind another has the start of its queue and of its reports, and two that are in
 // the same round have the same ledger.
 pub proof fn ledgers_agree(
@@ -31,7 +42,7 @@ pub proof fn ledgers_agree(
   behind: NodeId,
   ahead: NodeId,
 ) {
-  require are_sound(replicas, cheats)
+  require are_sound(replicas, cheats), have_same_returning(replicas, cheats)
   require is_honest(behind, replicas.size, cheats), is_honest(ahead, replicas.size, cheats)
   require replicas[behind].voter.round <= replicas[ahead].voter.round
   claim replicas[ahead].ledger.continues(replicas[behind].ledger)
@@ -51,7 +62,9 @@ pub proof fn certified_proposals_pass(
   certificate: voting.Votes,
   proposal: Frozen<Proposal>,
 ) {
-  require are_sound(replicas, cheats), is_honest(node, replicas.size, cheats)
+  require are_sound(replicas, cheats),
+    have_same_returning(replicas, cheats),
+    is_honest(node, replicas.size, cheats)
   require replicas[node].voter.certificates.has(certificate)
   require certificate.content.choice == :prepare(proposal)
     or certificate.content.choice == :commit(proposal)
@@ -100,7 +113,7 @@ proof fn rounds_begin_alike(
   other: NodeId,
   round: Size,
 ) {
-  require are_sound(replicas, cheats)
+  require are_sound(replicas, cheats), have_same_returning(replicas, cheats)
   require is_honest(one, replicas.size, cheats), is_honest(other, replicas.size, cheats)
   require round <= replicas[one].voter.round, round <= replicas[other].voter.round
   claim replicas[one].ledger_in(round) == replicas[other].ledger_in(round)

@@ -1,9 +1,16 @@
 // The stretch of each report that a group of applications covers. It puts limits on another
 // application's advantage over all of the group at once, with no need to compare each pair.
-import ./counts { AgreedReport, Application, Tally, advantage, position_in, preference }
+import ./counts {
+  AgreedReport, Application, Preference, Tally, advantage, margin, position_in, preference,
+}
 
 // The group's first and last position in each node's report, and the range of its preferences.
-pub type Span { first: List<Int>, last: List<Int>, least_preference: Int, most_preference: Int }
+pub type Span {
+  first: List<Int>,
+  last: List<Int>,
+  least_preference: Preference,
+  most_preference: Preference,
+}
 
 pub spec fn Span.covers(self, tally: Tally, member: Application) -> Bool {
   @least_preference <= preference(tally.returning, member) <= @most_preference
@@ -19,7 +26,7 @@ pub fn Span.new(tally: Tally, group: [Application]) -> Span {
 
   nodes = tally.reports.size
   var first = List.filled(nodes, Int.max_value()), last = List.filled(nodes, 0)
-  var least_preference = 1, most_preference = 0
+  var least_preference: Preference = 1, most_preference: Preference = 0
   for member in group {
     preferred = tally.preference(member)
     least_preference = min(least_preference, preferred)
@@ -41,8 +48,12 @@ pub fn Span.most_for(self, tally: Tally, other: Application) -> Int {
     }
   }
 
-  margin = tally.margin_between(tally.positions(other), @last)
-  if margin != 0 { margin } else { tally.preference(other) - @least_preference }
+  limit = tally.margin_between(tally.positions(other), @last)
+  prove every member: Application {
+    if @covers(tally, member) { margin(tally.reports, other, member) <= limit }
+  }
+
+  if limit != 0 { limit } else { tally.preference(other) - @least_preference }
 }
 
 // Any one member's advantage over `other` is at most this.
@@ -53,8 +64,12 @@ pub fn Span.most_against(self, tally: Tally, other: Application) -> Int {
     }
   }
 
-  margin = tally.margin_between(@first, tally.positions(other))
-  if margin != 0 { margin } else { @most_preference - tally.preference(other) }
+  limit = tally.margin_between(@first, tally.positions(other))
+  prove every member: Application {
+    if @covers(tally, member) { margin(tally.reports, member, other) <= limit }
+  }
+
+  if limit != 0 { limit } else { @most_preference - tally.preference(other) }
 }
 
 // Each member's advantage over `other` is at least this.
@@ -65,6 +80,10 @@ pub fn Span.least_against(self, tally: Tally, other: Application) -> Int {
     }
   }
 
-  margin = tally.margin_between(@last, tally.positions(other))
-  if margin != 0 { margin } else { @least_preference - tally.preference(other) }
+  limit = tally.margin_between(@last, tally.positions(other))
+  prove every member: Application {
+    if @covers(tally, member) { margin(tally.reports, member, other) >= limit }
+  }
+
+  if limit != 0 { limit } else { @least_preference - tally.preference(other) }
 }
