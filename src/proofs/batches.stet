@@ -77,6 +77,7 @@ proof fn search_stays_inside(
 
   winners_have_no_edge_back(reports, returning)
   if found.find_where(member => not ready.has(member)) is some(at) {
+    // To get out, it would have followed an edge from an outsider to a member that beats it.
     search_crosses(reports, returning, :backward, found, ready, at)
   }
 }
