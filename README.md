@@ -50,6 +50,15 @@ counted among the nodes with a say. Its node still votes, leads and publishes.
 for being slow never makes way for a dead node's. Five nodes can close only one report, so if a slow
 node has used that up, a node that dies later can hold up the queue for good.
 
+`--returning NAME`, which can be repeated and ignores case, names one of last year's exhibitors.
+Every other gallery is a newcomer. A returning gallery goes ahead of the newcomers that it would
+otherwise be tied with, and is marked `(returning)` or `(tied, returning)` in the queue. An even
+split between two returning galleries, or two newcomers, is still a tie.
+
+**Returning never overrules a majority.** It only wins even splits, and any circle that's left is
+still one tie. So with `--returning Cedar`, the tie above stays: most nodes saw Birch before Cedar,
+and Dahlia before Birch. With an odd number of nodes, it changes no batch until a report is closed.
+
 `--favor NAME` makes node 1, the first leader, biased. `--trick` says how:
 
 | Trick | What node 1 does | What comes of it |
@@ -80,12 +89,17 @@ All of this holds for any number of nodes and applications.
   say, and whichever are closed, a queue that's then worked out from scratch begins with the same
   batches.
 - A tie can't be split without overruling at least half of the nodes with a say on some pair in it.
+  Putting a returning gallery ahead of a newcomer counts only if it overrules more than half.
+- In an even split, only a newcomer can be in the later batch, and only behind a returning gallery.
+- On the same reports, a returning gallery is ahead of the newcomers that it's tied with when nobody
+  is returning, unless a newcomer in that tie has a majority over a returning gallery in it.
+- On the same reports, galleries that aren't tied when nobody is returning keep their order.
 - Nobody is placed twice, and once each open report lists every application that's in any report,
   none of those is left waiting.
 
 **The check of a leader's proposal** (src/ledger.stet, src/closing.stet):
-- It passes only if the batches are the ones that the reports give, and each new report is signed by
-  its own node and only adds to the agreed one.
+- It passes only if the batches are the ones that the reports and the node's own list of returning
+  galleries give, and each new report is signed by its own node and only adds to the agreed one.
 - It closes a report only with signed asks from more than two thirds of the nodes, each for an
   application that's unplaced and that the report lacks.
 - A closed report never changes, and fewer than a third of the reports are ever closed.
@@ -111,6 +125,7 @@ All of this holds for any number of nodes and applications.
 repeated, delayed or made up (src/any_run.stet, src/one_queue.stet, src/agreement.stet):
 - Of any two honest nodes, one's queue is the start of the other's. If they've finished the same
   rounds, they have the same queue and the same agreed reports.
+- The nodes start with the same returning galleries, and nothing that they're sent changes those.
 - An honest node's agreed report is the start of what really reached it, in that order.
 - A report is closed only if more than two thirds of the nodes have really asked for that, even
   supposing that every cheat has.
@@ -119,6 +134,7 @@ repeated, delayed or made up (src/any_run.stet, src/one_queue.stet, src/agreemen
 **What a gallery is shown** (src/standing.stet):
 - The places are those of the published queue, with its batch numbers and its ties, and with nobody
   added or left out. The waiting list is everyone else, once each.
+- A place is flagged as returning just when its gallery is.
 - Each row of pairwise counts has the true counts of the agreed reports, down to its digits.
 - If the counts favor someone over an application that has a place, they have that place or an
   earlier one.
@@ -152,5 +168,5 @@ repeated, delayed or made up (src/any_run.stet, src/one_queue.stet, src/agreemen
 - Reading the input and the options, the simulated network and the tricks. Simulated runs are
   compared with a plain model of the ordering.
 - The rest of the printout: the rounds, the agreed reports and which are closed, which nodes hold
-  the queue, and that each name is beside its own place and counts. Generated inputs and options are
-  run through the command, and what it prints is read back and compared with the model.
+  the queue, and that each name is beside its own place, mark and counts. Generated inputs and
+  options are run through the command, and what it prints is read back and compared with the model.
