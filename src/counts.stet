@@ -216,7 +216,8 @@ fn count_earlier(positions: [Int], others: [Int]) -> Size {
 pub fn Tally.preference(self, application: Application) -> Preference {
   claim result == preference(@returning, application)
 
-  if @returning_set.has(application) { 1 } else { 0 }
+  // This is in the hottest loops, where even a lookup in an empty set shows.
+  if not @returning.is_empty() and @returning_set.has(application) { 1 } else { 0 }
 }
 
 // It's above 0 if `first` is sure to win, and 0 if it's sure of a draw.
