@@ -89,7 +89,7 @@ All of this holds for any number of nodes and applications.
   say, and whichever are closed, a queue that's then worked out from scratch begins with the same
   batches.
 - A tie can't be split without overruling at least half of the nodes with a say on some pair in it.
-  Putting a returning gallery ahead of a newcomer counts only if it overrules more than half.
+  If that puts a returning gallery ahead of a newcomer, it's more than half.
 - In an even split, only a newcomer can be in the later batch, and only behind a returning gallery.
 - On the same reports, a returning gallery is ahead of the newcomers that it's tied with when nobody
   is returning, unless a newcomer in that tie has a majority over a returning gallery in it.
