@@ -81,19 +81,22 @@ that five to ten times as long. Nodes cost more: ten applications take under a s
 about 40 s with 1,000. A rush of 2,000 with one report closed takes about a second.
 
 ## What's proved
-All of this holds for any number of nodes and applications.
+All of this holds for any number of nodes and applications. A quorum is more than two thirds of the
+nodes.
 
 **The order,** for any reports (src/fairness.stet, src/batches.stet):
 - If more agreed reports put one application before another than after, it isn't in a later batch.
 - No open report or later closing can change a published batch. Whatever the open reports go on to
   say, and whichever are closed, a queue that's then worked out from scratch begins with the same
   batches.
-- A tie can't be split without overruling at least half of the nodes with a say on some pair in it.
-  If that puts a returning gallery ahead of a newcomer, it's more than half.
-- In an even split, only a newcomer can be in the later batch, and only behind a returning gallery.
-- On the same reports, a returning gallery is ahead of the newcomers that it's tied with when nobody
-  is returning, unless a newcomer in that tie has a majority over a returning gallery in it.
-- On the same reports, galleries that aren't tied when nobody is returning keep their order.
+- A batch is tied only if every way to split it would put some gallery behind one that it beats or
+  draws with. An even split is a draw, except that a returning gallery wins it against a newcomer.
+- Two galleries that are evenly split are never put in different batches, except to put a returning
+  gallery ahead of a newcomer.
+- A returning gallery goes ahead of the newcomers that the same reports would otherwise tie it with,
+  unless some newcomer in that tie has a majority over some returning gallery in it. They may all
+  have to wait for a missing report that the tie wouldn't have needed.
+- Galleries that the same reports wouldn't have tied keep their order, whoever is returning.
 - Nobody is placed twice, and once each open report lists every application that's in any report,
   none of those is left waiting.
 
@@ -104,7 +107,8 @@ All of this holds for any number of nodes and applications.
   application that's unplaced and that the report lacks.
 - A closed report never changes, and fewer than a third of the reports are ever closed.
 - The agreed reports come from more than two thirds of the nodes. Until then, nothing is published.
-- An honest leader's proposal passes at any node that has the same ledger.
+- An honest leader's proposal passes at any node that has the same agreed reports, queue and
+  returning galleries.
 - The check before a vote and the check at publication always give the same answer.
 - It always ends, and no proposal can crash it, short of using up the memory or the stack.
 
@@ -115,26 +119,27 @@ All of this holds for any number of nodes and applications.
   the agreed reports have, and that neither that report nor a newer version that it holds lists.
   When it asks is only tested.
 - It sends only votes that it cast under the voting rules, and signatures that it was given.
-- It counts a signature only for the vote that it's on. Its voter has a quorum for a vote just when
-  it has counted more than two thirds of the nodes, however those were split among messages.
-- It backs a proposal only if it passes the check. If it holds the leader's proposal, and that
-  passes, it casts its vote for it unless the voting rules forbid that.
+- It counts a signature only for the vote that it's on. It takes a vote as carried just when it has
+  counted a quorum's signatures, however those were split among messages.
+- It gives a proposal the first of its two votes only if that passes its own check, and the second
+  only once a quorum has given the first. If it holds the leader's proposal, and that passes, it
+  casts the first vote unless the voting rules forbid that.
 - It publishes only what a quorum has decided, and only ever adds batches to the end of its queue.
 
 **The nodes together,** over any number of rounds, if fewer than a third cheat, with messages lost,
 repeated, delayed or made up (src/any_run.stet, src/one_queue.stet, src/agreement.stet):
 - Of any two honest nodes, one's queue is the start of the other's. If they've finished the same
   rounds, they have the same queue and the same agreed reports.
-- The nodes start with the same returning galleries, and nothing that they're sent changes those.
+- Nothing that an honest node is sent changes its list of returning galleries.
 - An honest node's agreed report is the start of what really reached it, in that order.
-- A report is closed only if more than two thirds of the nodes have really asked for that, even
-  supposing that every cheat has.
+- A report is closed only if the honest nodes that really asked for that, together with all the
+  cheats, make a quorum.
 - A proposal that a quorum has backed passes the check at each honest node that's in that round.
 
 **What a gallery is shown** (src/standing.stet):
 - The places are those of the published queue, with its batch numbers and its ties, and with nobody
   added or left out. The waiting list is everyone else, once each.
-- A place is flagged as returning just when its gallery is.
+- A place is flagged as returning just when its gallery is on the node's returning list.
 - Each row of pairwise counts has the true counts of the agreed reports, down to its digits.
 - If the counts favor someone over an application that has a place, they have that place or an
   earlier one.
@@ -143,6 +148,11 @@ repeated, delayed or made up (src/any_run.stet, src/one_queue.stet, src/agreemen
 - They assume that an honest node's signature can be copied from a message, but not forged. Here
   that rests on a type that only the node's key can make. There's no cryptography, and it isn't
   proved that the simulator gives each key to just its own node.
+- They assume that every node starts with the same list of returning galleries. That the command
+  gives each node the ones that `--returning` names is only tested.
+- They're about the agreed reports, which a cheat can still sway. It can lie in its own report,
+  withhold it, or stall until a slow report escapes being closed. That can swing a close pair, or
+  make or prevent an even split that a returning gallery would win.
 - They say that nothing wrong is published, and not that anything is. It isn't proved that a node
   sends each vote that it casts, or that it takes in each report, proposal and vote that comes.
 - They're about calls that return. Apart from the check of a proposal, it isn't proved that a node
