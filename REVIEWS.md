@@ -73,3 +73,66 @@ reaches each node up to five minutes late:
   gallery that's sent at 9 s, and so is `Aster: sent 1s # was: sent 9s`. If two files that begin
   with a byte order mark are joined, the second mark is part of a name, so one gallery can get two
   places that print alike.
+
+## 2027-01-08, a second look, at eacd0b7
+Two more bugs. Neither breaks SPEC.md's promises about the agreed reports, but the first lets a
+leader change the queue. The code hasn't changed since the review above, so its bugs still stand.
+
+### What was tried
+- 100,000 generated runs with 2 to 16 nodes, every trick, nodes that come back, `--delay` down to 0
+  and `--close-after` down to 1us. These checked the printed rounds against the reports and the
+  queue, that no honest leader is refused, that every connected node ends with the same queue, and
+  rule 13 of NOTES.md. Nothing turned up.
+- About 13,000 runs that time a late report against the round that closes it, with `omit` (bug 1)
+  and `silence` (nothing).
+- 3,000 times with fractions and mixed units, each read right to the microsecond. Odd names as
+  option values, extreme and repeated options, and input by link, by pipe and cut short.
+- About 75 timed runs that cross many nodes with tricks, closing and coming back (bug 2).
+
+### Bugs, worst first
+**1. With `--trick omit`, a leader can drop an honest node's report for good, and put its favorite
+first.** Aster reaches three of the five nodes before Birch:
+
+    printf '%s\n' 'Cedar: sent 0s' 'Dahlia: sent 2s' 'Elm: sent 4s' \
+      'Aster: arrives 10s 10s 10.01s 10.01s 12.4s' 'Birch: arrives 10.01s 10.01s 10s 10s 60s' |
+      tmp/main --close-after 2s --returning Birch --favor Birch --trick omit
+
+- Right: Aster is ahead of Birch, 3 to 2, as it is without `--favor` and `--trick`. README.md says of
+  omitted reports that "what they could change waits for a later round", and omitting isn't among
+  the ways that it says a cheat can sway the reports. The ticket says that no leader can give a
+  gallery the preference.
+- Seen, on each of 20 seeds: Birch is 4th and Aster 5th. In round 6, node 1 leaves out node 5's newer
+  report, which lists Aster, and closes the older one. That's agreed, so no later round can bring it
+  in, and the printout shows an ordinary closing and 2 to 2. Without `--returning`, Birch's loss
+  becomes a tie. It takes node 1 leading the round that closes the report.
+
+**2. With hundreds of nodes, two kinds of run take minutes, where others like them take seconds.**
+
+    seq -f 'G%g: sent 0s' 10 | tmp/main --nodes 500 --close-after 5s $(seq -f '--offline %g' 166)
+    seq -f 'G%g: sent 0s' 2000 | tmp/main --nodes 200 --favor G9 --trick omit
+
+- Right: well under a minute. README.md gives ten applications about 40 s even with 1,000 nodes, and
+  the first takes 4 s if the last 166 nodes are the offline ones. The second takes 6 s with `lie` or
+  with no trick.
+- Seen: 310 s for the first, and 99 s for the second, which has only two rounds.
+
+### For the owner to decide
+- **The one closing can go to a report that holds nothing up, while the silent node's stays open.**
+  With `--close-after 2s`, only node 5 holds up this queue. Node 4's report is the one that's closed,
+  on each of 20 seeds, and nothing is placed for nine hours. Without the last two lines, the queue is
+  published in 4 s. NOTES.md's rule gives this, but it isn't the case that you settled, since here
+  node 5 is silent already when the choice is made.
+
+      Aster: arrives 1s 1s 1.01s 1.01s 9h
+      Birch: arrives 1.01s 1.01s 1s 1s 9h
+      Cedar: arrives 1.02s 1.02s 1.02s 5s 1.02s
+      Dahlia: arrives 1.03s 1.03s 1.03s 5s 1.03s
+
+- **A dead heat is settled by lot, even against a returning gallery.** Give Aster and Birch each
+  `arrives 1s 1s 1s 1s 1s`, with `--returning Birch`. Aster is first, alone, on 104 of 200 seeds, and
+  swapping the two lines swaps the winner. NOTES.md has the random order, but README.md and the
+  printout don't mention it. Times that are rounded to the second would often meet this.
+- **A file that's cut short can change the order, with no warning.** If a last line of
+  `Birch: sent 10ms` loses its `s` and its line ending, Birch is sent at ten minutes.
+- **Case isn't ignored for the Turkish `ı` and `İ`.** `Işık` and `IŞIK` get a place each. If only
+  `Işık` has applied, `--returning IŞIK` is refused. That follows Unicode's default rules.
