@@ -727,3 +727,40 @@ test "a returning gallery stays tied with a newcomer that most nodes saw before 
       .contains("  2  Birch   (tied)\n  2  Cedar   (tied, returning)\n  2  Dahlia  (tied)\n")
   })
 }
+
+test "a leader can't close a report without the newer version that the nodes hold" with scenarios {
+  input = """
+    Cedar: sent 0s
+    Dahlia: sent 2s
+    Elm: sent 4s
+    Aster: arrives 10s 10s 10.01s 10.01s {each("12.4s", "12.2s")}
+    Birch: arrives 10.01s 10.01s 10s 10s 60s
+    """
+  (returning, mark) = each((" --returning Birch", "   (returning)"), ("", ""))
+  expected = """
+    Agreed reports
+      node 1  Cedar, Dahlia, Elm, Aster, Birch
+      node 2  Cedar, Dahlia, Elm, Aster, Birch
+      node 3  Cedar, Dahlia, Elm, Birch, Aster
+      node 4  Cedar, Dahlia, Elm, Birch, Aster
+      node 5  Cedar, Dahlia, Elm, Aster  (closed)
+
+    Queue, as published by nodes 1, 2, 3, 4, 5
+      1  Cedar
+      2  Dahlia
+      3  Elm
+      4  Aster
+      5  Birch{mark}
+
+    Pairwise counts: how many of the 5 nodes reported the row before the column
+                 A  B  C  D  E
+      A  Cedar   -  5  5  5  5
+      B  Dahlia  0  -  5  5  5
+      C  Elm     0  0  -  5  5
+      D  Aster   0  0  0  -  3
+      E  Birch   0  0  0  2  -
+
+    """
+  options = "--close-after 2s --favor Birch --trick omit --no-rounds{returning}"
+  expect_printout(options, input, expected)
+}
