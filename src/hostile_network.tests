@@ -1,6 +1,7 @@
 // Runs the nodes together under a hostile schedule. Messages come in any order, nodes are cut off
 // for a while, and clocks jump. Each cheat is two nodes with one key, so it signs conflicting
-// reports and offers, votes for every offer that's made, and asks to close every report.
+// reports and offers, votes for every offer that's made, asks to close every report, and leaves out
+// the newer versions of those that it closes.
 import random
 import ./ledger { SignedReport, adds_to, listed }
 import ./model
@@ -10,7 +11,14 @@ import ./voting { Choice, Vote }
 
 const applications: List<Int> = [0, 1, 2, 3, 4]
 
-type Member { node: Node, is_honest: Bool, unreceived: List<Int>, clock: Duration = 0s }
+type Member {
+  node: Node,
+  is_honest: Bool,
+  unreceived: List<Int>,
+  clock: Duration = 0s,
+  // The size of the longest report that each node has delivered to this one.
+  delivered: Map<Int, Int> = Map(),
+}
 
 type World {
   members: List<Member>,
@@ -23,6 +31,9 @@ type World {
   last_reports: Map<Int, SignedReport> = Map(),
   // Who has asked to close whose report.
   asked: Set<(Int, Int)> = Set(),
+  // For a round and a node, how much of its report all the honest nodes had received when its
+  // closing was first proposed.
+  owed: Map<(Int, Int), Int> = Map(),
 }
 
 fn World.new(nodes: Size, seed: u32, returning: [Int], close_after: Duration? = none) -> World {
@@ -48,12 +59,22 @@ fn World.new(nodes: Size, seed: u32, returning: [Int], close_after: Duration? = 
 
 fn World.give(edit self, at: Int, input: Input) {
   edit member = @members[at]
-  for message in member.node.handle(input, member.clock).messages {
+  if input is :message(:report(report)) {
+    edit size = member.delivered.get_or_insert(report.signer, 0)
+    size = max(size, report.content.value.size)
+  }
+
+  output = member.node.handle(input, member.clock)
+  for message in output.messages {
     @send(message, @members[at].is_honest)
     if message is :report(report) { @last_reports[report.signer] = report }
     if message is :offer(offer) {
+      @note_closings(offer.content)
       @back_blindly(offer.content)
-      if not @members[at].is_honest { @offer_afresh(at, offer) }
+      if not @members[at].is_honest {
+        @offer_afresh(at, offer)
+        @close_short(at, offer)
+      }
     }
   }
 
@@ -64,12 +85,31 @@ fn World.give(edit self, at: Int, input: Input) {
     }
   }
 
+  for event in output.events {
+    :agreed(addition) = event.outcome else continue
+    for node in addition.closed.filter(node => not @cheats.any(cheat => cheat.node == node)) {
+      expect @owed.get((event.round, node)) is some(size) and reports[node].listed.size >= size
+    }
+  }
+
   queue = @members[at].node.replica.ledger.queue
   for other in @honest() {
     if @members[at].is_honest {
       expect queue.starts_with(other.replica.ledger.queue)
         or other.replica.ledger.queue.starts_with(queue)
     }
+  }
+}
+
+fn World.note_closings(edit self, offer: Offer) {
+  for node in offer.proposal.closings.nodes {
+    sizes = @members.filter_map(member => if member.is_honest {
+      some(member.delivered.get(node) else 0)
+    } else {
+      none
+    })
+
+    _ = @owed.get_or_insert((offer.round, node), sizes.min() else panic("some node is honest"))
   }
 }
 
@@ -101,7 +141,20 @@ fn World.offer_afresh(edit self, at: Int, first: signing.Signed<Offer>) {
       none
     },
   )
-  proposal = agreed.propose(updates) catch _ { return }
+  @offer_too(first, agreed.propose(updates) catch _ { return })
+}
+
+// It also offers to close the same reports without their newer versions.
+fn World.close_short(edit self, at: Int, first: signing.Signed<Offer>) {
+  closings = first.content.proposal.closings
+  if closings.nodes.is_empty() { return }
+  var updates = first.content.proposal.updates
+  for node in closings.nodes { updates[node] = none }
+  proposal = @members[at].node.replica.ledger.propose(updates, closings) catch _ { return }
+  @offer_too(first, proposal)
+}
+
+fn World.offer_too(edit self, first: signing.Signed<Offer>, take proposal: ledger.Proposal) {
   key = @cheats.first_where(cheat => cheat.node == first.signer)
     else panic("only a cheat does this")
   second = Offer { ..first.content, proposal: Frozen.of(proposal) }

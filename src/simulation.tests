@@ -274,3 +274,23 @@ test "however soon reports are closed, all are placed while under a third are of
     if not offline.has(node) { expect history.ledger == witness.ledger }
   }
 }
+
+// Applications 0 and 1 wait for the last node from 60s. Reporting them takes 100ms, and each of two
+// leaders waits 200ms, so no closing is proposed before 62.5s. The last node gets application 0 by
+// 62.3s, and has told everyone within 200ms.
+test "a closed report has what was delivered in time, whoever leads and whatever the trick" (
+  seed: u32,
+  early_ms: u8,
+) {
+  trick = each(Trick.all.filter(trick => trick is not :withhold))
+  settings = Settings { nodes: 5, seed, bias: Bias { trick, favorite: 1 }, close_after: 2s }
+  pair: List<Timing> = [
+    :arrives([60010ms, 60010ms, 60s, 60s, 62299ms - 1ms * early_ms]),
+    :arrives([60s, 60s, 60010ms, 60010ms, 1h]),
+  ]
+
+  earlier_rounds = List.filled_by(Int(seed) % 5, at => Timing.sent(10s * at))
+  histories = run(settings, pair + earlier_rounds)
+  expect histories.all(history => history.ledger.reports[4].listed.has(0))
+  expect queues(histories).all(queue => queue.last_items(2) == [[0], [1]])
+}
