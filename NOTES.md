@@ -30,6 +30,8 @@
     a newcomer with which it's evenly split.
 15. Galleries that wouldn't have been tied keep their order, whoever is returning.
 16. All the nodes know from the start who is returning, and no leader can change that.
+17. A closed report has everything that its node, if honest, had delivered to all the honest nodes
+    before the closing was first proposed.
 
 ## Other rules
 - A report that lists one of a pair counts for that one, since the other can only come after it.
@@ -52,6 +54,9 @@
   same round adds to that report. The asks to close one report may be for different applications.
 - Enough asks start a round, even if nothing else is new. If more reports have enough than may be
   closed, the shortest go first, and then the lowest node.
+- A node insists on the version that it held when it first saw a report's closing proposed, with
+  enough asks, in that round. It doesn't insist on one that came later or that contradicts the
+  leader's, nor once a quorum has backed the proposal.
 - A report that was closed for being slow never makes way for a dead node's, even if the queue then
   waits for good. The owner has settled this.
 - A node whose report is closed still votes, leads and publishes.

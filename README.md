@@ -46,6 +46,12 @@ nodes, and fewer than a third of the reports are ever closed. A closed report is
 marked `(closed)`. It has a say only on pairs of which it lists one or both, and majorities are
 counted among the nodes with a say. Its node still votes, leads and publishes.
 
+**A closing keeps what was delivered in time.** A closed report has everything that its node, if
+honest, had delivered to all the honest nodes before the closing was first proposed. A node that
+holds a newer version refuses the closing and passes that version on, so closing can take longer,
+and even an honest leader that lacked it can lose its turn. A version that's still on its way to any
+honest node at that moment may be lost for good.
+
 **Set `--close-after` well above the delay of the slowest working node.** A report that was closed
 for being slow never makes way for a dead node's. Five nodes can close only one report, so if a slow
 node has used that up, a node that dies later can hold up the queue for good.
@@ -65,7 +71,7 @@ and Dahlia before Birch. With an odd number of nodes, it changes no batch until 
 |-|-|-|
 | `reorder` (the default) | proposes a queue with its favorite first | it's refused and replaced |
 | `forge` | passes off reports of its own as the others' | it's refused and replaced |
-| `omit` | leaves out the reports that are worst for its favorite | what they could change waits for a later round |
+| `omit` | leaves out the reports that are worst for its favorite | what they could change waits for a later round, and it's refused if it closes one without a version that was delivered in time |
 | `equivocate` | sends different proposals to different nodes | one at most is agreed |
 | `stall` | proposes nothing | it's replaced after a timeout |
 | `lie` | reports that its favorite came first | it counts as one report, which can swing a close pair, or make or break a tie |
@@ -123,7 +129,10 @@ nodes.
   counted a quorum's signatures, however those were split among messages.
 - It gives a proposal the first of its two votes only if that passes its own check, and the second
   only once a quorum has given the first. If it holds the leader's proposal, and that passes, it
-  casts the first vote unless the voting rules forbid that.
+  casts the first vote unless the voting rules forbid that, or it drops a version that's owed.
+- It gives no first vote to closing a report with only the start of the version that's owed, unless
+  a quorum has already backed that proposal. That's the version that it noted on first checking a
+  closing of that report in the round.
 - It publishes only what a quorum has decided, and only ever adds batches to the end of its queue.
 
 **The nodes together,** over any number of rounds, if fewer than a third cheat, with messages lost,
@@ -174,6 +183,8 @@ repeated, delayed or made up (src/any_run.stet, src/one_queue.stet, src/agreemen
 - That enough asks lead to a closing, so that every application is placed while fewer than a third
   of the nodes are silent. This is tried with nodes that are offline, that withhold their report,
   and that die partway through sending it.
+- That what a node notes as owed has all that was delivered to it, and so that a closed report has
+  all that was delivered in time. This is tried against cheats and a hostile schedule.
 - That a node takes a proposal only from the leader whose turn it is.
 - Reading the input and the options, the simulated network and the tricks. Simulated runs are
   compared with a plain model of the ordering.

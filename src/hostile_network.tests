@@ -300,3 +300,22 @@ test "a node that dies as it sends its report holds up nobody, whoever received 
   expected: List<List<Int>> = if receivers == 0 { [[0, 1]] } else { [[1], [0]] }
   expect world.honest().all(node => model.sorted_batches(node.replica.ledger.queue) == expected)
 }
+
+// Nodes 6 and 7 die as they send reports that don't list what's overdue. All the others are needed
+// for a quorum, and no leader need hold both reports.
+test "nodes that die as they send their reports are closed with those, whoever received them" {
+  keys = signing.issue_keys(7)
+  members = keys[..5].map(key => Member {
+    node: Node(key, 7, 1s, close_after: 1m),
+    is_honest: true,
+    unreceived: if key.node < 2 { [0, 1, 2] } else { [1, 0, 2] },
+  })
+
+  var world = World { members, cheats: [], rng: random.new(1) }
+  world.calm_down(until: 30s)
+  world.give(each(0..5), :message(:report(keys[5].sign(Frozen.of([2])))))
+  world.give(each(0..5), :message(:report(keys[6].sign(Frozen.of([2])))))
+  world.calm_down(until: 1h)
+  expect world.honest().all(node => node.replica.ledger.queue == [[2], [0], [1]])
+  expect listed(world.honest()[0].replica.ledger)[5..] == [[2], [2]]
+}

@@ -26,6 +26,7 @@ pub table Objection | reason: Str {
   too_few_reports   | "too few nodes have a report in it"
   too_few_asks      | "it closes a report without enough asks"
   too_many_closed   | "it would close a third of the reports or more"
+  dropped_version   | "it closes a report without its newer version"
   wrong_batches     | "its batches don't follow from its reports"
 }
 
@@ -69,6 +70,17 @@ pub fn adds_to(report: Report, earlier: Report) -> Bool {
   claim result == (earlier.is_prefix_of(report) and report.size > earlier.size)
 
   report.size > earlier.size and report.starts_with(earlier)
+}
+
+// Whether the proposal would close a report with only the start of this version, which is newer
+// than the agreed one. A version that contradicts the proposal's is a cheat's, and is no loss.
+pub fn Proposal.drops(self, version: SignedReport) -> Bool {
+  @closings.nodes.has(version.signer)
+    and if @updates.get(version.signer) is some(some(kept)) {
+      adds_to(version.content.value, kept.content.value)
+    } else {
+      true
+    }
 }
 
 // What an honest leader closes, given the reports and the asks that it holds.

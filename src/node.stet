@@ -10,7 +10,7 @@ import ./ledger { Objection, Proposal, SignedReport, Updates, adds_to, are_newer
 import ./overdue { Watch, is_held_up, is_lacking }
 import ./replica { Replica }
 import ./signing { Key, NodeId, Signed, node_ids }
-import ./voting { Vote, Votes, has_signature }
+import ./voting { Vote, Votes, has_signature, shows_prepared }
 
 pub data Offer { round: Size, view: Size, proposal: Frozen<Proposal> }
 
@@ -38,6 +38,10 @@ pub data Output { messages: List<Message> = [], events: List<Event> = [] }
 // The first proposal from each view's leader, in one round.
 type Offers = Map<Size, Frozen<Proposal>>
 
+// The newer version of a report, if any, that a node held when it first saw its closing proposed in
+// this round. Later ones aren't owed, or a cheat could stall the round by always having another.
+type Owed = Map<NodeId, SignedReport?>
+
 // One leader's turn. Its clock starts when there's something to agree on, so idle nodes stay quiet.
 type Turn {
   view: Size = 0,
@@ -55,6 +59,7 @@ pub type Node {
   report_due: Duration? = none,
   // Each node's longest report, if it's newer than the agreed one.
   updates: Updates,
+  owed: Owed = Map(),
   // If it's none, the node never asks to close a report.
   watch: Watch?,
   // The asks to close a report that haven't lapsed.
@@ -73,11 +78,18 @@ pub type Node {
     every application, _ in watch.deadlines { is_held_up(@replica.ledger, application) }
   }
 
-  // A leader is refused only for an offer that fails the check.
+  // A leader is refused only for an offer that fails the check, or drops a version that's owed.
   claim if @turn.has_refused {
     @offers.get(@replica.voter.round) is some(offers)
       and offers.get(@turn.view) is some(proposal)
-      and not @replica.ledger.accepts(proposal.value)
+      and (not @replica.ledger.accepts(proposal.value) or drops_any(proposal.value, @owed))
+  }
+
+  // The node backs no closing that drops what's owed, unless a quorum did so first.
+  claim every vote in @replica.voter.cast {
+    if vote.choice is :prepare(proposal) {
+      may_back(proposal, vote.view, @replica.voter.certificates, @owed)
+    }
   }
 
   // Published batches never change.
@@ -86,6 +98,23 @@ pub type Node {
   }
 
 pub spec fn Node.id(self) -> NodeId { @key.node }
+
+spec fn drops_any(proposal: Proposal, owed: Owed) -> Bool {
+  any node in proposal.closings.nodes {
+    owed.get(node) is some(some(version)) and proposal.drops(version)
+  }
+}
+
+spec fn may_back(
+  proposal: Frozen<Proposal>,
+  view: Size,
+  certificates: [Votes],
+  owed: Owed,
+) -> Bool {
+  shows_prepared(certificates, proposal, 0, view)
+    or (not drops_any(proposal.value, owed)
+      and every node in proposal.closings.nodes { owed.has(node) })
+}
 
 // What an honest node may say, in the state that it's in once it has said it.
 pub spec fn Node.stands_by(self, message: Message) -> Bool {
@@ -140,7 +169,8 @@ pub spec fn Node.counts_only_what_it_was_given(self, earlier: Node, input: Input
 pub spec fn Node.has_answered_offer(self) -> Bool {
   if @offers.get(@replica.voter.round) is some(offers)
       and offers.get(@replica.voter.view) is some(proposal)
-      and @replica.ledger.accepts(proposal.value) {
+      and @replica.ledger.accepts(proposal.value)
+      and not drops_any(proposal.value, @owed) {
     not @replica.voter.may_prepare(proposal)
   }
 }
@@ -201,7 +231,7 @@ pub fn Node.handle(edit self, input: Input, now: Duration) -> Output {
       or (@report_due is some(due) and now < due and due == (old @report_due else now + @pace))
   }
 
-  // If the leader's offer passes the check and the voting rules allow, the node has backed it.
+  // If the leader's offer is sound and the voting rules allow, the node has backed it.
   claim @has_answered_offer()
 
   claim @counts_only_what_it_was_given(old self, input)
@@ -298,6 +328,7 @@ fn Node.publish(edit self, now: Duration, edit output: Output) -> Bool {
   drop_stale(edit @updates, @replica.ledger.reports)
   _ = @offers.swap_remove(round)
   @turn = Turn {}
+  @owed = Map()
   if edit @watch is some(watch) { watch.note_round(@replica.ledger, now) }
   @asks = @standing(@asks)
 
@@ -362,15 +393,64 @@ fn Node.check_offer(edit self, edit output: Output) {
   claim @has_only_spoken(old self, old output, output)
 
   proposal = @offers.get(@round())?.get(@turn.view) else return
-  if @turn.has_refused { return }
+  if @turn.has_refused or not @replica.voter.may_prepare(proposal) { return }
 
-  vote = @replica.prepare(proposal) catch objection {
+  vote = {
+    @check_closings(proposal, edit output)
+    @replica.prepare(proposal)
+  } catch objection {
     @turn.has_refused = true
     @record(@round(), @turn.view, :refused(objection), edit output)
     @replica.replace_leader()
   }
 
   @send_vote(vote, edit output)
+}
+
+// Fails if the proposal would drop a version that's owed, and passes that on for the next leader.
+fn Node.check_closings(edit self, proposal: Frozen<Proposal>, edit output: Output) {
+  claim identical(self, Node { ..old self, owed: @owed })
+  claim @has_only_spoken(old self, old output, output)
+  claim if fails { drops_any(proposal.value, @owed) }
+  claim if succeeds and @replica.ledger.accepts(proposal.value) {
+    may_back(proposal, @replica.voter.view, @replica.voter.certificates, @owed)
+  }
+
+  closings = proposal.closings
+  if closings.nodes.is_empty() { return }
+
+  // A faulty proposal is refused anyway, and mustn't settle what's owed.
+  if @replica.ledger.objection_to_changes(proposal.updates, closings) is not none { return }
+
+  // Some nodes may have committed to what a quorum prepared, so it's too late to object.
+  if @replica.voter.was_prepared(proposal, 0, @replica.voter.view) { return }
+
+  note_owed(edit @owed, closings.nodes, @updates)
+  dropped = closings.nodes.filter(
+    node => @owed.get(node) is some(some(version)) and proposal.drops(version)
+  )
+  if dropped.is_empty() { return }
+  for node in dropped {
+    if @updates[node] is some(newest) { output.messages.push(:passed_on(newest)) }
+  }
+
+  fail Objection.dropped_version
+}
+
+fn note_owed(edit owed: Owed, to_close: [NodeId], updates: Updates) {
+  // What's owed is what the node holds, unless that was settled earlier in the round.
+  claim every node: NodeId {
+    owed.get(node)
+      == if to_close.has(node) and not (old owed).has(node) {
+        updates.get(node)
+      } else {
+        (old owed).get(node)
+      }
+  }
+
+  for node in to_close {
+    if not owed.has(node) { owed[node] = updates[node] }
+  }
 }
 
 fn Node.commit(edit self, edit output: Output) {

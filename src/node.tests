@@ -273,3 +273,62 @@ test "a node passes on the newer version that it holds, and asks once a round ru
   expect asks_in(node.hear_second_round([none, none, none, report(3, [9])], 111s))
     == [[[], [], [], [7, 8]]]
 }
+
+// The node is in the second round, and holds a version of the last report that lacks 7.
+fn node_with_newer_version() -> Node {
+  var node = Node(keys[0], 4, 1s)
+  node.hear_commits(0, split_proposal())
+  _ = node.handle(:message(:report(report(3, [8, 9]))), 0s)
+  node
+}
+
+fn Node.closing_with(self, take version: Report) -> Proposal {
+  update = if version.is_empty() { none } else { some(report(3, version)) }
+  @replica.ledger.propose([none, none, none, update], closing_proposal().closings)
+}
+
+fn Node.backs(edit self, view: Size, proposal: Proposal) -> Bool {
+  choices(@handle(:message(offer_in(1, view, proposal)), 0s)) == [:prepare(Frozen.of(proposal))]
+}
+
+test "a node refuses a closing that drops the version that it holds, and passes that on" {
+  var node = node_with_newer_version()
+  output = node.handle(:message(offer_in(1, 0, node.closing_with(each([], [8])))), 0s)
+  expect output.events == [Event { round: 1, leader: 1, outcome: :refused(:dropped_version) }]
+  expect choices(output) == [:replace_leader] and output.messages.has(:passed_on(report(3, [8, 9])))
+}
+
+test "a node backs a closing with its own version, a longer one, or one that contradicts it" {
+  var node = node_with_newer_version()
+  expect node.backs(0, node.closing_with(each([8, 9], [8, 9, 6], [9])))
+}
+
+test "a node backs a closing that a quorum has prepared, even if it drops a version" {
+  var node = node_with_newer_version()
+  node.hear_quorum(Vote { round: 1, view: 0, choice: :prepare(Frozen.of(closing_proposal())) }, 0s)
+  node.hear_quorum(Vote { round: 1, view: 0, choice: :replace_leader }, 0s)
+  version: Report = each([], [8])
+  expect node.backs(1, node.closing_with(version)) == version.is_empty()
+}
+
+test "a node can't put off its closing with a version that comes after that's duly proposed" {
+  var node = node_with_newer_version(), first = closing_proposal()
+  has_enough_asks = each(true, false)
+  if not has_enough_asks { first.closings.asks.truncate(1) }
+  expect not node.backs(0, first)
+
+  _ = node.handle(:message(:report(report(3, [8, 9, 6]))), 0s)
+  node.hear_quorum(Vote { round: 1, view: 0, choice: :replace_leader }, 0s)
+  expect not node.backs(1, closing_proposal())
+  node.hear_quorum(Vote { round: 1, view: 1, choice: :replace_leader }, 0s)
+  expect node.backs(2, node.closing_with([8, 9])) == has_enough_asks
+}
+
+test "a closing that came to nothing in one round excuses nothing in the next" {
+  var node = node_with_newer_version()
+  expect not node.backs(0, closing_proposal())
+  _ = node.hear_second_round([none, none, none, report(3, [9])], 0s)
+  _ = node.handle(:message(:report(report(3, [9, 6, 5]))), 0s)
+  output = node.handle(:message(offer_in(2, 0, node.closing_with([9, 6]))), 0s)
+  expect choices(output) == [:replace_leader]
+}

@@ -201,7 +201,7 @@ pub fn Voter.may_prepare(self, proposal: Frozen<Proposal>) -> Bool {
   })
 }
 
-fn Voter.was_prepared(self, proposal: Frozen<Proposal>, from: Size, to: Size) -> Bool {
+pub fn Voter.was_prepared(self, proposal: Frozen<Proposal>, from: Size, to: Size) -> Bool {
   claim result == shows_prepared(@certificates, proposal, from, to)
 
   @certificates.any(
