@@ -764,3 +764,53 @@ test "a leader can't close a report without the newer version that the nodes hol
   options = "--close-after 2s --favor Birch --trick omit --no-rounds{returning}"
   expect_printout(options, input, expected)
 }
+
+test "a line that holds two timings is refused" with scenarios {
+  (input, line) = each(
+    ("Cedar: sent 5s\nAster: sent 1s, Birch: sent 9s\n", 2),
+    ("Aster:arrives 1s 1s 1s 1s 1s # was: sent 9s\nCedar: sent 5s\n", 1),
+  )
+  with_tool(() => {
+    expect run_command("", input: input)
+      == refusal("line {line}: a line can have only one `: sent` or `: arrives`")
+  })
+}
+
+test "a byte order mark doesn't give a gallery a second place" with scenarios {
+  with_tool(() => {
+    expect run_command(
+      "",
+      input: "\u{feff}Aster: sent 1s\nBirch: sent 3s\n\u{feff}Aster: sent 5s\n",
+    ) == refusal("line 3: an earlier line has the same name")
+  })
+}
+
+test "other colons are allowed, and any line may begin with a byte order mark" with scenarios {
+  input = """
+    \u{feff}Art: Now: sent 1s
+    \u{feff}# Oak: sent 0s
+    Art: sentinel: sent 2s
+    \u{feff}Birch: sent 3s
+    """
+  expected = """
+    Agreed reports
+      node 1  Art: Now, Art: sentinel, Birch
+      node 2  Art: Now, Art: sentinel, Birch
+      node 3  Art: Now, Art: sentinel, Birch
+      node 4  Art: Now, Art: sentinel, Birch
+      node 5  Art: Now, Art: sentinel, Birch
+
+    Queue, as published by nodes 1, 2, 3, 4, 5
+      1  Art: Now
+      2  Art: sentinel
+      3  Birch
+
+    Pairwise counts: how many of the 5 nodes reported the row before the column
+                        A  B  C
+      A  Art: Now       -  5  5
+      B  Art: sentinel  0  -  5
+      C  Birch          0  0  -
+
+    """
+  expect_printout("--no-rounds", input, expected)
+}
