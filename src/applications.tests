@@ -1,3 +1,5 @@
+import random
+
 fn fault(text: Str) -> BadLine? {
   _ = parse(text, 2) catch bad { return bad }
   none
@@ -75,4 +77,47 @@ test "no application is lost without a word, however the lines end" (
   }
 
   expect listed.names == names
+}
+
+const names_with_colons: List<Text> = [
+  "Art",
+  "Art: Now",
+  "Art: sentinel",
+  "Art:arrives2",
+  "Art: senté",
+  "Art: sent\u{323}",
+  "sent",
+  "Art: Sent Away",
+  "Art: not sent",
+  "Art:",
+]
+
+test "each application is read under its own name, unless two share a line" (seed: u32) {
+  var rng = random.new(seed), text = "", names = List<Text>(), shared_line: Int? = none
+  for at in 0..rng.between(1, 4) {
+    if at > 0 and rng.below(3) == 0 {
+      text.add(one_of(["", " ", ", ", "; ", " # was "], edit rng))
+      shared_line = shared_line else at
+    } else if at > 0 {
+      text.add("\n")
+    }
+
+    names.push("{at}{one_of(names_with_colons, edit rng)}")
+    text.add(one_of(["", "\u{feff}", "\u{feff}\u{feff}", " \u{feff} "], edit rng))
+    text.add("{names[at]}:{one_of(["", " ", "   "], edit rng)}")
+    text.add(one_of(["sent 1s", "arrives 1s 2s"], edit rng))
+  }
+
+  if shared_line is none {
+    expect parse(text, 2).names == names
+  } else {
+    expect fault(text)?.number == shared_line
+  }
+}
+
+fn one_of(texts: [Text], edit rng: random.Rng) -> Text { texts[rng.below(texts.size)] }
+
+test "a timing that's cut short or oddly spaced isn't taken for part of a name" {
+  start = each("A: sent", "A:arrives", "A: sent, B", "A: b: sent-1s B", "A:\u{a0}sent 1s B")
+  expect fault("{start}: sent 9s")?.number == 1
 }
