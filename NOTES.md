@@ -64,6 +64,8 @@
 - Applications that reach a node at the same instant are put in a random order there.
 - A time has to be a whole number of microseconds. Digits past the nanosecond are ignored.
 - Lines end with LF or CR LF. Any other line break inside a line is refused, even in a comment.
+- Only a lowercase `sent` or `arrives` after a colon gets a name refused. It isn't a whole word if a
+  letter, an accent, a digit or `_` follows it.
 - Names have to differ by more than case, and `--favor` and `--returning` ignore case. Names that
   only look alike are distinct.
 - A name with a comma, a double quote, a `(` or two spaces in a row is printed in quotes, as in CSV.

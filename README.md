@@ -39,6 +39,10 @@ after a random delay of up to `--delay`. `Birch: arrives 20ms 20ms 40ms 30ms 30m
 time at each node. A line that begins with `# ` is a comment. `--no-rounds` begins the printout at
 the agreed reports, so that results can be compared without the timings.
 
+A name may have colons, but it's refused if one is followed by any spaces and the whole word `sent`
+or `arrives`, as in `Aster: sent 1s, Birch: sent 9s`. A byte order mark is ignored at the start of
+any line.
+
 A silent node holds up the queue until its report is closed, and only `--close-after TIME` allows
 that. If an application is still unplaced TIME after more than two thirds of the agreed reports have
 it, each node asks to close the reports that lack it. It takes asks from more than two thirds of the

@@ -17,6 +17,7 @@ pub table Problem | message: Str {
   bad_form        | "expected `NAME: sent TIME` or `NAME: arrives TIME TIME ...`"
   bad_ending      | "lines have to end with LF or CR LF"
   bad_name        | "the name is empty, or has a control character"
+  two_timings     | "a line can have only one `: sent` or `: arrives`"
   repeated_name   | "an earlier line has the same name"
   bad_time        | "expected a time such as 40ms or 1.5s, in whole microseconds and not negative"
   wrong_count     | "`arrives` needs one time for each node (see --nodes)"
@@ -26,8 +27,8 @@ pub data BadLine { number: Int, problem: Problem }
 
 pub fn parse(text: Str, nodes: Size) -> Applications {
   var applications = Applications {}
-  for index, padded in text.trim_prefix("\u{feff}").lines() {
-    line = unicode.trim(padded)
+  for index, padded in text.lines() {
+    line = trimmed(padded)
     if line.char_list().any(is_other_line_end) {
       fail BadLine { number: index + 1, problem: :bad_ending }
     }
@@ -50,6 +51,12 @@ pub fn parse(text: Str, nodes: Size) -> Applications {
   applications
 }
 
+// Any line may begin with a byte order mark, since the input may be several files joined.
+fn trimmed(line: Str) -> Str {
+  (_, rest) = unicode.split_prefix_where(line, c => c == '\u{feff}' or c.is_space())
+  unicode.trim(rest)
+}
+
 // An editor may show what follows one of these as a new line, so a comment mustn't run past it.
 fn is_other_line_end(c: Char) -> Bool {
   c is '\r' | '\u{b}' | '\u{c}' | '\u{85}' | '\u{2028}' | '\u{2029}'
@@ -62,6 +69,7 @@ fn parse_line(line: Str, nodes: Size) -> (Text, Timing) {
   (label, some(rest)) = line.cut_last(':') else fail Problem.bad_form
   name = unicode.trim(label)
   if name.is_empty() or name.char_list().any(c => c.is_unsafe_to_print()) { fail Problem.bad_name }
+  if name.split(':').list()[1..].any(part => begins_timing(part)) { fail Problem.two_timings }
 
   words = rest.words().list()
   timing: Timing = match words {
@@ -73,6 +81,14 @@ fn parse_line(line: Str, nodes: Size) -> (Text, Timing) {
 
   (name, timing)
 }
+
+fn begins_timing(text: Str) -> Bool {
+  (word, _) = unicode.split_prefix_where(unicode.trim(text), is_in_word)
+  word is "sent" | "arrives"
+}
+
+// Unicode's categories for letters, accents and numbers begin with these.
+fn is_in_word(c: Char) -> Bool { unicode.category(c).label[0] is 'L' | 'M' | 'N' or c == '_' }
 
 data TimeOption { time: Duration }
 
