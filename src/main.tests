@@ -814,3 +814,29 @@ test "other colons are allowed, and any line may begin with a byte order mark" w
     """
   expect_printout("--no-rounds", input, expected)
 }
+
+test "a forger's own report is true, even in a round that has no other" with scenarios {
+  input = """
+    Aster: arrives 60s 0s 0s 10s 20s
+    Birch: arrives 61s 30s 40s 0s 0s
+    """
+  expected = """
+    Agreed reports
+      node 1  Aster, Birch
+      node 2  Aster, Birch
+      node 3  Aster, Birch
+      node 4  Birch, Aster
+      node 5  Birch, Aster
+
+    Queue, as published by nodes 1, 2, 3, 4, 5
+      1  Aster
+      2  Birch
+
+    Pairwise counts: how many of the 5 nodes reported the row before the column
+                A  B
+      A  Aster  -  3
+      B  Birch  2  -
+
+    """
+  expect_printout("--favor Birch --trick forge --no-rounds", input, expected)
+}
