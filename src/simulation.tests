@@ -294,3 +294,27 @@ test "a closed report has what was delivered in time, whoever leads and whatever
   expect histories.all(history => history.ledger.reports[4].listed.has(0))
   expect queues(histories).all(queue => queue.last_items(2) == [[0], [1]])
 }
+
+// Each arrival has a round of its own, and the biased node may get its first long after the others.
+test "only a lie makes an agreed report false, however the arrivals are spread out" (
+  nodes: Several,
+  size: Few,
+  seed: u32,
+) {
+  set_time_limit(120s)
+  var rng = random.new(seed)
+  trick = each(Trick.all.filter(trick => trick is not :lie | :withhold))
+  var times = rng.sample(List.filled_by(size * nodes, at => 10s * at), size * nodes)
+  lag = 10s * rng.below(size * nodes) + 5s
+  for a in 0..size { times[a * nodes] += lag }
+  timings = List.filled_by(size, a => Timing.arrives(times[a * nodes..(a + 1) * nodes]))
+  orders = List.filled_by(
+    nodes,
+    node => List.filled_by(size, a => a).sorted_by(a => times[a * nodes + node]),
+  )
+
+  histories =
+    run(Settings { nodes, seed, bias: Bias { trick, favorite: rng.below(size) } }, timings)
+  expect histories.all(history => listed(history.ledger) == orders)
+  expect queues(histories).all(queue => queue == model.final_queue(orders, size))
+}
