@@ -74,5 +74,6 @@
 - The printout is the account of the first node that's online and not biased, or else of the last.
 - The biased node stops tampering with proposals once its favorite is placed. With `withhold`, it
   keeps its report back even then.
+- `forge` leaves node 1's own report true. In a round with no other new report, it only reorders.
 - `silence` picks the open report that ranks the favorite lowest.
 - A run that would outlast the simulated clock's 36,000 years is refused.

@@ -74,7 +74,7 @@ and Dahlia before Birch. With an odd number of nodes, it changes no batch until 
 | Trick | What node 1 does | What comes of it |
 |-|-|-|
 | `reorder` (the default) | proposes a queue with its favorite first | it's refused and replaced |
-| `forge` | passes off reports of its own as the others' | it's refused and replaced |
+| `forge` | passes off reports of its own as the others' | each forgery is refused, so every agreed report is true, even node 1's |
 | `omit` | leaves out the reports that are worst for its favorite | what they could change waits for a later round, and it's refused if it closes one without a version that was delivered in time |
 | `equivocate` | sends different proposals to different nodes | one at most is agreed |
 | `stall` | proposes nothing | it's replaced after a timeout |

@@ -72,8 +72,10 @@ fn Cheat.reordered(self, fair: Proposal) -> Proposal {
   Proposal { ..fair, batches }
 }
 
+// Its own report stays true. A false one would be properly signed, and so a lie and not a forgery.
 fn Cheat.forged(self, fair: Proposal) -> Proposal {
-  updates = fair.updates.map(update => update.map(report => @promoted(report)))
+  var updates = fair.updates.map(update => update.map(report => @promoted(report)))
+  updates[@key.node] = fair.updates[@key.node]
   Proposal { ..@reordered(fair), updates }
 }
 
