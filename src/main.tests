@@ -840,3 +840,12 @@ test "a forger's own report is true, even in a round that has no other" with sce
     """
   expect_printout("--favor Birch --trick forge --no-rounds", input, expected)
 }
+
+test "the message for a bad time has the reason for refusing it" with scenarios {
+  (time, reason) =
+    each(("999999999h", "too large"), ("-1s", "negative"), ("1.0000000001s", "whole microseconds"))
+  with_tool(() => {
+    result = run_command("", input: "Aster: sent {time}\n")
+    expect result.exit_code == 2 and result.stdout == "" and result.stderr.contains(reason)
+  })
+}
