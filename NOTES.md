@@ -62,7 +62,7 @@
 - A node whose report is closed still votes, leads and publishes.
 - A tied batch is listed by name. Its order means nothing.
 - Applications that reach a node at the same instant are put in a random order there.
-- A time has to be a whole number of microseconds. Digits past the nanosecond are ignored.
+- A time has to be a whole number of microseconds.
 - Lines end with LF or CR LF. Any other line break inside a line is refused, even in a comment.
 - Only a lowercase `sent` or `arrives` after a colon gets a name refused. It isn't a whole word if a
   letter, an accent, a digit or `_` follows it.

@@ -19,7 +19,7 @@ pub table Problem | message: Str {
   bad_name        | "the name is empty, or has a control character"
   two_timings     | "a line can have only one `: sent` or `: arrives`"
   repeated_name   | "an earlier line has the same name"
-  bad_time        | "expected a time such as 40ms or 1.5s, in whole microseconds and not negative"
+  bad_time        | "expected a time such as 40ms or 1.5s, in whole microseconds and not negative or too large"
   wrong_count     | "`arrives` needs one time for each node (see --nodes)"
 }
 
