@@ -38,4 +38,19 @@ awk 'BEGIN { for (i = 0; i < 10000; i++) print "G" i ": sent " i "m" }' > no_tie
 check 20 one_tie
 check 60 no_tie
 
+# A round mustn't be slow for a tie that waits, whatever its shape and whatever the options.
+trickle 2000 1 40 > narrow_tie
+trickle 2000 0 3600 > scattered
+{ awk 'BEGIN { for (i = 0; i < 1000; i++) print "R" i ": sent 0s" }'; trickle 1000 60 30; } > rush
+check 20 narrow_tie
+check 20 scattered --returning G5 --returning G900
+check 20 rush --offline 5 --back-at 100h
+check 20 one_tie --offline 5 --back-at 100h
+check 20 one_tie --close-after 10m
+check 20 one_tie --favor G1999 --trick omit
+
+# Nor for those that are placed, even if a report begins with one that isn't.
+head -n 5000 no_tie > half
+check 30 half --favor G4999 --trick lie --close-after 1h
+
 exit "$failed"
