@@ -1,9 +1,10 @@
 // What the nodes have agreed so far, and the check of a leader's proposal against it.
 part proofs/ledger
 
+import ./backlog { Additions, Backlog }
 import ./batches { Batch, is_settled, is_up_to_date }
 import ./closing { Closings, SignedAsks, are_allowed, count_closed }
-import ./counts { AgreedReport, Application, Report, Tally }
+import ./counts { AgreedReport, Application, Report }
 import ./fairness { can_become }
 import ./quorum { is_quorum }
 import ./signing { NodeId, Signed }
@@ -35,7 +36,9 @@ pub type Ledger {
   // The returning galleries are known from the start, and are no part of any proposal.
   pub readonly returning: List<Application>,
   pub readonly queue: List<Batch>,
+  pub readonly backlog: Backlog,
 }
+  claim @backlog.is_of(@reports, @queue)
   claim is_settled(@reports, @returning, @queue) and is_up_to_date(@reports, @returning, @queue)
   // Nothing is agreed, and so nothing is published, until more than two thirds have reported.
   claim are_from_enough(@reports) or (are_all_missing(@reports) and @queue.size == 0)
@@ -55,7 +58,12 @@ pub fn Ledger.new(nodes: Size, take returning: List<Application> = []) -> Ledger
   claim result.reports.size == nodes and are_all_missing(result.reports) and result.queue.size == 0
   claim result.returning == old returning
 
-  Ledger { reports: List.filled(nodes, AgreedReport {}), returning, queue: [] }
+  Ledger {
+    reports: List.filled(nodes, AgreedReport {}),
+    returning,
+    queue: [],
+    backlog: Backlog(nodes),
+  }
 }
 
 // Nothing that was agreed or published in `earlier` has changed, and nor has who is returning.
@@ -111,8 +119,7 @@ pub fn Ledger.propose(
   // An honest leader is never refused by a node that has the same ledger.
   claim if succeeds { @accepts(result) }
 
-  next = @after(updates, closings)
-  Proposal { updates, closings, batches: next.queue[@queue.size..] }
+  Proposal { batches: @batches_for(updates, closings), updates, closings }
 }
 
 // Works out the batches again, so the leader is trusted with nothing.
@@ -123,7 +130,8 @@ pub fn Ledger.objection(self, proposal: Proposal) -> Objection? {
   claim terminates
   claim never panics except ["deep recursion"]
 
-  _ = @checked(proposal) catch objection { return objection }
+  expected = @batches_for(proposal.updates, proposal.closings) catch objection { return objection }
+  if proposal.batches != expected { return :wrong_batches }
   none
 }
 
@@ -164,7 +172,17 @@ pub fn Ledger.publish(edit self, proposal: Proposal) {
   claim if fails { self == old self }
   claim if succeeds { @is_after_publishing(old self, proposal) }
 
-  self = @checked(proposal)
+  if @objection(proposal) is some(objection) { fail objection }
+  to_close = proposal.closings.nodes
+  var reports = @reports_with(proposal.updates)
+  proof updates_close_nothing(@reports, proposal.updates, reports, reports.size)
+  close_each(edit reports, to_close)
+  proof reporting_nodes_have_reports(@reports, proposal.updates, to_close, reports, reports.size)
+
+  additions = additions_to(@reports, proposal.updates, to_close)
+  @backlog = @backlog.after(additions, proposal.batches)
+  @reports = reports
+  @queue.extend(proposal.batches)
 }
 
 pub spec fn Ledger.is_after_publishing(self, earlier: Ledger, proposal: Proposal) -> Bool {
@@ -189,31 +207,22 @@ spec fn is_updated(
   }
 }
 
-fn Ledger.checked(self, proposal: Proposal) -> Ledger {
-  claim if succeeds {
-    result.continues(self) and result.is_after_publishing(self, proposal)
-  }
-
-  next = @after(proposal.updates, proposal.closings)
-  if next.queue[@queue.size..] != proposal.batches { fail Objection.wrong_batches }
-  next
-}
-
-fn Ledger.after(self, updates: Updates, closings: Closings) -> Ledger {
+fn Ledger.batches_for(self, updates: Updates, closings: Closings) -> List<Batch> {
   claim succeeds == @allows(updates, closings)
-  claim if succeeds {
-    result.continues(self) and is_updated(@reports, updates, closings.nodes, result.reports)
-  }
 
   if @objection_to_changes(updates, closings) is some(objection) { fail objection }
-  var reports = @reports_with(updates)
-  proof updates_close_nothing(@reports, updates, reports, reports.size)
-  close_each(edit reports, closings.nodes)
+  @backlog.batches_for(additions_to(@reports, updates, closings.nodes), @returning)
+}
 
-  proof reporting_nodes_have_reports(@reports, updates, closings.nodes, reports, reports.size)
-  proof fairness.stays_settled(@reports, @returning, reports, @queue)
-  queue = batches.extended(Tally(reports, copy @returning), copy @queue)
-  Ledger { reports, returning: copy @returning, queue }
+fn additions_to(agreed: [AgreedReport], updates: Updates, to_close: [NodeId]) -> Additions {
+  List.filled_by(agreed.size, node => AgreedReport {
+    listed: if updates[node] is some(signed) {
+      signed.content.value[agreed[node].listed.size..]
+    } else {
+      []
+    },
+    is_closed: agreed[node].is_closed or to_close.has(node),
+  })
 }
 
 fn close_each(edit reports: List<AgreedReport>, nodes: [NodeId]) {

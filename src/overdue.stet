@@ -57,8 +57,8 @@ fn held_up(agreed: Ledger) -> List<Application> {
     result.has(application) == is_held_up(agreed, application)
   }
 
-  tally = Tally(agreed.reports, agreed.returning)
-  batches.waiting_list(tally, agreed.queue)
+  tally = Tally(agreed.backlog.reports, [])
+  tally.applications()
     .filter(application => is_quorum(tally.listing(application), agreed.reports.size))
 }
 
