@@ -9,6 +9,8 @@ pub type Additions = List<AgreedReport>
 pub type Backlog {
   pub readonly reports: List<AgreedReport>,
   pub readonly placed: Set<Application> = Set(),
+  // No batch can be ready until a report adds one of these, or is closed. If it's none, any may do.
+  holdups: Set<Application>? = none,
 }
 
 // `rest` is `agreed` without the applications in the queue.
@@ -45,20 +47,37 @@ pub fn Backlog.new(nodes: Size) -> Backlog {
 
 // The batches that these additions would settle.
 pub fn Backlog.batches_for(self, additions: Additions, returning: [Application]) -> List<Batch> {
+  if @stays_held_up(additions) { return [] }
   batches.extended(Tally(@reports_with(additions), returning), [])
 }
 
 // The backlog after a round that makes these additions and publishes these batches.
-pub fn Backlog.after(take self, additions: Additions, published: [Batch]) -> Backlog {
-  var reports = @reports_with(additions), placed = take @placed
-  if not published.is_empty() {
-    placed.add_all(batches.placed_in(published))
-    for edit report in reports {
-      report.listed.retain(application => not placed.has(application))
-    }
+pub fn Backlog.after(
+  take self,
+  additions: Additions,
+  published: [Batch],
+  returning: [Application],
+) -> Backlog {
+  var reports = @reports_with(additions)
+  if published.is_empty() and @stays_held_up(additions) { return Backlog { ..self, reports } }
+
+  var placed = take @placed
+  placed.add_all(batches.placed_in(published))
+  for edit report in reports {
+    report.listed.retain(application => not placed.has(application))
   }
 
-  Backlog { reports, placed }
+  Backlog { holdups: batches.holdups(Tally(reports, returning)), reports, placed }
+}
+
+fn Backlog.stays_held_up(self, additions: Additions) -> Bool {
+  holdups = @holdups else return false
+  for node, added in additions {
+    if added.is_closed != @reports[node].is_closed { return false }
+    if added.listed.any(application => holdups.has(application)) { return false }
+  }
+
+  true
 }
 
 fn Backlog.reports_with(self, additions: Additions) -> List<AgreedReport> {

@@ -32,7 +32,7 @@ test "round by round, the backlog gives the batches that the whole reports do" (
     published = backlog.batches_for(additions, returning)
     expect queue + published == batches.extended(tally_of(reports, closed, returning), queue)
     queue.extend(published)
-    backlog = backlog.after(additions, published)
+    backlog = backlog.after(additions, published, returning)
   }
 
   expect model.sorted_batches(queue) == model.settled_queue(reports, size, closed, returning)

@@ -8,7 +8,7 @@
 // A node whose report is open has a say, whether or not it has reported. Counts only grow as
 // reports come in, and the number with a say only falls as reports close, so nothing that's
 // concluded here is ever taken back.
-part proofs/batches
+part holdups, proofs/batches
 
 import ./counts {
   AgreedReport, Application, Tally, count_before, count_listing, count_with_say,
@@ -276,10 +276,12 @@ fn is_leading(tally: Tally, waiting: [Application], batch: [Application]) -> Boo
 
   span = Span(tally, batch)
   batch.all(member => tally.margin_over_unreported(member) > 0)
-    and without(waiting, batch).all(
-      other => span.least_against(tally, other) > 0
-        or batch.all(member => tally.advantage(member, other) > 0)
-    )
+    and without(waiting, batch).all(other => all_beat(tally, batch, span, other))
+}
+
+// `span` is the group's, and usually settles this without comparing each member.
+fn all_beat(tally: Tally, group: [Application], span: Span, other: Application) -> Bool {
+  span.least_against(tally, other) > 0 or group.all(member => tally.advantage(member, other) > 0)
 }
 
 type Direction = forward | backward
@@ -366,7 +368,7 @@ fn reach(
 }
 
 // Returns all of `among` that an edge leads to from some member of the group. A tie that waits is
-// searched again in every round, so comparing each pair would be too slow. This drops what the
+// searched again and again, so comparing each pair would be too slow. This drops what the
 // group's span rules out, and tries the rest on each half of the group.
 fn one_step(
   tally: Tally,

@@ -180,7 +180,7 @@ pub fn Ledger.publish(edit self, proposal: Proposal) {
   proof reporting_nodes_have_reports(@reports, proposal.updates, to_close, reports, reports.size)
 
   additions = additions_to(@reports, proposal.updates, to_close)
-  @backlog = @backlog.after(additions, proposal.batches)
+  @backlog = @backlog.after(additions, proposal.batches, @returning)
   @reports = reports
   @queue.extend(proposal.batches)
 }
