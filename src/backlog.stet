@@ -1,6 +1,6 @@
 // The agreed reports without the applications that are placed. The next batches follow from these
 // alone, so working them out takes no longer as the queue grows.
-import ./batches { Batch, is_placed }
+import ./batches { Batch, Holdup, is_placed }
 import ./counts { AgreedReport, Application, Tally }
 
 // For each report, what a round adds to its end, and whether it's then closed.
@@ -9,8 +9,7 @@ pub type Additions = List<AgreedReport>
 pub type Backlog {
   pub readonly reports: List<AgreedReport>,
   pub readonly placed: Set<Application> = Set(),
-  // No batch can be ready until a report adds one of these, or is closed. If it's none, any may do.
-  holdups: Set<Application>? = none,
+  holdups: List<Holdup> = [],
 }
 
 // `rest` is `agreed` without the applications in the queue.
@@ -47,7 +46,7 @@ pub fn Backlog.new(nodes: Size) -> Backlog {
 
 // The batches that these additions would settle.
 pub fn Backlog.batches_for(self, additions: Additions, returning: [Application]) -> List<Batch> {
-  if @stays_held_up(additions) { return [] }
+  if @holdups.any(holdup => @outlasts(holdup, additions)) { return [] }
   batches.extended(Tally(@reports_with(additions), returning), [])
 }
 
@@ -59,7 +58,8 @@ pub fn Backlog.after(
   returning: [Application],
 ) -> Backlog {
   var reports = @reports_with(additions)
-  if published.is_empty() and @stays_held_up(additions) { return Backlog { ..self, reports } }
+  holdups = @holdups.filter(holdup => @outlasts(holdup, additions))
+  if published.is_empty() and not holdups.is_empty() { return Backlog { ..self, reports, holdups } }
 
   var placed = take @placed
   placed.add_all(batches.placed_in(published))
@@ -70,11 +70,10 @@ pub fn Backlog.after(
   Backlog { holdups: batches.holdups(Tally(reports, returning)), reports, placed }
 }
 
-fn Backlog.stays_held_up(self, additions: Additions) -> Bool {
-  holdups = @holdups else return false
+fn Backlog.outlasts(self, holdup: Holdup, additions: Additions) -> Bool {
   for node, added in additions {
     if added.is_closed != @reports[node].is_closed { return false }
-    if added.listed.any(application => holdups.has(application)) { return false }
+    if added.listed.any(application => holdup.has(application)) { return false }
   }
 
   true

@@ -284,7 +284,8 @@ fn all_beat(tally: Tally, group: [Application], span: Span, other: Application) 
   span.least_against(tally, other) > 0 or group.all(member => tally.advantage(member, other) > 0)
 }
 
-type Direction = forward | backward
+// A search follows the edges one way or the other, or goes on to whatever isn't beaten yet.
+type Direction = forward | backward | unbeaten
 
 spec fn is_step(
   reports: [AgreedReport],
@@ -296,6 +297,7 @@ spec fn is_step(
   match direction {
     :forward => has_edge(reports, returning, from, to)
     :backward => has_edge(reports, returning, to, from)
+    :unbeaten => not beats(reports, returning, from, to)
   }
 }
 
@@ -400,6 +402,7 @@ fn might_step(tally: Tally, direction: Direction, from: Span, to: Application) -
   most = match direction {
     :forward => from.most_against(tally, to)
     :backward => from.most_for(tally, to)
+    :unbeaten => -from.least_against(tally, to)
   }
 
   most >= 0
@@ -411,6 +414,7 @@ fn can_step(tally: Tally, direction: Direction, from: Application, to: Applicati
   advantage = match direction {
     :forward => tally.advantage(from, to)
     :backward => tally.advantage(to, from)
+    :unbeaten => -tally.advantage(from, to)
   }
 
   advantage >= 0

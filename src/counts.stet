@@ -329,7 +329,5 @@ pub fn Tally.applications(self) -> List<Application> {
     result.has(application) == @reports.any(report => report.listed.has(application))
   }
 
-  var listed = Set<Application>()
-  for report in @reports { listed.extend(report.listed) }
-  listed.keys()
+  @listed.keys()
 }

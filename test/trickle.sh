@@ -3,14 +3,15 @@
 set -eu
 
 # Prints $1 applications that are sent $2 seconds apart, and reach each node up to $3 seconds late.
+# The last two nodes are $4 seconds later still.
 trickle() {
-  awk -v size="$1" -v gap="$2" -v late="$3" 'BEGIN {
+  awk -v size="$1" -v gap="$2" -v late="$3" -v lag="${4:-0}" 'BEGIN {
     seed = 1
     for (i = 0; i < size; i++) {
       printf "G%d: arrives", i
       for (node = 1; node <= 5; node++) {
         seed = seed * 16807 % 2147483647
-        printf " %dms", i * gap * 1000 + seed % (late * 1000)
+        printf " %dms", (i * gap + (node > 3) * lag) * 1000 + seed % (late * 1000)
       }
       print ""
     }
@@ -41,9 +42,13 @@ check 60 no_tie
 # A round mustn't be slow for a tie that waits, whatever its shape and whatever the options.
 trickle 2000 1 40 > narrow_tie
 trickle 2000 0 3600 > scattered
+trickle 2000 0 360000 > sparse
+trickle 2000 1 300 600 > lagging
 { awk 'BEGIN { for (i = 0; i < 1000; i++) print "R" i ": sent 0s" }'; trickle 1000 60 30; } > rush
 check 20 narrow_tie
 check 20 scattered --returning G5 --returning G900
+check 20 sparse
+check 20 lagging
 check 20 rush --offline 5 --back-at 100h
 check 20 one_tie --offline 5 --back-at 100h
 check 20 one_tie --close-after 10m
