@@ -8,12 +8,13 @@
 // A node whose report is open has a say, whether or not it has reported. Counts only grow as
 // reports come in, and the number with a say only falls as reports close, so nothing that's
 // concluded here is ever taken back.
-part holdups, proofs/batches
+part holdups, proofs/batches, proofs/holdups
 
 import ./counts {
   AgreedReport, Application, Tally, count_before, count_listing, count_with_say,
   counts_share_the_reports, puts_before,
 }
+import ./fairness { can_become }
 import ./spans { Span }
 
 // Applications that share a place in the queue. Their order in the list means nothing.
@@ -281,6 +282,10 @@ fn is_leading(tally: Tally, waiting: [Application], batch: [Application]) -> Boo
 
 // `span` is the group's, and usually settles this without comparing each member.
 fn all_beat(tally: Tally, group: [Application], span: Span, other: Application) -> Bool {
+  claim if every member in group { span.covers(tally, member) } {
+    result == every member in group { beats(tally.reports, tally.returning, member, other) }
+  }
+
   span.least_against(tally, other) > 0 or group.all(member => tally.advantage(member, other) > 0)
 }
 

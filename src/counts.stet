@@ -91,6 +91,10 @@ spec fn indexed_at(listed: Positions, application: Application, node: Int) -> In
   listed.get(application)?.get(node) else unlisted
 }
 
+spec fn are_reported(listed: Positions, reports: [AgreedReport]) -> Bool {
+  every application, _ in listed { reports.any(report => report.listed.has(application)) }
+}
+
 // One report from each node, indexed so that a count takes no search.
 pub type Tally {
   pub readonly reports: List<AgreedReport>,
@@ -110,6 +114,7 @@ pub type Tally {
   claim @has_closed == @reports.any(report => report.is_closed)
   claim @nowhere.size == @reports.size and every at in @nowhere { at == unlisted }
   claim every _, positions in @listed { positions.size == @reports.size }
+  claim are_reported(@listed, @reports)
   claim every node, report in @reports {
     every application: Application {
       indexed_at(@listed, application, node) == position_in(report.listed, application)
@@ -121,6 +126,7 @@ pub fn Tally.new(take reports: List<AgreedReport>, take returning: List<Applicat
 
   var listed = Positions()
   for node, report in reports {
+    invariant are_reported(listed, reports)
     invariant every _, positions in listed { positions.size == reports.size }
     invariant every other in 0..reports.size {
       every application: Application {
@@ -130,6 +136,7 @@ pub fn Tally.new(take reports: List<AgreedReport>, take returning: List<Applicat
     }
 
     for at, application in report.listed {
+      invariant are_reported(listed, reports)
       invariant every _, positions in listed { positions.size == reports.size }
       invariant every other in 0..reports.size {
         every seen: Application {

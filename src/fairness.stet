@@ -291,7 +291,7 @@ proof fn some_batch_comes_next(
   }
 }
 
-proof fn counts_grow(
+pub proof fn counts_grow(
   reports: [AgreedReport],
   later: [AgreedReport],
   first: Application,

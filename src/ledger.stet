@@ -1,7 +1,7 @@
 // What the nodes have agreed so far, and the check of a leader's proposal against it.
 part proofs/ledger
 
-import ./backlog { Additions, Backlog }
+import ./backlog { Additions, Backlog, is_joined }
 import ./batches { Batch, is_settled, is_up_to_date }
 import ./closing { Closings, SignedAsks, are_allowed, count_closed }
 import ./counts { AgreedReport, Application, Report }
@@ -38,7 +38,7 @@ pub type Ledger {
   pub readonly queue: List<Batch>,
   pub readonly backlog: Backlog,
 }
-  claim @backlog.is_of(@reports, @queue)
+  claim @backlog.is_of(@reports, @returning, @queue)
   claim is_settled(@reports, @returning, @queue) and is_up_to_date(@reports, @returning, @queue)
   // Nothing is agreed, and so nothing is published, until more than two thirds have reported.
   claim are_from_enough(@reports) or (are_all_missing(@reports) and @queue.size == 0)
@@ -56,7 +56,7 @@ pub spec fn are_all_missing(reports: [AgreedReport]) -> Bool {
 
 pub fn Ledger.new(nodes: Size, take returning: List<Application> = []) -> Ledger {
   claim result.reports.size == nodes and are_all_missing(result.reports) and result.queue.size == 0
-  claim result.returning == old returning
+  claim result.returning == old returning and result.backlog.is_new(nodes)
 
   Ledger {
     reports: List.filled(nodes, AgreedReport {}),
@@ -178,9 +178,9 @@ pub fn Ledger.publish(edit self, proposal: Proposal) {
   proof updates_close_nothing(@reports, proposal.updates, reports, reports.size)
   close_each(edit reports, to_close)
   proof reporting_nodes_have_reports(@reports, proposal.updates, to_close, reports, reports.size)
+  prove reports == closed(updated(@reports, proposal.updates), to_close)
 
-  additions = additions_to(@reports, proposal.updates, to_close)
-  @backlog = @backlog.after(additions, proposal.batches, @returning)
+  @backlog = backlog_after(@backlog, @reports, @returning, proposal)
   @reports = reports
   @queue.extend(proposal.batches)
 }
@@ -189,6 +189,11 @@ pub spec fn Ledger.is_after_publishing(self, earlier: Ledger, proposal: Proposal
   @queue == earlier.queue + proposal.batches
     and is_updated(earlier.reports, proposal.updates, proposal.closings.nodes, @reports)
     and are_allowed(proposal.closings, updated(earlier.reports, proposal.updates), earlier.queue)
+    and backlog_after(earlier.backlog, earlier.reports, earlier.returning, proposal) returns _
+    and identical(
+      @backlog,
+      backlog_after(earlier.backlog, earlier.reports, earlier.returning, proposal),
+    )
 }
 
 // Each node's report is the agreed one, or else one that the node itself has signed. It's closed
@@ -209,12 +214,37 @@ spec fn is_updated(
 
 fn Ledger.batches_for(self, updates: Updates, closings: Closings) -> List<Batch> {
   claim succeeds == @allows(updates, closings)
+  claim if succeeds {
+    reports = closed(updated(@reports, updates), closings.nodes)
+    is_settled(reports, @returning, @queue + result)
+      and is_up_to_date(reports, @returning, @queue + result)
+  }
 
   if @objection_to_changes(updates, closings) is some(objection) { fail objection }
+  proof fairness.stays_settled(
+    @reports,
+    @returning,
+    closed(updated(@reports, updates), closings.nodes),
+    @queue,
+  )
   @backlog.batches_for(additions_to(@reports, updates, closings.nodes), @returning)
 }
 
+fn backlog_after(
+  take before: Backlog,
+  agreed: [AgreedReport],
+  returning: [Application],
+  proposal: Proposal,
+) -> Backlog {
+  additions = additions_to(agreed, proposal.updates, proposal.closings.nodes)
+  before.after(additions, proposal.batches, returning)
+}
+
 fn additions_to(agreed: [AgreedReport], updates: Updates, to_close: [NodeId]) -> Additions {
+  claim if are_newer(updates, agreed) {
+    is_joined(closed(updated(agreed, updates), to_close), agreed, result)
+  }
+
   List.filled_by(agreed.size, node => AgreedReport {
     listed: if updates[node] is some(signed) {
       signed.content.value[agreed[node].listed.size..]

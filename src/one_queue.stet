@@ -80,7 +80,7 @@ pub proof fn certified_proposals_pass(
   prove round <= replicas[backer].voter.round
   prove replicas[backer].ledger_in(round).accepts(proposal.value)
   rounds_begin_alike(replicas, cheats, node, backer, round)
-  prove replicas[backer].ledger_in(round) == replicas[node].ledger
+  prove identical(replicas[backer].ledger_in(round), replicas[node].ledger)
 }
 
 spec fn voters_in(replicas: [Replica], round: Size) -> [Voter] {
@@ -116,7 +116,7 @@ proof fn rounds_begin_alike(
   require are_sound(replicas, cheats), have_same_returning(replicas, cheats)
   require is_honest(one, replicas.size, cheats), is_honest(other, replicas.size, cheats)
   require round <= replicas[one].voter.round, round <= replicas[other].voter.round
-  claim replicas[one].ledger_in(round) == replicas[other].ledger_in(round)
+  claim identical(replicas[one].ledger_in(round), replicas[other].ledger_in(round))
   decreases round
 
   if round > 0 {

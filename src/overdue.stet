@@ -1,5 +1,6 @@
 // When one node asks to close a report. An application is overdue there if it's still unplaced some
 // time after the node first saw it in the agreed reports of more than two thirds of all the nodes.
+import ./backlog
 import ./batches { is_placed }
 import ./closing { Asks }
 import ./counts { AgreedReport, Application, Tally, count_listing }
@@ -55,6 +56,12 @@ pub fn Watch.note_round(edit self, agreed: Ledger, now: Duration) {
 fn held_up(agreed: Ledger) -> List<Application> {
   claim every application: Application {
     result.has(application) == is_held_up(agreed, application)
+  } by {
+    if not is_placed(agreed.queue, application) {
+      backlog.unplaced_keep_their_counts(
+        agreed.backlog.reports, agreed.reports, agreed.queue, application, application,
+      )
+    }
   }
 
   tally = Tally(agreed.backlog.reports, [])

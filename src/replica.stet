@@ -18,7 +18,8 @@ pub type Replica {
 }
   claim @past_voters.size == @voter.round and @ledgers.size == @voter.round + 1
   claim are_all_missing(@ledgers[0].reports) and @ledgers[0].queue.size == 0
-  claim @ledgers[@voter.round] == @ledger
+  claim @ledgers[0].backlog.is_new(@voter.nodes)
+  claim identical(@ledgers[@voter.round], @ledger)
   claim every earlier in @ledgers {
     earlier.reports.size == @voter.nodes and @ledger.continues(earlier)
   }
@@ -65,7 +66,8 @@ pub spec fn Replica.voter_in(self, round: Size) -> Voter {
 pub spec fn Replica.ledger_in(self, round: Size) -> Ledger {
   claim result.reports.size == @voter.nodes and @ledger.continues(result)
   claim if round == 0 { are_all_missing(result.reports) and result.queue.size == 0 }
-  claim if round >= @voter.round { result == @ledger }
+  claim if round == 0 { result.backlog.is_new(@voter.nodes) }
+  claim if round >= @voter.round { identical(result, @ledger) }
   claim backs_only_accepted(@voter_in(round), result)
 
   @ledgers[min(round, @voter.round)]
@@ -123,7 +125,7 @@ pub fn Replica.new(nodes: Size, returning: [Application] = []) -> Replica {
 // Returns a certificate if these votes complete a new one. Votes for a round that's over are
 // ignored.
 pub fn Replica.hear(edit self, votes: Votes) -> Votes? {
-  claim @ledger == old @ledger and @voter.round == old @voter.round
+  claim identical(@ledger, old @ledger) and @voter.round == old @voter.round
   claim every signer: NodeId, vote: Vote {
     if @holds(signer, vote) {
       (old self).holds(signer, vote) or has_signature(votes, signer, vote)
@@ -167,7 +169,7 @@ pub fn Replica.replace_leader(edit self) -> Vote? {
 }
 
 pub spec fn Replica.is_after_casting(self, earlier: Replica, vote: Vote?) -> Bool {
-  @ledger == earlier.ledger
+  identical(@ledger, earlier.ledger)
     and @voter.is_after_casting(earlier.voter, vote)
     and @holds_no_more_than(earlier)
     and if vote is some(new) { @has_cast(new) }

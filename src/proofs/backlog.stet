@@ -1,0 +1,195 @@
+part of backlog
+
+proof fn unplaced_keep_their_order(
+  report: [Application],
+  queue: [Batch],
+  first: Application,
+  second: Application,
+) {
+  require not is_placed(queue, first), not is_placed(queue, second)
+  claim puts_before(unplaced(report, queue), first, second) == puts_before(report, first, second)
+
+  if report.find(first) is some(at) {
+    before = unplaced(report[..at], queue)
+    after = unplaced(report[at + 1..], queue)
+    filter_join(report[..at], [first], application => not is_placed(queue, application))
+    filter_join(
+      report[..at] + [first],
+      report[at + 1..],
+      application => not is_placed(queue, application),
+    )
+    prove report == report[..at] + [first] + report[at + 1..]
+    prove unplaced(report, queue) == before + [first] + after
+    prove not before.has(first)
+    prove unplaced(report, queue).find(first) == before.size
+    prove unplaced(report, queue)[..=before.size] == before + [first]
+    prove before.has(second) == report[..at].has(second)
+  }
+}
+
+pub proof fn unplaced_keep_their_counts(
+  rest: [AgreedReport],
+  agreed: [AgreedReport],
+  queue: [Batch],
+  first: Application,
+  second: Application,
+) {
+  require is_rest_of(rest, agreed, queue), not is_placed(queue, first), not is_placed(queue, second)
+  claim count_before(rest, first, second) == count_before(agreed, first, second)
+  claim count_listing(rest, first) == count_listing(agreed, first)
+  claim count_with_say(rest, first, second) == count_with_say(agreed, first, second)
+  decreases agreed.size
+
+  if agreed.size > 0 {
+    last = agreed.size - 1
+    unplaced_keep_their_counts(rest[..last], agreed[..last], queue, first, second)
+    unplaced_keep_their_order(agreed[last].listed, queue, first, second)
+  }
+}
+
+proof fn same_batch_comes_next(
+  rest: [AgreedReport],
+  agreed: [AgreedReport],
+  returning: [Application],
+  queue: [Batch],
+  more: [Batch],
+  batch: [Application],
+) {
+  require is_rest_of(rest, agreed, queue)
+  claim comes_next(rest, returning, more, batch)
+    == comes_next(agreed, returning, queue + more, batch)
+
+  placed_in_either(queue, more)
+  prove every first: Application, second: Application {
+    if not is_placed(queue, first) and not is_placed(queue, second) {
+      beats(rest, returning, first, second) == beats(agreed, returning, first, second)
+        and has_edge(rest, returning, first, second) == has_edge(agreed, returning, first, second)
+    }
+  } by {
+    unplaced_keep_their_counts(rest, agreed, queue, first, second)
+  }
+
+  prove every member: Application {
+    is_known_to_most(rest, member)
+      == (is_known_to_most(agreed, member) and not is_placed(queue, member))
+  } by {
+    if is_placed(queue, member) {
+      prove count_listing(rest, member) == 0
+    } else {
+      unplaced_keep_their_counts(rest, agreed, queue, member, member)
+    }
+  }
+
+  prove every member: Application, other: Application {
+    if is_known_to_most(rest, member) and is_placed(queue, other) {
+      beats(rest, returning, member, other)
+    }
+  } by {
+    batches.known_beat_unreported(rest, returning, member, other)
+  }
+
+  if every member in batch { is_known_to_most(rest, member) } {
+    prove is_honest_tie(rest, returning, batch) == is_honest_tie(agreed, returning, batch) by {
+      prove every front: List<Application> {
+        overrules(rest, returning, batch, front) == overrules(agreed, returning, batch, front)
+      }
+    }
+
+    prove beats_the_rest(rest, returning, more, batch)
+      == beats_the_rest(agreed, returning, queue + more, batch)
+  }
+}
+
+proof fn placed_in_either(queue: [Batch], more: [Batch]) {
+  claim every application: Application {
+    is_placed(queue + more, application)
+      == (is_placed(queue, application) or is_placed(more, application))
+  }
+}
+
+// The batches that the backlog gives are the ones that the whole reports would add to the queue.
+proof fn rest_gives_the_queue(
+  rest: [AgreedReport],
+  agreed: [AgreedReport],
+  returning: [Application],
+  queue: [Batch],
+  more: [Batch],
+) {
+  require is_rest_of(rest, agreed, queue), is_settled(agreed, returning, queue)
+  require is_settled(rest, returning, more), is_up_to_date(rest, returning, more)
+  claim is_settled(agreed, returning, queue + more)
+    and is_up_to_date(agreed, returning, queue + more)
+
+  whole = queue + more
+  prove every at in 0..whole.size { comes_next(agreed, returning, whole[..at], whole[at]) } by {
+    if at < queue.size {
+      prove whole[..at] == queue[..at]
+    } else {
+      same_batch_comes_next(rest, agreed, returning, queue, more[..at - queue.size], whole[at])
+      prove whole[..at] == queue + more[..at - queue.size]
+    }
+  }
+
+  prove every batch: List<Application> { not comes_next(agreed, returning, whole, batch) } by {
+    same_batch_comes_next(rest, agreed, returning, queue, more, batch)
+  }
+}
+
+proof fn rest_is_up_to_date(
+  rest: [AgreedReport],
+  agreed: [AgreedReport],
+  returning: [Application],
+  queue: [Batch],
+) {
+  require is_rest_of(rest, agreed, queue), is_up_to_date(agreed, returning, queue)
+  claim is_up_to_date(rest, returning, [])
+
+  prove every batch: List<Application> { not comes_next(rest, returning, [], batch) } by {
+    same_batch_comes_next(rest, agreed, returning, queue, [], batch)
+    prove not comes_next(agreed, returning, queue, batch)
+  }
+}
+
+proof fn still_hold_up(
+  holdups: [Holdup],
+  reports: [AgreedReport],
+  returning: [Application],
+  next: [AgreedReport],
+) {
+  claim every holdup in holdups {
+    if is_up_to_date(reports, returning, [])
+        and holds_up(holdup, reports, returning)
+        and outlasts(holdup, reports, next) {
+      holds_up(holdup, next, returning)
+    }
+  } by {
+    prove every later: List<AgreedReport> {
+      if outlasts(holdup, next, later) { outlasts(holdup, reports, later) }
+    }
+  }
+}
+
+proof fn unplaced_twice(report: [Application], queue: [Batch], more: [Batch]) {
+  claim unplaced(unplaced(report, queue), more) == unplaced(report, queue + more)
+  decreases report.size
+
+  placed_in_either(queue, more)
+  if report.size > 0 { unplaced_twice(report[..report.size - 1], queue, more) }
+}
+
+proof fn rest_of_the_rest(
+  shorter: [AgreedReport],
+  rest: [AgreedReport],
+  agreed: [AgreedReport],
+  queue: [Batch],
+  more: [Batch],
+) {
+  require is_rest_of(rest, agreed, queue), is_rest_of(shorter, rest, more)
+  claim is_rest_of(shorter, agreed, queue + more)
+
+  prove every node, report in agreed {
+    shorter[node].listed == unplaced(report.listed, queue + more)
+  } by {
+    unplaced_twice(report.listed, queue, more)
+  }
+}
