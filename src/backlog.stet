@@ -139,12 +139,6 @@ fn without_placed(reports: [AgreedReport], published: [Batch]) -> List<AgreedRep
 fn not_in(placed: Set<Application>, applications: [Application]) -> List<Application> {
   claim every queue: List<Batch> {
     if are_placed_in(placed, queue) { result == unplaced(applications, queue) }
-  } by {
-    filter_same(
-      applications,
-      application => not placed.has(application),
-      application => not is_placed(queue, application),
-    )
   }
 
   applications.filter(application => not placed.has(application))
@@ -179,16 +173,6 @@ fn Backlog.reports_with(self, additions: Additions) -> List<AgreedReport> {
       is_rest_of(result, later, queue) and every holdup in @holdups {
         if leaves(holdup, @reports, additions) { outlasts(holdup, @reports, result) }
       }
-    }
-  } by {
-    prove every node in 0..later.size {
-      result[node].listed == unplaced(later[node].listed, queue)
-    } by {
-      filter_join(
-        agreed[node].listed,
-        additions[node].listed,
-        application => not is_placed(queue, application),
-      )
     }
   }
 

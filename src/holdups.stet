@@ -148,7 +148,6 @@ fn path_to(tally: Tally, found: [Application], end: Size) -> List<Application> {
 
   var path: List<Application> = [found[end]], at = end
   while at > 0 {
-    invariant is_path(tally.reports, tally.returning, path)
     invariant at <= end and path[0] == found[at] and path[path.size - 1] == found[end]
 
     at = found[..at].find_where(earlier => can_step(tally, :unbeaten, earlier, found[at]))

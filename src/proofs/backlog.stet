@@ -12,18 +12,10 @@ proof fn unplaced_keep_their_order(
   if report.find(first) is some(at) {
     before = unplaced(report[..at], queue)
     after = unplaced(report[at + 1..], queue)
-    filter_join(report[..at], [first], application => not is_placed(queue, application))
-    filter_join(
-      report[..at] + [first],
-      report[at + 1..],
-      application => not is_placed(queue, application),
-    )
     prove report == report[..at] + [first] + report[at + 1..]
     prove unplaced(report, queue) == before + [first] + after
     prove not before.has(first)
     prove unplaced(report, queue).find(first) == before.size
-    prove unplaced(report, queue)[..=before.size] == before + [first]
-    prove before.has(second) == report[..at].has(second)
   }
 }
 
@@ -87,17 +79,6 @@ proof fn same_batch_comes_next(
   } by {
     batches.known_beat_unreported(rest, returning, member, other)
   }
-
-  if every member in batch { is_known_to_most(rest, member) } {
-    prove is_honest_tie(rest, returning, batch) == is_honest_tie(agreed, returning, batch) by {
-      prove every front: List<Application> {
-        overrules(rest, returning, batch, front) == overrules(agreed, returning, batch, front)
-      }
-    }
-
-    prove beats_the_rest(rest, returning, more, batch)
-      == beats_the_rest(agreed, returning, queue + more, batch)
-  }
 }
 
 proof fn placed_in_either(queue: [Batch], more: [Batch]) {
@@ -122,11 +103,8 @@ proof fn rest_gives_the_queue(
 
   whole = queue + more
   prove every at in 0..whole.size { comes_next(agreed, returning, whole[..at], whole[at]) } by {
-    if at < queue.size {
-      prove whole[..at] == queue[..at]
-    } else {
+    if at >= queue.size {
       same_batch_comes_next(rest, agreed, returning, queue, more[..at - queue.size], whole[at])
-      prove whole[..at] == queue + more[..at - queue.size]
     }
   }
 
@@ -146,7 +124,6 @@ proof fn rest_is_up_to_date(
 
   prove every batch: List<Application> { not comes_next(rest, returning, [], batch) } by {
     same_batch_comes_next(rest, agreed, returning, queue, [], batch)
-    prove not comes_next(agreed, returning, queue, batch)
   }
 }
 
@@ -162,10 +139,6 @@ proof fn still_hold_up(
         and outlasts(holdup, reports, next) {
       holds_up(holdup, next, returning)
     }
-  } by {
-    prove every later: List<AgreedReport> {
-      if outlasts(holdup, next, later) { outlasts(holdup, reports, later) }
-    }
   }
 }
 
@@ -173,7 +146,6 @@ proof fn unplaced_twice(report: [Application], queue: [Batch], more: [Batch]) {
   claim unplaced(unplaced(report, queue), more) == unplaced(report, queue + more)
   decreases report.size
 
-  placed_in_either(queue, more)
   if report.size > 0 { unplaced_twice(report[..report.size - 1], queue, more) }
 }
 

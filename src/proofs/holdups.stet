@@ -39,9 +39,6 @@ proof fn compare_edges(
 
   claim every first: Application, second: Application {
     if has_edge(reports, returning, first, second) { not beats(later, returning, second, first) }
-  } by {
-    fairness.counts_grow(reports, later, first, second)
-    counts_share_the_reports(later, first, second)
   }
 
   claim every first: Application, second: Application {
@@ -100,6 +97,8 @@ proof fn some_member_is_added(
   claim any member in batch { not holdup.has(member) }
 
   compare_edges(holdup, reports, returning, later)
+
+  // With the same counts, it would have come next already.
   prove not comes_next(reports, returning, [], batch)
 }
 
@@ -190,7 +189,6 @@ proof fn batch_takes_in_start(
     }
   } else {
     known_beat_unreported(reports, returning, onward[0], added)
-    prove has_edge(reports, returning, onward[0], added)
   }
 
   compare_edges(holdup, reports, returning, later)
@@ -225,12 +223,10 @@ proof fn dead_end_holds_up(
     if comes_next(later, returning, [], batch) {
       some_member_is_added(holdup, reports, returning, later, batch)
       if batch.first_where(member => not holdup.has(member)) is some(added) {
-        prove onward.has(added) or not waiting.has(added)
         batch_takes_in_start(holdup, reports, returning, later, batch, onward, added)
       }
 
       batch_takes_in_group(holdup, reports, returning, later, batch, group)
-      prove outlasts(blocking, reports, later)
     }
   }
 }
@@ -333,7 +329,6 @@ proof fn one_way_end_blocks(
         if not waiting.has(behind) { known_beat_unreported(reports, returning, ahead, behind) }
       }
 
-      prove front.has(group[0])
       prove splits(batch, front)
     }
   }
