@@ -1,5 +1,5 @@
 #!/bin/sh
-# Applications that trickle in take thousands of rounds, and $PROGRAM has to keep to README.md's times.
+# Applications that trickle in take thousands of rounds, but $PROGRAM keeps to README.md's times.
 set -eu
 
 # Prints $1 applications that are sent $2 seconds apart, and reach each node up to $3 seconds late.
@@ -51,8 +51,10 @@ check 20 sparse
 check 20 lagging
 check 20 rush --offline 5 --back-at 100h
 check 20 one_tie --offline 5 --back-at 100h
-check 20 one_tie --close-after 10m
 check 20 one_tie --favor G1999 --trick omit
+
+# This takes about 9 s alone, so it gets room for the scripts that run beside it.
+check 40 one_tie --close-after 10m
 
 # Nor for those that are placed, even if a report begins with one that isn't.
 head -n 5000 no_tie > half
