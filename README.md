@@ -87,8 +87,9 @@ output couldn't be written, 102 if memory ran out, and 141 if the output's pipe 
 
 Time and output grow with the square of the applications or faster. With five nodes, 2,000 usually
 take a second or two, and 10,000 up to a minute. A large tie that waits through many rounds makes
-that five to ten times as long. Nodes cost more: ten applications take under a second with 200, and
-about 40 s with 1,000. A rush of 2,000 with one report closed takes about a second.
+that five to ten times as long. A rush of 2,000 with one report closed takes about a second. Nodes
+cost more: ten applications take under a second with 200, and about 40 s with 1,000. **With hundreds
+of nodes, a trick or offline nodes can make a run take minutes.**
 
 ## What's proved
 All of this holds for any number of nodes and applications. A quorum is more than two thirds of the
@@ -170,13 +171,15 @@ repeated, delayed or made up (src/any_run.stet, src/one_queue.stet, src/agreemen
   sends each vote that it casts, or that it takes in each report, proposal and vote that comes.
 - They're about calls that return. Apart from the check of a proposal, it isn't proved that a node
   never hangs or crashes. `stet prove` prints an assumption for that check too, since it can't rule
-  out a full stack, but its one recursion is only 21 calls deep for a million applications.
+  out a full stack, but its one recursion is only 21 calls deep for a million applications. It also
+  assumes that `backlog_after` returns, which notes what's still waiting after a round.
 - They end at the places, the waiting list and the rows of counts, before those are laid out.
 - No node saves anything or restarts.
 
 ## What's checked at run time
 - A node checks each decided proposal again as it publishes it, and stops the program if it's
   faulty, which takes a third of the nodes cheating.
+- A node stops the program if it can't retrace its own search for what a tie is waiting on.
 - A leader stops the program if its turn has begun with nothing to propose.
 
 ## What's only tested
