@@ -1,10 +1,10 @@
 # Notes
 
 ## Open questions
-- **Should a returning gallery go ahead of a tied newcomer that most reports put before it?** The
-  ticket puts it ahead of all the newcomers in its tie, but in a circle that would break rule 1,
-  which is SPEC.md's promise. Rule 1 is kept, so returning only decides even splits. With
-  `examples/cycle.txt --returning Cedar`, Cedar stays tied with Birch, which beats it 4 to 1.
+- **Is a closing "first proposed" when any leader first proposes it in that round?** Rule 17 is read
+  that way. If that leader is refused, the next needn't include a version that was delivered since,
+  though an honest one does. If each new proposal had to, a cheat could stall the round for good by
+  adding to its own report again and again.
 
 ## Rules that must always hold
 1. If more agreed reports put my application before yours than after, mine is never in a later
@@ -32,6 +32,7 @@
 16. All the nodes know from the start who is returning, and no leader can change that.
 17. A closed report has everything that its node, if honest, had delivered to all the honest nodes
     before the closing was first proposed.
+18. Each application in my input is in the printout under its own name, or the input is refused.
 
 ## Other rules
 - A report that lists one of a pair counts for that one, since the other can only come after it.
@@ -39,6 +40,11 @@
   it's missing, and each whose closed report lists one or both.
 - An even split between a returning gallery and a newcomer counts as a win for the returning one.
   Any circle that's left is still a tie, even if it runs through such a win.
+- A returning gallery never passes a newcomer that most reports put before it. So it can land behind
+  one that it would have tied with, and `--returning` can make a queue wait. The owner has settled
+  this.
+- A cheat that lies, withholds or stalls can make or prevent an even split. The owner has settled
+  this.
 - Galleries that were tied only by way of such a split are no longer tied, and go by their counts.
 - A returning gallery doesn't wait for a report that could at worst bring a newcomer level with it.
   Like any other, it does wait until most of the nodes with a say have listed it.
@@ -53,7 +59,8 @@
 - An ask counts only while its application is unplaced and the report lacks it, including what the
   same round adds to that report. The asks to close one report may be for different applications.
 - Enough asks start a round, even if nothing else is new. If more reports have enough than may be
-  closed, the shortest go first, and then the lowest node.
+  closed, the shortest go first, and then the lowest node, even if another holds up the queue. The
+  owner has settled this.
 - A node insists on the version that it held when it first saw a report's closing proposed, with
   enough asks, in that round. It doesn't insist on one that came later or that contradicts the
   leader's, nor once a quorum has backed the proposal.
@@ -61,13 +68,17 @@
   waits for good. The owner has settled this.
 - A node whose report is closed still votes, leads and publishes.
 - A tied batch is listed by name. Its order means nothing.
-- Applications that reach a node at the same instant are put in a random order there.
+- Applications that reach a node at the same instant are ordered there by lot, returning or not. The
+  owner has settled this.
 - A time has to be a whole number of microseconds.
 - Lines end with LF or CR LF. Any other line break inside a line is refused, even in a comment.
+- A last line needs no ending, so a file that's cut short can go unnoticed. The owner has settled
+  this.
 - Only a lowercase `sent` or `arrives` after a colon gets a name refused. It isn't a whole word if a
   letter, an accent, a digit or `_` follows it.
 - Names have to differ by more than case, and `--favor` and `--returning` ignore case. Names that
   only look alike are distinct.
+- Case follows Unicode's default rules, even for Turkish names. The owner has settled this.
 - A name with a comma, a double quote, a `(` or two spaces in a row is printed in quotes, as in CSV.
 - The network is only ever simulated, and `--nodes` has no limit.
 - An offline node still receives applications. Its messages, and those for it, wait for `--back-at`.

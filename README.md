@@ -41,7 +41,14 @@ the agreed reports, so that results can be compared without the timings.
 
 A name may have colons, but it's refused if one is followed by any spaces and the whole word `sent`
 or `arrives`, as in `Aster: sent 1s, Birch: sent 9s`. A byte order mark is ignored at the start of
-any line.
+any line. Three things in the input get no warning:
+- **Don't round the times.** Applications that reach a node at the same instant are ordered there by
+  lot, returning or not.
+- **A file that's cut short can go unnoticed,** since the last line needs no ending. `10ms` cut to
+  `10m` is read as ten minutes. End each file's last line before joining files, or a comment there
+  takes in the next file's first line.
+- **Case follows Unicode's default rules, even for Turkish names.** So `Işık` and `IŞIK` are two
+  galleries, in the input and in the options.
 
 A silent node holds up the queue until its report is closed, and only `--close-after TIME` allows
 that. If an application is still unplaced TIME after more than two thirds of the agreed reports have
@@ -58,7 +65,8 @@ honest node at that moment may be lost for good.
 
 **Set `--close-after` well above the delay of the slowest working node.** A report that was closed
 for being slow never makes way for a dead node's. Five nodes can close only one report, so if a slow
-node has used that up, a node that dies later can hold up the queue for good.
+node has used that up, a node that dies later can hold up the queue for good. When more reports are
+late than may be closed, the shortest go first, even if it's another that holds up the queue.
 
 `--returning NAME`, which can be repeated and ignores case, names one of last year's exhibitors.
 Every other gallery is a newcomer. A returning gallery goes ahead of the newcomers that it would
@@ -68,6 +76,10 @@ split between two returning galleries, or two newcomers, is still a tie.
 **Returning never overrules a majority.** It only wins even splits, and any circle that's left is
 still one tie. So with `--returning Cedar`, the tie above stays: most nodes saw Birch before Cedar,
 and Dahlia before Birch. With an odd number of nodes, it changes no batch until a report is closed.
+
+Since a returning gallery never passes a newcomer that most reports put before it, it can land
+behind one that it would have tied with. `--returning` can also make a queue wait, for a missing
+report that could now split a tie.
 
 `--favor NAME` makes node 1, the first leader, biased. `--trick` says how:
 
@@ -81,6 +93,9 @@ and Dahlia before Birch. With an odd number of nodes, it changes no batch until 
 | `lie` | reports that its favorite came first | it counts as one report, which can swing a close pair, or make or break a tie |
 | `withhold` | never lets its report out | what it could change waits until that report is closed |
 | `silence` | proposes closing another node's report without enough asks | it's refused and replaced |
+
+**A cheat that lies, withholds or stalls can make or prevent an even split,** and so decide whether
+a returning gallery's preference comes into play.
 
 The exit code is 0 even if some applications are left waiting, 2 for bad options or input, 3 if the
 output couldn't be written, 102 if memory ran out, and 141 if the output's pipe was closed.
@@ -136,8 +151,8 @@ nodes.
   only once a quorum has given the first. If it holds the leader's proposal, and that passes, it
   casts the first vote unless the voting rules forbid that, or it drops a version that's owed.
 - It gives no first vote to closing a report with only the start of the version that's owed, unless
-  a quorum has already backed that proposal. That's the version that it noted on first checking a
-  closing of that report in the round.
+  a quorum has already backed that proposal. What's owed is the version that the node noted when it
+  first checked a closing of that report in the round.
 - It publishes only what a quorum has decided, and only ever adds batches to the end of its queue.
 
 **The nodes together,** over any number of rounds, if fewer than a third cheat, with messages lost,
@@ -165,8 +180,9 @@ repeated, delayed or made up (src/any_run.stet, src/one_queue.stet, src/agreemen
 - They assume that every node starts with the same list of returning galleries. That the command
   gives each node the ones that `--returning` names is only tested.
 - They're about the agreed reports, which a cheat can still sway. It can lie in its own report,
-  withhold it, or stall until a slow report escapes being closed. That can swing a close pair, or
-  make or prevent an even split that a returning gallery would win.
+  withhold it, stall until a slow report escapes being closed, or close one without a version that
+  was still on its way. That can swing a close pair, or make or prevent an even split that a
+  returning gallery would win.
 - They say that nothing wrong is published, and not that anything is. It isn't proved that a node
   sends each vote that it casts, or that it takes in each report, proposal and vote that comes.
 - They're about calls that return. Apart from the check of a proposal, it isn't proved that a node
