@@ -1,11 +1,5 @@
 # Notes
 
-## Open questions
-- **Is a closing "first proposed" when any leader first proposes it in that round?** Rule 17 is read
-  that way. If that leader is refused, the next needn't include a version that was delivered since,
-  though an honest one does. If each new proposal had to, a cheat could stall the round for good by
-  adding to its own report again and again.
-
 ## Rules that must always hold
 1. If more agreed reports put my application before yours than after, mine is never in a later
    batch. That means all the reports that are agreed when it's placed, or at any time after.
@@ -31,7 +25,7 @@
 15. Galleries that wouldn't have been tied keep their order, whoever is returning.
 16. All the nodes know from the start who is returning, and no leader can change that.
 17. A closed report has everything that its node, if honest, had delivered to all the honest nodes
-    before the closing was first proposed.
+    before any leader first proposed that closing, with enough asks, in that round.
 18. Each application in my input is in the printout under its own name, or the input is refused.
 
 ## Other rules
