@@ -289,8 +289,11 @@ fn all_beat(tally: Tally, group: [Application], span: Span, other: Application) 
   span.least_against(tally, other) > 0 or group.all(member => tally.advantage(member, other) > 0)
 }
 
-// A search follows the edges one way or the other, or goes on to whatever isn't beaten yet.
-type Direction = forward | backward | unbeaten
+// Where a search may step from an application.
+type Direction =
+  | forward   // to one that it has an edge to
+  | backward  // to one that has an edge to it
+  | unbeaten  // to one that it doesn't beat yet, even if there's no edge between them
 
 spec fn is_step(
   reports: [AgreedReport],
@@ -334,7 +337,7 @@ spec fn is_explored(
   }
 }
 
-// Returns `start`, and all of `among` that the edges lead to from there.
+// Returns `start`, and all of `among` that steps in this direction lead to from there.
 fn reach(
   tally: Tally,
   start: Application,
@@ -374,9 +377,9 @@ fn reach(
   found
 }
 
-// Returns all of `among` that an edge leads to from some member of the group. A tie that waits is
-// searched again and again, so comparing each pair would be too slow. This drops what the
-// group's span rules out, and tries the rest on each half of the group.
+// Returns all of `among` that are one step in this direction from some member of `group`. A tie
+// that waits is searched again and again, so comparing each pair would be too slow. This drops what
+// the group's span rules out, and tries the rest on each half of the group.
 fn one_step(
   tally: Tally,
   direction: Direction,

@@ -84,6 +84,17 @@ test "a returning gallery waits while another that nobody has reported could tie
   expect queue_of([[1], [1], [], []], returning: [1, 2]) == []
 }
 
+fn holdups_of(reports: [Report]) -> List<List<Application>> {
+  holdups(tally_of(reports)).map(holdup => holdup.keys().sorted())
+}
+
+// This is the example at the top of holdups.stet.
+test "a scarce rival holds up a cycle, even once the rest of that is reported" {
+  expect holdups_of([[1, 2], [2, 4, 3], [3, 1]]) == [[1, 2, 3, 4], [3, 4]]
+  expect queue_of([[1, 2], [2, 4, 3, 1], [3, 1, 2]]) == []
+  expect queue_of([[1, 2, 3], [2, 4, 3], [3, 1]]) == [[1, 2, 3]]
+}
+
 type Few = Int where 1 <= it <= 8
 
 test "as reports come in, the queue only grows, into the model's" (

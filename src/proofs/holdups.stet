@@ -69,21 +69,6 @@ pub proof fn known_beat_unreported(
   claim beats(reports, returning, known, other)
 }
 
-// The group is all that has edges leading to its first member, which isn't scarce.
-spec fn is_group(
-  reports: [AgreedReport],
-  returning: [Application],
-  waiting: [Application],
-  group: [Application],
-) -> Bool {
-  is_waiting_list(reports, [], waiting)
-    and group.size > 0
-    and waiting.has(group[0])
-    and is_known_to_most(reports, group[0])
-    and is_search_order(reports, returning, :backward, group)
-    and is_explored(reports, returning, :backward, waiting, group, group)
-}
-
 // A batch can only become ready if the counts for one of its members change.
 proof fn some_member_is_added(
   holdup: Holdup,
@@ -121,7 +106,7 @@ proof fn batch_takes_in_group(
   }
 }
 
-proof fn rivals_hold_up(
+proof fn group_holds_up(
   holdup: Holdup,
   reports: [AgreedReport],
   returning: [Application],
