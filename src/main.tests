@@ -1,18 +1,21 @@
-// These tests run the real main on a simulated machine.
+// These tests run the real main on a simulated machine. This file has the layout of the printout,
+// and the helpers for the tests in command/, which has a file for each other topic.
 import random
 import server/scenarios { CommandResult, run_command, start_command }
 import ./model
 import ./read_back
 
-const cycle: Str = embed "../examples/cycle.txt"
+pub const cycle: Str = embed "../examples/cycle.txt"
 const opening: Str = embed "../examples/opening.txt"
 
-fn with_tool(scene: fn()) {
+pub fn with_tool(scene: fn()) {
   scenarios.run(main, autostart: false, files: [("cycle", cycle), ("opening", opening)], scene)
 }
 
-fn refusal(message: Str) -> CommandResult {
-  CommandResult { exit_code: 2, stderr: "fair-order: {message}\n" }
+pub fn expect_printout(options: Str, input: Str, expected: Str) {
+  with_tool(() => {
+    expect run_command(options, input: input) == CommandResult { stdout: expected }
+  })
 }
 
 test "a cycle is printed as a tie, with the counts behind it" with scenarios {
@@ -111,36 +114,6 @@ test "--no-rounds begins the printout at the agreed reports" with scenarios {
 test "no applications give an empty queue" with scenarios {
   with_tool(() => {
     expect run_command("", input: "").stdout.contains("1, 2, 3, 4, 5\n  (none)\n")
-  })
-}
-
-test "bad input and options are refused" with scenarios {
-  with_tool(() => {
-    expect run_command("x") == refusal("\"x\": no such file or folder")
-    expect run_command("cycle --nodes 4")
-      == refusal("line 2: `arrives` needs one time for each node (see --nodes)")
-    expect run_command("cycle --offline 6")
-      == refusal("--offline needs a node from 1 to --nodes (see --help)")
-    expect run_command("cycle --favor Oak") == refusal("--favor: no application is named Oak")
-    expect run_command("cycle --returning Elm --returning Fern")
-      == refusal("--returning: no application is named Fern")
-    expect run_command("cycle --trick lie") == refusal("--trick needs --favor (see --help)")
-    expect run_command("cycle --back-at 1s") == refusal("--back-at needs --offline (see --help)")
-    expect run_command("cycle --close-after 0s")
-      == refusal("--close-after has to be more than zero (see --help)")
-    expect run_command("", input: "A: sent 36100y")
-      == refusal("the run would outlast the simulated clock's 36,000 years")
-    for options in [
-      "--nodes 1",
-      "--nodes {1 << 60}",
-      "--offline 0",
-      "--delay -1s",
-      "--close-after -1s",
-      "--close-after 1ns",
-      "--offline 1 --back-at -1s",
-    ] {
-      expect run_command("opening {options}").exit_code == 2
-    }
   })
 }
 
@@ -303,20 +276,7 @@ test "a name with a comma doesn't hide the order of a report" with scenarios {
   })
 }
 
-fn expect_printout(options: Str, input: Str, expected: Str) {
-  with_tool(() => {
-    expect run_command(options, input: input) == CommandResult { stdout: expected }
-  })
-}
-
 test "closing a dead node's report places what waited for it" with scenarios {
-  input = """
-    Aster:  arrives 10ms 10ms 10ms 10ms 50ms
-    Birch:  arrives 20ms 20ms 40ms 30ms 30ms
-    Cedar:  arrives 30ms 30ms 20ms 40ms 40ms
-    Dahlia: arrives 40ms 40ms 30ms 20ms 20ms
-    Elm:    arrives 50ms 50ms 50ms 50ms 10ms
-    """
   expected = """
     Agreed reports
       node 1  Aster, Birch, Cedar, Dahlia, Elm
@@ -341,7 +301,7 @@ test "closing a dead node's report places what waited for it" with scenarios {
       E  Elm     0  0  0  0  -
 
     """
-  expect_printout("--offline 5 --close-after 2s --no-rounds", input, expected)
+  expect_printout("--offline 5 --close-after 2s --no-rounds", cycle, expected)
 }
 
 test "a node that's back in time isn't closed" with scenarios {
@@ -765,56 +725,6 @@ test "a leader can't close a report without the newer version that the nodes hol
   expect_printout(options, input, expected)
 }
 
-test "a line that holds two timings is refused" with scenarios {
-  (input, line) = each(
-    ("Cedar: sent 5s\nAster: sent 1s, Birch: sent 9s\n", 2),
-    ("Aster:arrives 1s 1s 1s 1s 1s # was: sent 9s\nCedar: sent 5s\n", 1),
-  )
-  with_tool(() => {
-    expect run_command("", input: input)
-      == refusal("line {line}: a line can have only one `: sent` or `: arrives`")
-  })
-}
-
-test "a byte order mark doesn't give a gallery a second place" with scenarios {
-  with_tool(() => {
-    expect run_command(
-      "",
-      input: "\u{feff}Aster: sent 1s\nBirch: sent 3s\n\u{feff}Aster: sent 5s\n",
-    ) == refusal("line 3: an earlier line has the same name")
-  })
-}
-
-test "other colons are allowed, and any line may begin with a byte order mark" with scenarios {
-  input = """
-    \u{feff}Art: Now: sent 1s
-    \u{feff}# Oak: sent 0s
-    Art: sentinel: sent 2s
-    \u{feff}Birch: sent 3s
-    """
-  expected = """
-    Agreed reports
-      node 1  Art: Now, Art: sentinel, Birch
-      node 2  Art: Now, Art: sentinel, Birch
-      node 3  Art: Now, Art: sentinel, Birch
-      node 4  Art: Now, Art: sentinel, Birch
-      node 5  Art: Now, Art: sentinel, Birch
-
-    Queue, as published by nodes 1, 2, 3, 4, 5
-      1  Art: Now
-      2  Art: sentinel
-      3  Birch
-
-    Pairwise counts: how many of the 5 nodes reported the row before the column
-                        A  B  C
-      A  Art: Now       -  5  5
-      B  Art: sentinel  0  -  5
-      C  Birch          0  0  -
-
-    """
-  expect_printout("--no-rounds", input, expected)
-}
-
 test "a forger's own report is true, even in a round that has no other" with scenarios {
   input = """
     Aster: arrives 60s 0s 0s 10s 20s
@@ -839,13 +749,4 @@ test "a forger's own report is true, even in a round that has no other" with sce
 
     """
   expect_printout("--favor Birch --trick forge --no-rounds", input, expected)
-}
-
-test "the message for a bad time has the reason for refusing it" with scenarios {
-  (time, reason) =
-    each(("999999999h", "too large"), ("-1s", "negative"), ("1.0000000001s", "whole microseconds"))
-  with_tool(() => {
-    result = run_command("", input: "Aster: sent {time}\n")
-    expect result.exit_code == 2 and result.stdout == "" and result.stderr.contains(reason)
-  })
 }
