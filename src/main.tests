@@ -49,6 +49,40 @@ test "a cycle is printed as a tie, with the counts behind it" with scenarios {
   })
 }
 
+test "a pair that waits for a missing report holds up what's behind it" with scenarios {
+  input = """
+    Aster: arrives 10ms 10ms 10ms 10ms 10ms
+    Birch: arrives 20ms 20ms 30ms 30ms 20ms
+    Cedar: arrives 30ms 30ms 20ms 20ms 30ms
+    Dahlia: arrives 40ms 40ms 40ms 40ms 40ms
+    """
+  expected = """
+    Agreed reports
+      node 1  Aster, Birch, Cedar, Dahlia
+      node 2  Aster, Birch, Cedar, Dahlia
+      node 3  Aster, Cedar, Birch, Dahlia
+      node 4  Aster, Cedar, Birch, Dahlia
+      node 5  (missing)
+
+    Queue, as published by nodes 1, 2, 3, 4
+      1  Aster
+
+    Waiting for missing reports
+      Birch
+      Cedar
+      Dahlia
+
+    Pairwise counts: how many of the 5 nodes reported the row before the column
+                 A  B  C  D
+      A  Aster   -  4  4  4
+      B  Birch   0  -  2  4
+      C  Cedar   0  2  -  4
+      D  Dahlia  0  0  0  -
+
+    """
+  expect_printout("--offline 5 --no-rounds", input, expected)
+}
+
 test "what a missing report could change is shown as waiting, until the node is back"
     with scenarios {
   with_tool(() => {
@@ -127,4 +161,27 @@ test "a name with a comma doesn't hide the order of a report" with scenarios {
   with_tool(() => {
     expect run_command("--nodes 2", input: input).stdout.split_text("\n\n").get(1) == reports
   })
+}
+
+test "a name that could pass for two, or for a mark, is quoted everywhere" with scenarios {
+  input = """
+    Oak, Fern: sent 1s
+    Elm (tied): sent 2s
+    """
+  expected = """
+    Agreed reports
+      node 1  "Oak, Fern", "Elm (tied)"
+      node 2  "Oak, Fern", "Elm (tied)"
+
+    Queue, as published by nodes 1, 2
+      1  "Oak, Fern"
+      2  "Elm (tied)"
+
+    Pairwise counts: how many of the 2 nodes reported the row before the column
+                       A  B
+      A  "Oak, Fern"   -  2
+      B  "Elm (tied)"  0  -
+
+    """
+  expect_printout("--nodes 2 --no-rounds", input, expected)
 }

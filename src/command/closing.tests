@@ -183,3 +183,32 @@ test "a missing report that holds up nothing stays open" with scenarios {
     """
   expect_printout("--offline 5 --close-after 5s --no-rounds", input, expected)
 }
+
+test "nothing is agreed or closed while a third of the nodes or more are offline" with scenarios {
+  input = """
+    Aster: arrives 10ms 10ms 10ms 10ms 10ms
+    Birch: arrives 20ms 20ms 20ms 20ms 20ms
+    """
+  expected = """
+    Agreed reports
+      node 1  (missing)
+      node 2  (missing)
+      node 3  (missing)
+      node 4  (missing)
+      node 5  (missing)
+
+    Queue, as published by nodes 1, 2, 3, 4, 5
+      (none)
+
+    Waiting for missing reports
+      Aster
+      Birch
+
+    Pairwise counts: how many of the 5 nodes reported the row before the column
+                A  B
+      A  Aster  -  0
+      B  Birch  0  -
+
+    """
+  expect_printout("--offline 4 --offline 5 --close-after 2s --no-rounds", input, expected)
+}

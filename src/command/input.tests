@@ -45,6 +45,13 @@ test "the message for a bad time has the reason for refusing it" with scenarios 
   })
 }
 
+test "a line with too few times is refused by its number" with scenarios {
+  with_tool(() => {
+    expect run_command("", input: "Aster: sent 1s\nBirch: arrives 1s 2s 3s 4s\n")
+      == refusal("line 2: `arrives` needs one time for each node (see --nodes)")
+  })
+}
+
 test "a line that holds two timings is refused" with scenarios {
   (input, line) = each(
     ("Cedar: sent 5s\nAster: sent 1s, Birch: sent 9s\n", 2),

@@ -154,3 +154,61 @@ test "a returning gallery stays tied with a newcomer that most nodes saw before 
       .contains("  2  Birch   (tied)\n  2  Cedar   (tied, returning)\n  2  Dahlia  (tied)\n")
   })
 }
+
+test "a circle of majorities stays one tie, even with a returning gallery in it" with scenarios {
+  input = """
+    Aster: arrives 10ms 30ms 20ms
+    Birch: arrives 20ms 10ms 30ms
+    Cedar: arrives 30ms 20ms 10ms
+    """
+  expected = """
+    Agreed reports
+      node 1  Aster, Birch, Cedar
+      node 2  Birch, Cedar, Aster
+      node 3  Cedar, Aster, Birch
+
+    Queue, as published by nodes 1, 2, 3
+      1  Aster  (tied)
+      1  Birch  (tied)
+      1  Cedar  (tied, returning)
+
+    Pairwise counts: how many of the 3 nodes reported the row before the column
+                A  B  C
+      A  Aster  -  2  1
+      B  Birch  1  -  2
+      C  Cedar  2  1  -
+
+    """
+  expect_printout("--nodes 3 --returning Cedar --no-rounds", input, expected)
+}
+
+test "a returning gallery can land behind a newcomer that it would have tied with" with scenarios {
+  input = """
+    Aster: arrives 10ms 10ms 40ms 20ms
+    Birch: arrives 20ms 20ms 10ms 30ms
+    Cedar: arrives 30ms 30ms 20ms 40ms
+    Dahlia: arrives 40ms 40ms 30ms 10ms
+    """
+  expected = """
+    Agreed reports
+      node 1  Aster, Birch, Cedar, Dahlia
+      node 2  Aster, Birch, Cedar, Dahlia
+      node 3  Birch, Cedar, Dahlia, Aster
+      node 4  Dahlia, Aster, Birch, Cedar
+
+    Queue, as published by nodes 1, 2, 3, 4
+      1  Aster   (returning)
+      2  Birch
+      3  Cedar   (returning)
+      4  Dahlia
+
+    Pairwise counts: how many of the 4 nodes reported the row before the column
+                 A  B  C  D
+      A  Aster   -  3  3  2
+      B  Birch   1  -  4  3
+      C  Cedar   1  0  -  3
+      D  Dahlia  2  1  1  -
+
+    """
+  expect_printout("--nodes 4 --returning Aster --returning Cedar --no-rounds", input, expected)
+}

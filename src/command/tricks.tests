@@ -44,6 +44,58 @@ test "a biased leader can't take the preference away" with scenarios {
   expect_printout("--nodes 4 --returning Birch --favor Aster --no-rounds", input, expected)
 }
 
+test "a leader with two proposals doesn't change the queue" with scenarios {
+  input = """
+    Aster: arrives 10ms 10ms 10ms 20ms 20ms
+    Birch: arrives 20ms 20ms 20ms 10ms 10ms
+    """
+  expected = """
+    Agreed reports
+      node 1  Aster, Birch
+      node 2  Aster, Birch
+      node 3  Aster, Birch
+      node 4  Birch, Aster
+      node 5  Birch, Aster
+
+    Queue, as published by nodes 1, 2, 3, 4, 5
+      1  Aster
+      2  Birch
+
+    Pairwise counts: how many of the 5 nodes reported the row before the column
+                A  B
+      A  Aster  -  3
+      B  Birch  2  -
+
+    """
+  expect_printout("--favor Birch --trick equivocate --no-rounds", input, expected)
+}
+
+test "a lie swings a close pair" with scenarios {
+  input = """
+    Aster: arrives 10ms 10ms 10ms 20ms 20ms
+    Birch: arrives 20ms 20ms 20ms 10ms 10ms
+    """
+  expected = """
+    Agreed reports
+      node 1  Birch, Aster
+      node 2  Aster, Birch
+      node 3  Aster, Birch
+      node 4  Birch, Aster
+      node 5  Birch, Aster
+
+    Queue, as published by nodes 1, 2, 3, 4, 5
+      1  Birch
+      2  Aster
+
+    Pairwise counts: how many of the 5 nodes reported the row before the column
+                A  B
+      A  Birch  -  3
+      B  Aster  2  -
+
+    """
+  expect_printout("--favor Birch --trick lie --no-rounds", input, expected)
+}
+
 test "a forger's own report is true, even in a round that has no other" with scenarios {
   input = """
     Aster: arrives 60s 0s 0s 10s 20s
