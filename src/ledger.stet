@@ -15,6 +15,8 @@ pub type SignedReport = Signed<Frozen<Report>>
 // A newer report for each node, or none to keep the one that's agreed.
 pub type Updates = List<SignedReport?>
 
+pub fn update_for(updates: Updates, node: NodeId) -> SignedReport? { try updates.get(node) }
+
 // The leader's choice of reports and closings, and the batches that it says they add to the queue.
 pub data Proposal { updates: Updates, closings: Closings = Closings {}, batches: List<Batch> }
 
@@ -27,7 +29,6 @@ pub table Objection | reason: Str {
   too_few_reports   | "too few nodes have a report in it"
   too_few_asks      | "it closes a report without enough asks"
   too_many_closed   | "it would close a third of the reports or more"
-  dropped_version   | "it closes a report without its newer version"
   wrong_batches     | "its batches don't follow from its reports"
 }
 
@@ -78,17 +79,6 @@ pub fn adds_to(report: Report, earlier: Report) -> Bool {
   claim result == (earlier.is_prefix_of(report) and report.size > earlier.size)
 
   report.size > earlier.size and report.starts_with(earlier)
-}
-
-// Whether the proposal would close a report with only the start of this version, which is newer
-// than the agreed one. A version that contradicts the proposal's is a cheat's, and is no loss.
-pub fn Proposal.drops(self, version: SignedReport) -> Bool {
-  @closings.nodes.has(version.signer)
-    and if @updates.get(version.signer) is some(some(kept)) {
-      adds_to(version.content.value, kept.content.value)
-    } else {
-      true
-    }
 }
 
 // What an honest leader closes, given the reports and the asks that it holds.

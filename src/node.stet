@@ -8,9 +8,10 @@ import ./closing { Asks, Closings, SignedAsks }
 import ./counts { AgreedReport, Application, Report }
 import ./ledger { Objection, Proposal, SignedReport, Updates, adds_to, are_newer }
 import ./overdue { Watch, is_held_up, is_lacking }
+import ./owed { Owed }
 import ./replica { Replica }
 import ./signing { Key, NodeId, Signed, node_ids }
-import ./voting { Vote, Votes, has_signature, shows_prepared }
+import ./voting { Vote, Votes, has_signature }
 
 pub data Offer { round: Size, view: Size, proposal: Frozen<Proposal> }
 
@@ -23,8 +24,19 @@ pub type Message =
 
 pub type Input = application(Application) | message(Message) | alarm
 
+// A faulty proposal fails the check that's the same at every node. Whether one drops a version
+// that's owed depends on what this node holds.
+pub type Refusal = faulty(Objection) | dropped_version
+
+pub fn Refusal.reason(self) -> Str {
+  match self {
+    :faulty(objection) => objection.reason
+    :dropped_version => "it closes a report without its newer version"
+  }
+}
+
 // What a node made of a leader's turn.
-pub type Outcome = refused(Objection) | timed_out | agreed(Addition)
+pub type Outcome = refused(Refusal) | timed_out | agreed(Addition)
 
 // Whose new reports a round added to the ledger, whose it closed, and the batches that it
 // published.
@@ -37,10 +49,6 @@ pub data Output { messages: List<Message> = [], events: List<Event> = [] }
 
 // The first proposal from each view's leader, in one round.
 type Offers = Map<Size, Frozen<Proposal>>
-
-// The newer version of a report, if any, that a node held when it first saw its closing proposed in
-// this round. Later ones aren't owed, or a cheat could stall the round by always having another.
-type Owed = Map<NodeId, SignedReport?>
 
 // One leader's turn. Its clock starts when there's something to agree on, so idle nodes stay quiet.
 type Turn {
@@ -59,7 +67,7 @@ pub type Node {
   report_due: Duration? = none,
   // Each node's longest report, if it's newer than the agreed one.
   updates: Updates,
-  owed: Owed = Map(),
+  owed: Owed = Owed(),
   // If it's none, the node never asks to close a report.
   watch: Watch?,
   // The asks to close a report that haven't lapsed.
@@ -79,16 +87,12 @@ pub type Node {
   }
 
   // A leader is refused only for an offer that fails the check, or drops a version that's owed.
-  claim if @turn.has_refused {
-    @offers.get(@replica.voter.round) is some(offers)
-      and offers.get(@turn.view) is some(proposal)
-      and (not @replica.ledger.accepts(proposal.value) or drops_any(proposal.value, @owed))
-  }
+  claim if @turn.has_refused { has_bad_offer(@offers, @turn.view, @replica, @owed) }
 
   // The node backs no closing that drops what's owed, unless a quorum did so first.
   claim every vote in @replica.voter.cast {
     if vote.choice is :prepare(proposal) {
-      may_back(proposal, vote.view, @replica.voter.certificates, @owed)
+      @owed.allows_backing(proposal, vote.view, @replica.voter.certificates)
     }
   }
 
@@ -99,21 +103,10 @@ pub type Node {
 
 pub spec fn Node.id(self) -> NodeId { @key.node }
 
-spec fn drops_any(proposal: Proposal, owed: Owed) -> Bool {
-  any node in proposal.closings.nodes {
-    owed.get(node) is some(some(version)) and proposal.drops(version)
-  }
-}
-
-spec fn may_back(
-  proposal: Frozen<Proposal>,
-  view: Size,
-  certificates: [Votes],
-  owed: Owed,
-) -> Bool {
-  shows_prepared(certificates, proposal, 0, view)
-    or (not drops_any(proposal.value, owed)
-      and every node in proposal.closings.nodes { owed.has(node) })
+spec fn has_bad_offer(by_round: Map<Size, Offers>, view: Size, at: Replica, due: Owed) -> Bool {
+  by_round.get(at.voter.round) is some(offers)
+    and offers.get(view) is some(proposal)
+    and (not at.ledger.accepts(proposal.value) or due.is_dropped_by(proposal.value))
 }
 
 // What an honest node may say, in the state that it's in once it has said it.
@@ -170,7 +163,7 @@ pub spec fn Node.has_answered_offer(self) -> Bool {
   if @offers.get(@replica.voter.round) is some(offers)
       and offers.get(@replica.voter.view) is some(proposal)
       and @replica.ledger.accepts(proposal.value)
-      and not drops_any(proposal.value, @owed) {
+      and not @owed.is_dropped_by(proposal.value) {
     not @replica.voter.may_prepare(proposal)
   }
 }
@@ -328,7 +321,7 @@ fn Node.publish(edit self, now: Duration, edit output: Output) -> Bool {
   drop_stale(edit @updates, @replica.ledger.reports)
   _ = @offers.swap_remove(round)
   @turn = Turn {}
-  @owed = Map()
+  @owed = Owed()
   if edit @watch is some(watch) { watch.note_round(@replica.ledger, now) }
   @asks = @standing(@asks)
 
@@ -395,62 +388,41 @@ fn Node.check_offer(edit self, edit output: Output) {
   proposal = @offers.get(@round())?.get(@turn.view) else return
   if @turn.has_refused or not @replica.voter.may_prepare(proposal) { return }
 
-  vote = {
-    @check_closings(proposal, edit output)
-    @replica.prepare(proposal)
-  } catch objection {
-    @turn.has_refused = true
-    @record(@round(), @turn.view, :refused(objection), edit output)
-    @replica.replace_leader()
+  if owed.applies_to(proposal, @replica) {
+    @owed.note(proposal.closings.nodes, @updates)
+    dropped = @owed.dropped_by(proposal.value)
+    if not dropped.is_empty() {
+      @pass_on(dropped, edit output)
+      @refuse(:dropped_version, edit output)
+      return
+    }
+  }
+
+  vote = @replica.prepare(proposal) catch objection {
+    @refuse(:faulty(objection), edit output)
+    return
   }
 
   @send_vote(vote, edit output)
 }
 
-// Fails if the proposal would drop a version that's owed, and passes that on for the next leader.
-fn Node.check_closings(edit self, proposal: Frozen<Proposal>, edit output: Output) {
-  claim identical(self, Node { ..old self, owed: @owed })
-  claim @has_only_spoken(old self, old output, output)
-  claim if fails { drops_any(proposal.value, @owed) }
-  claim if succeeds and @replica.ledger.accepts(proposal.value) {
-    may_back(proposal, @replica.voter.view, @replica.voter.certificates, @owed)
-  }
+// Sends the newest versions of these nodes' reports, so that the next leader has them.
+fn Node.pass_on(self, nodes: [NodeId], edit output: Output) {
+  claim @has_only_spoken(self, old output, output)
 
-  closings = proposal.closings
-  if closings.nodes.is_empty() { return }
-
-  // A faulty proposal is refused anyway, and mustn't settle what's owed.
-  if @replica.ledger.objection_to_changes(proposal.updates, closings) is not none { return }
-
-  // Some nodes may have committed to what a quorum prepared, so it's too late to object.
-  if @replica.voter.was_prepared(proposal, 0, @replica.voter.view) { return }
-
-  note_owed(edit @owed, closings.nodes, @updates)
-  dropped = closings.nodes.filter(
-    node => @owed.get(node) is some(some(version)) and proposal.drops(version)
-  )
-  if dropped.is_empty() { return }
-  for node in dropped {
+  for node in nodes {
     if @updates[node] is some(newest) { output.messages.push(:passed_on(newest)) }
   }
-
-  fail Objection.dropped_version
 }
 
-fn note_owed(edit owed: Owed, to_close: [NodeId], updates: Updates) {
-  // What's owed is what the node holds, unless that was settled earlier in the round.
-  claim every node: NodeId {
-    owed.get(node)
-      == if to_close.has(node) and not (old owed).has(node) {
-        updates.get(node)
-      } else {
-        (old owed).get(node)
-      }
-  }
+fn Node.refuse(edit self, refusal: Refusal, edit output: Output) {
+  proved require has_bad_offer(@offers, @turn.view, @replica, @owed)
+  claim if old @turn.view == old @replica.voter.view { @has_answered_offer() }
+  claim @has_only_spoken(old self, old output, output)
 
-  for node in to_close {
-    if not owed.has(node) { owed[node] = updates[node] }
-  }
+  @turn.has_refused = true
+  @record(@round(), @turn.view, :refused(refusal), edit output)
+  @send_vote(@replica.replace_leader(), edit output)
 }
 
 fn Node.commit(edit self, edit output: Output) {

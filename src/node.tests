@@ -63,7 +63,8 @@ test "a node prepares a fair offer from the leader, and ignores anyone else's" {
 test "a node votes out a leader that changes the order" {
   var node = Node(keys[3], 4, 1s)
   output = node.handle(offer(0, Proposal { ..fair_proposal(), batches: [[8], [7]] }), 0s)
-  expect output.events == [Event { round: 0, leader: 0, outcome: :refused(:wrong_batches) }]
+  expect output.events
+    == [Event { round: 0, leader: 0, outcome: :refused(:faulty(:wrong_batches)) }]
   expect choices(output) == [:replace_leader]
 }
 

@@ -57,7 +57,7 @@ fn rounds(events: [TimedEvent]) -> List<Text> {
     leader = "node {timed.event.leader + 1}"
     news = match timed.event.outcome {
       :timed_out => "gave up waiting for {leader}"
-      :refused(objection) => "refused {leader}'s proposal: {objection.reason}"
+      :refused(refusal) => "refused {leader}'s proposal: {refusal.reason()}"
       :agreed(addition) => "agreed {leader}'s proposal: {summary(addition, published)}"
     }
 

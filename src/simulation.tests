@@ -100,13 +100,13 @@ fn outcomes(trick: Trick, favorite: Application) -> List<Outcome> {
 }
 
 test "a leader that reorders, forges or stalls is replaced" {
-  expect outcomes(:reorder, 2) is [:refused(:wrong_batches), :agreed(_)]
-  expect outcomes(:forge, 2) is [:refused(:forged_report), :agreed(_)]
+  expect outcomes(:reorder, 2) is [:refused(:faulty(:wrong_batches)), :agreed(_)]
+  expect outcomes(:forge, 2) is [:refused(:faulty(:forged_report)), :agreed(_)]
   expect outcomes(:stall, 2) is [:timed_out, :agreed(_)]
 }
 
 test "a leader that closes a report without enough asks is replaced" {
-  expect outcomes(:silence, 2) is [:refused(:too_few_asks), :agreed(addition)]
+  expect outcomes(:silence, 2) is [:refused(:faulty(:too_few_asks)), :agreed(addition)]
     and addition.closed == []
 }
 
