@@ -1,12 +1,11 @@
 import random
 import ./counts { tally_of }
+import ./draws { OneToSeven }
 import ./model
-
-type Few = Int where 1 <= it <= 7
 
 // The nodes may nearly agree or not at all, and some list an application twice.
 test "round by round, the backlog gives the batches that the whole reports do" (
-  nodes: Few,
+  nodes: OneToSeven,
   seed: u32,
 ) {
   set_time_limit(120s)

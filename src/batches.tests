@@ -1,5 +1,6 @@
 import random
 import ./counts { Report, tally_of }
+import ./draws { OneToEight }
 import ./model
 
 fn queue_of(reports: [Report], closed: [Int] = [], returning: [Int] = []) -> List<Batch> {
@@ -95,16 +96,14 @@ test "a scarce rival holds up a cycle, even once the rest of that is reported" {
   expect queue_of([[1, 2, 3], [2, 4, 3], [3, 1]]) == [[1, 2, 3]]
 }
 
-type Few = Int where 1 <= it <= 8
-
 test "as reports come in, the queue only grows, into the model's" (
-  nodes: Few,
-  size: Few,
+  nodes: OneToEight,
+  size: OneToEight,
   seed: u32,
 ) {
   var rng = random.new(seed)
-  complete = List.filled_by(nodes, _ => rng.sample(List.filled_by(size, a => a), size))
-  returning = rng.sample(List.filled_by(size, a => a), each(0, rng.between(1, size)))
+  complete = draws.orders(nodes, size, edit rng)
+  returning = draws.some_of(size, each(0, rng.between(1, size)), edit rng)
   expected = model.final_queue(complete, size, returning)
 
   var reports = List.filled(nodes, List<Application>()), queue = List<Batch>()
@@ -121,15 +120,15 @@ test "as reports come in, the queue only grows, into the model's" (
 }
 
 test "whenever reports are closed, the queue only grows, and ends with everyone placed" (
-  nodes: Few,
-  size: Few,
+  nodes: OneToEight,
+  size: OneToEight,
   seed: u32,
 ) {
   var rng = random.new(seed)
-  var complete = List.filled_by(nodes, _ => rng.sample(List.filled_by(size, a => a), size))
-  to_close = rng.sample(List.filled_by(nodes, node => node), rng.below(nodes))
+  var complete = draws.orders(nodes, size, edit rng)
+  to_close = draws.some_of(nodes, rng.below(nodes), edit rng)
   for node in to_close { complete[node].truncate(rng.below(size + 1)) }
-  returning = rng.sample(List.filled_by(size, a => a), each(0, rng.between(1, size)))
+  returning = draws.some_of(size, each(0, rng.between(1, size)), edit rng)
   expected = model.final_queue(complete, size, returning)
 
   var reports = List.filled(nodes, Report()), closed = List<Int>(), queue = List<Batch>()
@@ -154,13 +153,13 @@ fn batch_of(queue: [Batch], application: Application) -> Int {
 }
 
 test "returning galleries go first in a tie, but never against a majority" (
-  nodes: Few,
-  size: Few,
+  nodes: OneToEight,
+  size: OneToEight,
   seed: u32,
 ) {
   var rng = random.new(seed)
   everyone: List<Application> = List.filled_by(size, a => a)
-  reports = List.filled_by(nodes, _ => rng.sample(everyone, size))
+  reports = draws.orders(nodes, size, edit rng)
   returning = rng.sample(everyone, rng.between(1, size))
   queue = queue_of(reports, returning: returning)
   plain = queue_of(reports)

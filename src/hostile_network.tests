@@ -3,6 +3,7 @@
 // reports and offers, votes for every offer that's made, asks to close every report, and leaves out
 // the newer versions of those that it closes.
 import random
+import ./draws { FourToSeven }
 import ./ledger { SignedReport, adds_to, listed }
 import ./model
 import ./node { Input, Message, Node, Offer }
@@ -41,7 +42,7 @@ fn World.new(nodes: Size, seed: u32, returning: [Int], close_after: Duration? = 
   keys = signing.issue_keys(nodes)
   cheats = rng.sample(keys, (nodes - 1) / 3)
   for key in keys + cheats {
-    unreceived = rng.sample(applications, applications.size)
+    unreceived = draws.order(applications.size, edit rng)
     members.push(Member {
       node: Node(key, nodes, 1s, close_after, returning),
       is_honest: not cheats.has(key),
@@ -227,10 +228,8 @@ fn World.calm_down(edit self, until: Duration? = none) {
   }
 }
 
-type Nodes = Int where 4 <= it <= 7
-
 test "honest nodes publish one fair queue, whatever the network and the cheats do" (
-  nodes: Nodes,
+  nodes: FourToSeven,
   seed: u32,
 ) {
   set_time_limit(120s)
@@ -252,7 +251,7 @@ test "honest nodes publish one fair queue, whatever the network and the cheats d
 
   // Whatever the cheats go on to report, the published batches stand.
   completed = listed(agreed).map(
-    report => report + world.rng.sample(applications, applications.size)
+    report => report + draws.order(applications.size, edit world.rng)
       .filter(application => not report.has(application))
   )
   expect model.final_queue(completed, applications.size, returning)
@@ -260,7 +259,7 @@ test "honest nodes publish one fair queue, whatever the network and the cheats d
 }
 
 test "closing keeps one fair queue, and nobody waits while another report could be closed" (
-  nodes: Nodes,
+  nodes: FourToSeven,
   seed: u32,
 ) {
   set_time_limit(120s)

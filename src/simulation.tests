@@ -1,4 +1,5 @@
 import ./bias { Trick }
+import ./draws { FourToTen, OneToSeven, TwoToSeven }
 import ./ledger { listed }
 import ./model
 import ./node { Outcome }
@@ -45,15 +46,13 @@ test "a run that outlasts the clock fails" {
   expect run(Settings { nodes: 4, max_delay: end_of_time }, [:sent(end_of_time)]) fails OutOfTime {}
 }
 
-type Few = Int where 1 <= it <= 7
-
 // The pace may be far too short, so that leaders time out again and again.
 test "any delays end in the model's queue" (
-  nodes: Few,
-  size: Few,
+  nodes: OneToSeven,
+  size: OneToSeven,
   seed: u32,
   delay_ms: u8,
-  pace_ms: Few?,
+  pace_ms: OneToSeven?,
   back_at_ms: u16,
 ) {
   var rng = random.new(seed)
@@ -66,14 +65,14 @@ test "any delays end in the model's queue" (
     back_at: 1ms * back_at_ms,
   }
 
-  orders = List.filled_by(nodes, _ => rng.sample(List.filled_by(size, a => a), size))
+  orders = draws.orders(nodes, size, edit rng)
   histories = run(settings, arriving_in(orders))
   expect histories.all(history => listed(history.ledger) == orders)
   expect queues(histories).all(queue => queue == model.final_queue(orders, size))
 }
 
 test "applications that are sent further apart than the delay keep their order" (
-  nodes: Few,
+  nodes: OneToSeven,
   seed: u32,
 ) {
   histories = run(Settings { nodes, seed }, [:sent(202ms), :sent(0s), :sent(101ms)])
@@ -146,11 +145,9 @@ test "a lie is one vote, which can swing a close pair and nothing else" {
   }
 }
 
-type Several = Int where 2 <= it <= 7
-
 test "no trick changes the queue that the reports give" (
-  nodes: Several,
-  size: Few,
+  nodes: TwoToSeven,
+  size: OneToSeven,
   trick: Trick,
   seed: u32,
   delay_ms: u16,
@@ -167,7 +164,7 @@ test "no trick changes the queue that the reports give" (
     returning: List.filled_by(each(0, size), _ => rng.below(size)),
   }
 
-  var orders = List.filled_by(nodes, _ => rng.sample(List.filled_by(size, a => a), size))
+  var orders = draws.orders(nodes, size, edit rng)
   histories = run(settings, arriving_in(orders))
 
   if trick is :lie {
@@ -237,11 +234,9 @@ test "a time to close that outlasts the clock fails only if it's needed" {
   expect queues(back).all(queue => queue == [[0], [2], [1]])
 }
 
-type Ten = Int where 4 <= it <= 10
-
 // With so short a time, honest nodes are closed too, but they mustn't crowd out the silent ones.
 test "however soon reports are closed, all are placed while under a third are offline" (
-  nodes: Ten,
+  nodes: FourToTen,
   seed: u32,
   close_after_ms: u8,
   trick: Trick?,
@@ -297,8 +292,8 @@ test "a closed report has what was delivered in time, whoever leads and whatever
 
 // Each arrival has a round of its own, and the biased node may get its first long after the others.
 test "only a lie makes an agreed report false, however the arrivals are spread out" (
-  nodes: Several,
-  size: Few,
+  nodes: TwoToSeven,
+  size: OneToSeven,
   seed: u32,
 ) {
   set_time_limit(120s)

@@ -2,6 +2,7 @@
 import random
 import server/scenarios { run_command }
 import ../bias { Bias, Trick }
+import ../draws
 import ../main { with_tool }
 import ../model
 import ../read_back
@@ -23,7 +24,7 @@ type Trial {
 
 fn random_trial(names: [Text], nodes: Size, seed: u32, edit rng: random.Rng) -> Trial {
   size = names.size
-  usual = rng.sample(List.filled_by(size, a => a), size)
+  usual = draws.order(size, edit rng)
   orders = List.filled_by(nodes, _ => swapped(usual, rng.below(2 * size), edit rng))
   input = input_for(names, orders, rng.between(1, 60), edit rng)
   var trial = Trial { names, orders, input, seed }
@@ -144,7 +145,7 @@ const awkward_names: List<Text> = ["#1 Fine Art", "7", "aster", "Birch: Now", "Ã
 
 fn gallery_names(size: Size, edit rng: random.Rng) -> List<Text> {
   names = awkward_names[..4] + List.filled_by(24, at => "Cedar{at + 10}") + awkward_names[4..]
-  rng.sample(List.filled_by(names.size, at => at), size).sorted().map(at => names[at])
+  draws.some_of(names.size, size, edit rng).sorted().map(at => names[at])
 }
 
 test "the printout says what the model does, whatever the input and the options" (seed: u32)
