@@ -6,8 +6,10 @@ fn report(signer: NodeId, take arrivals: Report) -> SignedReport {
   keys[signer].sign(Frozen.of(arrivals))
 }
 
-fn offer(signer: NodeId, take proposal: Proposal) -> Input {
-  :message(:offer(keys[signer].sign(Offer { round: 0, view: 0, proposal: Frozen.of(proposal) })))
+// It's signed by the leader of that round and view, unless another signer is given.
+fn offer(round: Size, view: Size, take proposal: Proposal, signer: NodeId? = none) -> Message {
+  key = keys[signer else ((round + view) % 4)]
+  :offer(key.sign(Offer { round, view, proposal: Frozen.of(proposal) }))
 }
 
 fn fair_proposal() -> Proposal {
@@ -29,9 +31,14 @@ fn Node.hear_reports(edit self, now: Duration) {
   for signer in 0..3 { _ = @handle(:message(:report(report(signer, [7, 8]))), now) }
 }
 
-fn Node.hear_commits(edit self, round: Size, take proposal: Proposal) {
-  vote = Vote { round, view: 0, choice: :commit(Frozen.of(proposal)) }
-  for signer in 0..3 { _ = @handle(:message(:votes(keys[signer].cosign(vote))), 0s) }
+fn Node.hear_quorum(edit self, take vote: Vote, now: Duration = 0s) {
+  for signer in 0..3 {
+    _ = @handle(:message(:votes(keys[signer].cosign(vote))), now)
+  }
+}
+
+fn commit_vote(round: Size, take proposal: Proposal) -> Vote {
+  Vote { round, view: 0, choice: :commit(Frozen.of(proposal)) }
 }
 
 test "a node reports its arrivals in order, once each" {
@@ -49,20 +56,20 @@ test "the leader offers the reports that it has, with their batches" {
   var node = Node(keys[0], 4, 1s)
   node.hear_reports(5s)
   expect node.next_alarm() == 7s
-  expect node.handle(:alarm, 7s).messages.map(message => Input.message(message))
-    == [offer(0, fair_proposal())]
+  expect node.handle(:alarm, 7s).messages == [offer(0, 0, fair_proposal())]
 }
 
 test "a node prepares a fair offer from the leader, and ignores anyone else's" {
   var node = Node(keys[3], 4, 1s)
-  expect node.handle(offer(1, fair_proposal()), 0s) == Output {}
-  expect choices(node.handle(offer(0, fair_proposal()), 0s))
+  expect node.handle(:message(offer(0, 0, fair_proposal(), signer: 1)), 0s) == Output {}
+  expect choices(node.handle(:message(offer(0, 0, fair_proposal())), 0s))
     == [:prepare(Frozen.of(fair_proposal()))]
 }
 
 test "a node votes out a leader that changes the order" {
   var node = Node(keys[3], 4, 1s)
-  output = node.handle(offer(0, Proposal { ..fair_proposal(), batches: [[8], [7]] }), 0s)
+  reordered = Proposal { ..fair_proposal(), batches: [[8], [7]] }
+  output = node.handle(:message(offer(0, 0, reordered)), 0s)
   expect output.events
     == [Event { round: 0, leader: 0, outcome: :refused(:faulty(:wrong_batches)) }]
   expect choices(output) == [:replace_leader]
@@ -79,13 +86,14 @@ test "a node votes out a leader that's silent, but only if there's work to do" {
 test "a node that hears of a later round first publishes the rounds in order" {
   var node = Node(keys[3], 4, 1s)
   longer: Report = [7, 8, 9]
-  node.hear_commits(1, Proposal {
+  second = Proposal {
     updates: [report(0, longer), report(1, longer), report(2, longer), none],
     batches: [[9]],
-  })
+  }
 
+  node.hear_quorum(commit_vote(1, second))
   expect node.replica.ledger.queue == []
-  node.hear_commits(0, fair_proposal())
+  node.hear_quorum(commit_vote(0, fair_proposal()))
   expect node.replica.ledger.queue == [[7], [8], [9]]
 }
 
@@ -104,25 +112,14 @@ test "a stranger's report, or one that rewrites an earlier one, stays out of the
     expect node.handle(:message(:report(bad)), 0s) == Output {}
   }
 
-  expect node.handle(:alarm, 2s).messages.map(message => Input.message(message))
-    == [offer(0, fair_proposal())]
-}
-
-fn Node.hear_quorum(edit self, take vote: Vote, now: Duration) {
-  for signer in 0..3 {
-    _ = @handle(:message(:votes(keys[signer].cosign(vote))), now)
-  }
-}
-
-fn offer_in(round: Size, view: Size, take proposal: Proposal) -> Message {
-  :offer(keys[(round + view) % 4].sign(Offer { round, view, proposal: Frozen.of(proposal) }))
+  expect node.handle(:alarm, 2s).messages == [offer(0, 0, fair_proposal())]
 }
 
 test "each leader of a round gets longer than the last" {
   var node = Node(keys[3], 4, 1s)
   node.hear_reports(0s)
   for view in 0..2 {
-    node.hear_quorum(Vote { round: 0, view, choice: :replace_leader }, 0s)
+    node.hear_quorum(Vote { round: 0, view, choice: :replace_leader })
     expect node.next_alarm() == 8s * (view + 2)
   }
 }
@@ -135,18 +132,18 @@ test "a new leader offers what a quorum has prepared, even if it has other repor
     }
   }
 
-  node.hear_quorum(Vote { round: 0, view: 0, choice: :prepare(Frozen.of(fair_proposal())) }, 0s)
-  node.hear_quorum(Vote { round: 0, view: 0, choice: :replace_leader }, 0s)
-  expect node.handle(:alarm, 2s).messages == [offer_in(0, 1, fair_proposal())]
+  node.hear_quorum(Vote { round: 0, view: 0, choice: :prepare(Frozen.of(fair_proposal())) })
+  node.hear_quorum(Vote { round: 0, view: 0, choice: :replace_leader })
+  expect node.handle(:alarm, 2s).messages == [offer(0, 1, fair_proposal())]
 }
 
 test "the first offer for a later round is kept, and backed when that round comes" {
   var node = Node(keys[3], 4, 1s)
   next = Proposal { updates: [none, none, none, report(3, [8, 7])], batches: [] }
-  expect node.handle(:message(offer_in(1, 0, next)), 0s) == Output {}
-  expect node.handle(:message(offer_in(1, 0, fair_proposal())), 0s) == Output {}
+  expect node.handle(:message(offer(1, 0, next)), 0s) == Output {}
+  expect node.handle(:message(offer(1, 0, fair_proposal())), 0s) == Output {}
 
-  node.hear_commits(0, fair_proposal())
+  node.hear_quorum(commit_vote(0, fair_proposal()))
   expect node.replica.voter.cast == [Vote { round: 1, view: 0, choice: :prepare(Frozen.of(next)) }]
 }
 
@@ -169,39 +166,39 @@ fn closing_proposal() -> Proposal {
 
 test "a quorum's asks start a round, even if nothing else is new" {
   var node = Node(keys[1], 4, 1s)
-  node.hear_commits(0, split_proposal())
+  node.hear_quorum(commit_vote(0, split_proposal()))
   node.hear_asks([0, 1, 1], 7)
   expect node.next_alarm() is none
   node.hear_asks([2], 7)
-  expect node.handle(:alarm, 2s).messages == [offer_in(1, 0, closing_proposal())]
+  expect node.handle(:alarm, 2s).messages == [offer(1, 0, closing_proposal())]
 }
 
 test "asks that come before their round are kept, and those that have lapsed start nothing" {
   var node = Node(keys[1], 4, 1s), placing = copy node
   node.hear_asks([0, 1, 2], 7)
   expect node.next_alarm() is none
-  node.hear_commits(0, split_proposal())
+  node.hear_quorum(commit_vote(0, split_proposal()))
   expect node.next_alarm() == 2s
 
   placing.hear_asks([0, 1, 2], 7)
-  placing.hear_commits(0, fair_proposal())
+  placing.hear_quorum(commit_vote(0, fair_proposal()))
   expect placing.next_alarm() is none and placing.asks == []
 }
 
 test "a leader that gets the report in time offers that, and closes nothing" {
   var node = Node(keys[1], 4, 1s)
-  node.hear_commits(0, split_proposal())
+  node.hear_quorum(commit_vote(0, split_proposal()))
   node.hear_asks([0, 1, 2], 7)
   _ = node.handle(:message(:report(report(3, [7]))), 1s)
   next = Proposal { updates: [none, none, none, report(3, [7])], batches: [[7], [8]] }
-  expect node.handle(:alarm, 2s).messages == [offer_in(1, 0, next)]
+  expect node.handle(:alarm, 2s).messages == [offer(1, 0, next)]
 }
 
 test "a node drops what it holds of a report that's closed, and ignores later versions" {
   var node = Node(keys[2], 4, 1s)
-  node.hear_commits(0, split_proposal())
+  node.hear_quorum(commit_vote(0, split_proposal()))
   _ = node.handle(:message(:report(report(3, [8]))), 0s)
-  node.hear_commits(1, closing_proposal())
+  node.hear_quorum(commit_vote(1, closing_proposal()))
   _ = node.handle(:message(:report(report(3, [8, 7]))), 0s)
   expect node.replica.ledger.queue == [[7], [8]] and node.next_alarm() is none
 }
@@ -217,12 +214,12 @@ fn asks_in(output: Output) -> List<Asks> {
 // At 10s, the node sees a round that leaves 7 and 8 waiting. They're overdue at 110s.
 fn watching_node() -> Node {
   var node = Node(keys[2], 4, 1s, close_after: 100s)
-  node.hear_quorum(Vote { round: 0, view: 0, choice: :commit(Frozen.of(split_proposal())) }, 10s)
+  node.hear_quorum(commit_vote(0, split_proposal()), 10s)
   node
 }
 
 fn Node.hear_second_round(edit self, take updates: Updates, now: Duration) -> Output {
-  vote = Vote { round: 1, view: 0, choice: :commit(Frozen.of(@replica.ledger.propose(updates))) }
+  vote = commit_vote(1, @replica.ledger.propose(updates))
   var votes = keys[0].cosign(vote)
   for signer in 1..3 { votes.add_signers(keys[signer].cosign(vote)) }
   @handle(:message(:votes(votes)), now)
@@ -238,7 +235,7 @@ test "a node asks to close a report that lacks an overdue application, and no so
 
 test "a node that isn't told to close reports never asks" {
   var node = Node(keys[2], 4, 1s)
-  node.hear_commits(0, split_proposal())
+  node.hear_quorum(commit_vote(0, split_proposal()))
   expect node.next_alarm() is none and node.handle(:alarm, 24h) == Output {}
 }
 
@@ -278,7 +275,7 @@ test "a node passes on the newer version that it holds, and asks once a round ru
 // The node is in the second round, and holds a version of the last report that lacks 7.
 fn node_with_newer_version() -> Node {
   var node = Node(keys[0], 4, 1s)
-  node.hear_commits(0, split_proposal())
+  node.hear_quorum(commit_vote(0, split_proposal()))
   _ = node.handle(:message(:report(report(3, [8, 9]))), 0s)
   node
 }
@@ -289,12 +286,12 @@ fn Node.closing_with(self, take version: Report) -> Proposal {
 }
 
 fn Node.backs(edit self, view: Size, proposal: Proposal) -> Bool {
-  choices(@handle(:message(offer_in(1, view, proposal)), 0s)) == [:prepare(Frozen.of(proposal))]
+  choices(@handle(:message(offer(1, view, proposal)), 0s)) == [:prepare(Frozen.of(proposal))]
 }
 
 test "a node refuses a closing that drops the version that it holds, and passes that on" {
   var node = node_with_newer_version()
-  output = node.handle(:message(offer_in(1, 0, node.closing_with(each([], [8])))), 0s)
+  output = node.handle(:message(offer(1, 0, node.closing_with(each([], [8])))), 0s)
   expect output.events == [Event { round: 1, leader: 1, outcome: :refused(:dropped_version) }]
   expect choices(output) == [:replace_leader] and output.messages.has(:passed_on(report(3, [8, 9])))
 }
@@ -306,8 +303,8 @@ test "a node backs a closing with its own version, a longer one, or one that con
 
 test "a node backs a closing that a quorum has prepared, even if it drops a version" {
   var node = node_with_newer_version()
-  node.hear_quorum(Vote { round: 1, view: 0, choice: :prepare(Frozen.of(closing_proposal())) }, 0s)
-  node.hear_quorum(Vote { round: 1, view: 0, choice: :replace_leader }, 0s)
+  node.hear_quorum(Vote { round: 1, view: 0, choice: :prepare(Frozen.of(closing_proposal())) })
+  node.hear_quorum(Vote { round: 1, view: 0, choice: :replace_leader })
   version: Report = each([], [8])
   expect node.backs(1, node.closing_with(version)) == version.is_empty()
 }
@@ -319,9 +316,9 @@ test "a node can't put off its closing with a version that comes after that's du
   expect not node.backs(0, first)
 
   _ = node.handle(:message(:report(report(3, [8, 9, 6]))), 0s)
-  node.hear_quorum(Vote { round: 1, view: 0, choice: :replace_leader }, 0s)
+  node.hear_quorum(Vote { round: 1, view: 0, choice: :replace_leader })
   expect not node.backs(1, closing_proposal())
-  node.hear_quorum(Vote { round: 1, view: 1, choice: :replace_leader }, 0s)
+  node.hear_quorum(Vote { round: 1, view: 1, choice: :replace_leader })
   expect node.backs(2, node.closing_with([8, 9])) == has_enough_asks
 }
 
@@ -330,6 +327,6 @@ test "a closing that came to nothing in one round excuses nothing in the next" {
   expect not node.backs(0, closing_proposal())
   _ = node.hear_second_round([none, none, none, report(3, [9])], 0s)
   _ = node.handle(:message(:report(report(3, [9, 6, 5]))), 0s)
-  output = node.handle(:message(offer_in(2, 0, node.closing_with([9, 6]))), 0s)
+  output = node.handle(:message(offer(2, 0, node.closing_with([9, 6]))), 0s)
   expect choices(output) == [:replace_leader]
 }
