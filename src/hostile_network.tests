@@ -6,7 +6,7 @@ import random
 import ./draws { FourToSeven }
 import ./ledger { SignedReport, adds_to, listed }
 import ./model
-import ./node { Input, Message, Node, Offer }
+import ./node { Event, Input, Message, Node, Offer, Output }
 import ./signing
 import ./voting { Choice, Vote }
 
@@ -58,47 +58,53 @@ fn World.new(nodes: Size, seed: u32, returning: [Int], close_after: Duration? = 
   world
 }
 
-fn World.give(edit self, at: Int, input: Input) {
-  edit member = @members[at]
+// Every input goes through here, so that the rules are checked after each.
+fn World.step(edit self, at: Int, input: Input) {
+  output = @members[at].receive(input)
+  for message in output.messages {
+    @send(message, @members[at].is_honest)
+    if message is :offer(offer) { @note_closings(offer.content) }
+    @play_cheats(at, message)
+  }
+
+  @expect_closings_were_asked_for(at)
+  @expect_closings_keep_what_was_delivered(at, output.events)
+  if @members[at].is_honest { @expect_one_queue(at) }
+}
+
+fn Member.receive(edit self, input: Input) -> Output {
   if input is :message(:report(report)) {
-    edit size = member.delivered.get_or_insert(report.signer, 0)
+    edit size = @delivered.get_or_insert(report.signer, 0)
     size = max(size, report.content.value.size)
   }
 
-  output = member.node.handle(input, member.clock)
-  for message in output.messages {
-    @send(message, @members[at].is_honest)
-    if message is :report(report) { @last_reports[report.signer] = report }
-    if message is :offer(offer) {
-      @note_closings(offer.content)
-      @back_blindly(offer.content)
-      if not @members[at].is_honest {
-        @offer_afresh(at, offer)
-        @close_short(at, offer)
-      }
-    }
-  }
+  @node.handle(input, @clock)
+}
 
+fn World.expect_closings_were_asked_for(self, at: Int) {
   reports = @members[at].node.replica.ledger.reports
   for node, report in reports {
     if report.is_closed {
       expect 3 * @asked.count(((_, asked)) => asked == node) > 2 * reports.size
     }
   }
+}
 
-  for event in output.events {
+fn World.expect_closings_keep_what_was_delivered(self, at: Int, events: [Event]) {
+  reports = @members[at].node.replica.ledger.reports
+  for event in events {
     :agreed(addition) = event.outcome else continue
     for node in addition.closed.filter(node => not @cheats.any(cheat => cheat.node == node)) {
       expect @owed.get((event.round, node)) is some(size) and reports[node].listed.size >= size
     }
   }
+}
 
+fn World.expect_one_queue(self, at: Int) {
   queue = @members[at].node.replica.ledger.queue
   for other in @honest() {
-    if @members[at].is_honest {
-      expect queue.starts_with(other.replica.ledger.queue)
-        or other.replica.ledger.queue.starts_with(queue)
-    }
+    expect queue.starts_with(other.replica.ledger.queue)
+      or other.replica.ledger.queue.starts_with(queue)
   }
 }
 
@@ -127,6 +133,17 @@ fn World.send(edit self, message: Message, is_from_honest: Bool) {
   for to in 0..@members.size {
     if not is_from_honest and @rng.below(4) == 0 { continue }
     if is_held and to != 0 { @held.push((to, message)) } else { @in_flight.push((to, message)) }
+  }
+}
+
+// What the cheats do on seeing a message from the member `at`.
+fn World.play_cheats(edit self, at: Int, message: Message) {
+  if message is :report(report) { @last_reports[report.signer] = report }
+  :offer(offer) = message else return
+  @back_blindly(offer.content)
+  if not @members[at].is_honest {
+    @offer_afresh(at, offer)
+    @close_short(at, offer)
   }
 }
 
@@ -178,13 +195,13 @@ fn World.honest(self) -> List<Node> {
 fn World.deliver_any(edit self) {
   if @in_flight.is_empty() { return }
   (to, message) = @in_flight.swap_remove(@rng.below(@in_flight.size))
-  @give(to, :message(message))
+  @step(to, :message(message))
 }
 
 fn World.ring_alarm(edit self, at: Int) {
   alarm = @members[at].node.next_alarm() else return
   @members[at].clock = alarm
-  @give(at, :alarm)
+  @step(at, :alarm)
 }
 
 fn World.misbehave(edit self) {
@@ -194,7 +211,7 @@ fn World.misbehave(edit self) {
   for _ in 0..3000 {
     at = @rng.below(@members.size)
     if @rng.below(100) == 0 and @members[at].unreceived.pop() is some(application) {
-      @give(at, :application(application))
+      @step(at, :application(application))
     } else if @in_flight.is_empty() or @rng.below(patience) == 0 {
       @ring_alarm(at)
     } else if @rng.below(100) == 0 and not @held.is_empty() {
@@ -212,7 +229,7 @@ fn World.calm_down(edit self, until: Duration? = none) {
   honest = List.filled_by(@members.size, at => at).filter(at => @members[at].is_honest)
   for at in honest {
     while @members[at].unreceived.pop() is some(application) {
-      @give(at, :application(application))
+      @step(at, :application(application))
     }
   }
 
@@ -223,7 +240,7 @@ fn World.calm_down(edit self, until: Duration? = none) {
     if until is some(end) and @members[honest[0]].clock + wait > end { return }
     for at in honest {
       @members[at].clock += wait
-      @give(at, :alarm)
+      @step(at, :alarm)
     }
   }
 }
@@ -291,7 +308,7 @@ test "a node that dies as it sends its report holds up nobody, whoever received 
   receivers = each(0..16)
   for to in 0..4 {
     if (receivers >> to) % 2 == 1 {
-      world.give(to, :message(:report(keys[4].sign(Frozen.of([1, 0])))))
+      world.step(to, :message(:report(keys[4].sign(Frozen.of([1, 0])))))
     }
   }
 
@@ -312,8 +329,8 @@ test "nodes that die as they send their reports are closed with those, whoever r
 
   var world = World { members, cheats: [], rng: random.new(1) }
   world.calm_down(until: 30s)
-  world.give(each(0..5), :message(:report(keys[5].sign(Frozen.of([2])))))
-  world.give(each(0..5), :message(:report(keys[6].sign(Frozen.of([2])))))
+  world.step(each(0..5), :message(:report(keys[5].sign(Frozen.of([2])))))
+  world.step(each(0..5), :message(:report(keys[6].sign(Frozen.of([2])))))
   world.calm_down(until: 1h)
   expect world.honest().all(node => node.replica.ledger.queue == [[2], [0], [1]])
   expect listed(world.honest()[0].replica.ledger)[5..] == [[2], [2]]
