@@ -1,11 +1,7 @@
 #!/bin/sh
 # Runs the built program, $PROGRAM, on many applications and on many nodes.
 set -eu
-
-# Prints the queue in the file out, as lines of "BATCH NAME".
-queue() {
-  awk '/^Queue/ { inside = 1; next } /^$/ { inside = 0 } inside { print $1, $2 }' out
-}
+. "$(dirname "$0")/helpers.sh"
 
 # Applications that are sent further apart than the delay keep their order, despite the leader.
 awk 'BEGIN { for (i = 2000; i >= 1; i--) print "G" i ": sent " i * 101 "ms" }' > spaced
@@ -29,5 +25,5 @@ queue | diff expected_few -
 # A thousand apply as the fair opens, and their tie waits for an offline node while a thousand more
 # apply, a minute apart.
 awk 'BEGIN { for (i = 1; i <= 2000; i++) print "G" i ": sent " (i > 1000 ? i - 1000 : 0) "m" }' > rush
-timeout 100 "$PROGRAM" rush --offline 5 > out || { echo "the rush took too long, or failed"; exit 1; }
-[ "$(grep -c 'no batch yet' out)" -gt 1000 ]
+run_within 100 rush --offline 5
+expect_lines -gt 1000 'no batch yet'

@@ -2,6 +2,7 @@
 # A large tie that waits for a report mustn't make each later round slow, whatever its shape and
 # whatever keeps the report away. Each run of $PROGRAM here takes a few seconds.
 set -eu
+. "$(dirname "$0")/helpers.sh"
 
 # Prints 2,000 applications that are sent $1 microseconds apart, then 1,000 at once, and then 80 a
 # minute apart. $2 is what's wrong with node 1. One in $3 of the first group is hours late at some
@@ -30,24 +31,15 @@ applications() {
     }'
 }
 
-failed=0
-check() {
-  applications "$@" > in
-  options=
-  if [ "$2" = offline ]; then options="--offline 1"; fi
-  if ! timeout 30 "$PROGRAM" in $options > out; then
-    echo "$*: took over 30 s, or failed"
-    failed=1
-  elif [ "$(grep -c 'no batch yet' out)" -lt 70 ]; then
-    echo "$*: the tie didn't wait"
-    failed=1
-  fi
-}
-
 for trouble in offline slow misses_the_rush; do
-  check 0 "$trouble" 9999
-  check 50 "$trouble" 9999
-  check 0 "$trouble" 200
-done
+  options=
+  if [ "$trouble" = offline ]; then options="--offline 1"; fi
 
-exit "$failed"
+  applications 0 "$trouble" 9999 > "$trouble.at_once"
+  applications 50 "$trouble" 9999 > "$trouble.spread_out"
+  applications 0 "$trouble" 200 > "$trouble.with_strays"
+  for file in "$trouble".*; do
+    run_within 30 "$file" $options
+    expect_lines -ge 70 'no batch yet'
+  done
+done
