@@ -4,9 +4,9 @@
 // node's signature. The command doesn't use this module.
 import ./agreement { are_few }
 import ./batches { Batch }
+import ./changes { SignedReport }
 import ./counts { AgreedReport, Application }
 import ./closing { SignedAsks, still_asks }
-import ./ledger { SignedReport }
 import ./node { Input, Message, Node, Output }
 import ./one_queue { are_sound, is_honest }
 import ./replica { Replica }
@@ -245,7 +245,7 @@ proof fn asked_by_round(run: Run, holder: NodeId, reporter: NodeId, round: Size)
       run,
       proposal.closings.asks,
       reporter,
-      ledger.updated(earlier.reports, proposal.updates),
+      earlier.before_closing(proposal.updates),
       earlier.queue,
     )
   }

@@ -6,12 +6,10 @@ import ./batches {
   Batch, Holdup, beats, beats_the_rest, comes_next, has_edge, holds_up, is_honest_tie,
   is_known_to_most, is_placed, is_settled, is_up_to_date, outlasts, overrules,
 }
+import ./changes { Change, are_newer, changed }
 import ./counts {
   AgreedReport, Application, Tally, count_before, count_listing, count_with_say, puts_before,
 }
-
-// For each report, what a round adds to its end, and whether it's then closed.
-pub type Additions = List<AgreedReport>
 
 pub type Backlog {
   pub readonly reports: List<AgreedReport>,
@@ -45,19 +43,6 @@ pub spec fn Backlog.is_of(
     and every holdup in @holdups { holds_up(holdup, @reports, returning) }
 }
 
-// `later` is `earlier` with the additions.
-pub spec fn is_joined(
-  later: [AgreedReport],
-  earlier: [AgreedReport],
-  additions: [AgreedReport],
-) -> Bool {
-  later.size == earlier.size and additions.size == earlier.size and every node, added in additions {
-    later[node].is_closed == added.is_closed
-      and later[node].listed == earlier[node].listed + added.listed
-      and if earlier[node].is_closed { added.is_closed and added.listed.size == 0 }
-  }
-}
-
 pub spec fn Backlog.is_new(self, nodes: Size) -> Bool {
   Backlog(nodes) returns _ and identical(self, Backlog(nodes))
 }
@@ -66,46 +51,58 @@ pub fn Backlog.new(nodes: Size) -> Backlog {
   Backlog { reports: List.filled(nodes, AgreedReport {}) }
 }
 
-// The batches that these additions would settle.
-pub fn Backlog.batches_for(self, additions: Additions, returning: [Application]) -> List<Batch> {
-  claim every agreed: List<AgreedReport>, later: List<AgreedReport>, queue: List<Batch> {
+// The batches that this change to the agreed reports would settle.
+pub fn Backlog.batches_for(
+  self,
+  agreed: [AgreedReport],
+  change: Change,
+  returning: [Application],
+) -> List<Batch> {
+  claim every queue: List<Batch> {
     if @is_of(agreed, returning, queue)
-        and is_joined(later, agreed, additions)
+        and are_newer(change.updates, agreed)
         and is_up_to_date(agreed, returning, queue)
-        and is_settled(later, returning, queue) {
-      is_settled(later, returning, queue + result)
-        and is_up_to_date(later, returning, queue + result)
+        and is_settled(changed(agreed, change), returning, queue) {
+      is_settled(changed(agreed, change), returning, queue + result)
+        and is_up_to_date(changed(agreed, change), returning, queue + result)
     }
   } by {
     rest_is_up_to_date(@reports, agreed, returning, queue)
-    rest_gives_the_queue(@reports_with(additions), later, returning, queue, result)
+    rest_gives_the_queue(
+      @reports_with(agreed, change),
+      changed(agreed, change),
+      returning,
+      queue,
+      result,
+    )
   }
 
-  reports = @reports_with(additions)
-  if @holdups.any(holdup => @keeps(holdup, additions)) { return [] }
+  reports = @reports_with(agreed, change)
+  if @holdups.any(holdup => keeps(change, holdup, agreed)) { return [] }
   batches.extended(Tally(reports, returning), [])
 }
 
-// The backlog after a round that makes these additions and publishes these batches.
+// The backlog after a round that makes this change and publishes these batches.
 pub fn Backlog.after(
   take self,
-  additions: Additions,
+  agreed: [AgreedReport],
+  change: Change,
   published: [Batch],
   returning: [Application],
 ) -> Backlog {
-  claim every agreed: List<AgreedReport>, later: List<AgreedReport>, queue: List<Batch> {
+  claim every queue: List<Batch> {
     if (old self).is_of(agreed, returning, queue)
-        and is_joined(later, agreed, additions)
+        and are_newer(change.updates, agreed)
         and is_up_to_date(agreed, returning, queue) {
-      result.is_of(later, returning, queue + published)
+      result.is_of(changed(agreed, change), returning, queue + published)
     }
   } by {
     placed_in_either(queue, published)
     rest_is_up_to_date(old @reports, agreed, returning, queue)
   }
 
-  reports = @reports_with(additions)
-  holdups = @holdups.filter(holdup => @keeps(holdup, additions))
+  reports = @reports_with(agreed, change)
+  holdups = @holdups.filter(holdup => keeps(change, holdup, agreed))
   if published.is_empty() and not holdups.is_empty() {
     proof still_hold_up(holdups, @reports, returning, reports)
     return Backlog { ..self, reports, holdups }
@@ -114,12 +111,12 @@ pub fn Backlog.after(
   var placed = take @placed
   placed.add_all(batches.placed_in(published))
   rest = without_placed(reports, published)
-  prove every agreed: List<AgreedReport>, later: List<AgreedReport>, queue: List<Batch> {
-    if (old self).is_of(agreed, returning, queue) and is_joined(later, agreed, additions) {
-      is_rest_of(rest, later, queue + published)
+  prove every queue: List<Batch> {
+    if (old self).is_of(agreed, returning, queue) and are_newer(change.updates, agreed) {
+      is_rest_of(rest, changed(agreed, change), queue + published)
     }
   } by {
-    prove is_rest_of(reports, later, queue)
+    prove is_rest_of(reports, changed(agreed, change), queue)
   }
 
   Backlog { holdups: batches.holdups(Tally(rest, returning)), reports: rest, placed }
@@ -144,40 +141,38 @@ fn not_in(placed: Set<Application>, applications: [Application]) -> List<Applica
   applications.filter(application => not placed.has(application))
 }
 
-fn Backlog.keeps(self, holdup: Holdup, additions: Additions) -> Bool {
-  require additions.size == @reports.size
-  claim result == leaves(holdup, @reports, additions)
+fn keeps(change: Change, holdup: Holdup, agreed: [AgreedReport]) -> Bool {
+  claim if are_newer(change.updates, agreed) { result == leaves(holdup, change, agreed) }
 
-  for node, added in additions {
-    if added.is_closed != @reports[node].is_closed { return false }
-    if added.listed.any(application => holdup.has(application)) { return false }
+  if not change.to_close.is_empty() { return false }
+  for node in 0..agreed.size {
+    if change.added_to(agreed, node).any(application => holdup.has(application)) { return false }
   }
 
   true
 }
 
-// The additions close no report, and have none of the holdup.
-spec fn leaves(holdup: Holdup, reports: [AgreedReport], additions: [AgreedReport]) -> Bool {
-  additions.size == reports.size and every node, added in additions {
-    added.is_closed == reports[node].is_closed
-      and every application in added.listed { not holdup.has(application) }
+// The change closes no report, and adds none of the holdup.
+spec fn leaves(holdup: Holdup, change: Change, agreed: [AgreedReport]) -> Bool {
+  are_newer(change.updates, agreed) and change.to_close.size == 0 and every node in 0..agreed.size {
+    every application in change.added_to(agreed, node) { not holdup.has(application) }
   }
 }
 
-fn Backlog.reports_with(self, additions: Additions) -> List<AgreedReport> {
-  require additions.size == @reports.size
-  claim every agreed: List<AgreedReport>, later: List<AgreedReport>, queue: List<Batch> {
+fn Backlog.reports_with(self, agreed: [AgreedReport], change: Change) -> List<AgreedReport> {
+  require agreed.size == @reports.size
+  claim every queue: List<Batch> {
     if is_rest_of(@reports, agreed, queue)
         and are_placed_in(@placed, queue)
-        and is_joined(later, agreed, additions) {
-      is_rest_of(result, later, queue) and every holdup in @holdups {
-        if leaves(holdup, @reports, additions) { outlasts(holdup, @reports, result) }
+        and are_newer(change.updates, agreed) {
+      is_rest_of(result, changed(agreed, change), queue) and every holdup in @holdups {
+        if leaves(holdup, change, agreed) { outlasts(holdup, @reports, result) }
       }
     }
   }
 
   List.filled_by(@reports.size, node => AgreedReport {
-    listed: @reports[node].listed + not_in(@placed, additions[node].listed),
-    is_closed: additions[node].is_closed,
+    listed: @reports[node].listed + not_in(@placed, change.added_to(agreed, node)),
+    is_closed: @reports[node].is_closed or change.to_close.has(node),
   })
 }

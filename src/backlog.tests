@@ -1,7 +1,8 @@
 import random
-import ./counts { tally_of }
+import ./counts { agreed_reports, tally_of }
 import ./draws { OneToSeven }
 import ./model
+import ./signing
 
 // The nodes may nearly agree or not at all, and some list an application twice.
 test "round by round, the backlog gives the batches that the whole reports do" (
@@ -18,20 +19,29 @@ test "round by round, the backlog gives the batches that the whole reports do" (
     List.filled_by(times.size, at => at).sorted_by(at => times[at]).map(at => at % size)
   })
 
+  keys = signing.issue_keys(nodes)
   var reports = List.filled(nodes, List<Application>()), closed = List<Int>()
   var backlog = Backlog(nodes), queue = List<Batch>()
   for _ in 0..2 * nodes * size {
     node = rng.below(nodes)
     if closed.has(node) { continue }
-    if rng.below(3 * size) == 0 { closed.push(node) }
-    var additions = List.filled_by(nodes, other => AgreedReport { is_closed: closed.has(other) })
-    additions[node].listed = complete[node][reports[node].size..].first_items(rng.below(3))
-    reports[node].extend(additions[node].listed)
+    agreed = agreed_reports(reports, closed)
+    var change = Change { updates: List.filled(nodes, none) }
+    if rng.below(3 * size) == 0 {
+      closed.push(node)
+      change.to_close.push(node)
+    }
 
-    published = backlog.batches_for(additions, returning)
+    added = complete[node][reports[node].size..].first_items(rng.below(3))
+    reports[node].extend(added)
+    if not added.is_empty() {
+      change.updates[node] = keys[node].sign(Frozen.of(reports[node]))
+    }
+
+    published = backlog.batches_for(agreed, change, returning)
     expect queue + published == batches.extended(tally_of(reports, closed, returning), queue)
     queue.extend(published)
-    backlog = backlog.after(additions, published, returning)
+    backlog = backlog.after(agreed, change, published, returning)
   }
 
   expect model.sorted_batches(queue) == model.settled_queue(reports, size, closed, returning)

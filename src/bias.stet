@@ -1,9 +1,10 @@
 // A node that favors one application. It runs the usual rules, and tampers with what it sends. It
 // has its own key and no other.
 import ./batches { Batch }
+import ./changes { SignedReport }
 import ./closing { Asks }
 import ./counts { Application, Report }
-import ./ledger { Ledger, Proposal, SignedReport }
+import ./ledger { Ledger, Proposal }
 import ./node { Message, Offer }
 import ./signing { Key, NodeId }
 import ./voting { Choice, Vote }

@@ -1,11 +1,13 @@
 // The reports of the nodes in `closed` are closed.
-pub fn tally_of(reports: [Report], closed: [Int] = [], returning: [Int] = []) -> Tally {
-  agreed = List.filled_by(reports.size, node => AgreedReport {
+pub fn agreed_reports(reports: [Report], closed: [Int]) -> List<AgreedReport> {
+  List.filled_by(reports.size, node => AgreedReport {
     listed: reports[node],
     is_closed: closed.has(node),
   })
+}
 
-  Tally(agreed, returning)
+pub fn tally_of(reports: [Report], closed: [Int] = [], returning: [Int] = []) -> Tally {
+  Tally(agreed_reports(reports, closed), returning)
 }
 
 test "a report counts for the application that it lists first" {

@@ -3,8 +3,9 @@
 // reports and offers, votes for every offer that's made, asks to close every report, and leaves out
 // the newer versions of those that it closes.
 import random
+import ./changes { SignedReport, adds_to }
 import ./draws { FourToSeven }
-import ./ledger { SignedReport, adds_to, listed }
+import ./ledger { listed }
 import ./model
 import ./node { Event, Input, Message, Node, Offer, Output }
 import ./signing

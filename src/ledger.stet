@@ -1,24 +1,18 @@
 // What the nodes have agreed so far, and the check of a leader's proposal against it.
 part proofs/ledger
 
-import ./backlog { Additions, Backlog, is_joined }
+import ./backlog { Backlog }
 import ./batches { Batch, is_settled, is_up_to_date }
+import ./changes { Change, SignedReport, Updates, adds_to, are_newer, changed }
 import ./closing { Closings, SignedAsks, are_allowed, count_closed }
-import ./counts { AgreedReport, Application, Report }
+import ./counts { AgreedReport, Application }
 import ./fairness { can_become }
 import ./quorum { is_quorum }
-import ./signing { NodeId, Signed }
-
-// Reports are copied into many messages, so they're shared.
-pub type SignedReport = Signed<Frozen<Report>>
-
-// A newer report for each node, or none to keep the one that's agreed.
-pub type Updates = List<SignedReport?>
-
-pub fn update_for(updates: Updates, node: NodeId) -> SignedReport? { try updates.get(node) }
 
 // The leader's choice of reports and closings, and the batches that it says they add to the queue.
 pub data Proposal { updates: Updates, closings: Closings = Closings {}, batches: List<Batch> }
+
+pub fn Proposal.change(self) -> Change { Change { updates: @updates, to_close: @closings.nodes } }
 
 pub table Objection | reason: Str {
   wrong_size        | "it doesn't have one place for each node's report"
@@ -74,16 +68,15 @@ pub spec fn Ledger.continues(self, earlier: Ledger) -> Bool {
     and @returning == earlier.returning
 }
 
-// Whether `report` is `earlier` with more at its end.
-pub fn adds_to(report: Report, earlier: Report) -> Bool {
-  claim result == (earlier.is_prefix_of(report) and report.size > earlier.size)
-
-  report.size > earlier.size and report.starts_with(earlier)
+// The reports that a round's closings are judged on. They have its updates, so an ask doesn't count
+// if the same proposal adds its application to the report.
+pub spec fn Ledger.before_closing(self, updates: Updates) -> [AgreedReport] {
+  changed(@reports, Change { updates })
 }
 
 // What an honest leader closes, given the reports and the asks that it holds.
 pub fn Ledger.closings_for(self, updates: Updates, asks: [SignedAsks]) -> Closings {
-  claim are_allowed(result, updated(@reports, updates), @queue)
+  claim are_allowed(result, @before_closing(updates), @queue)
 
   // An idle node tries this on every input, so it's cheap unless there may be something to close.
   if asks.is_empty()
@@ -92,7 +85,7 @@ pub fn Ledger.closings_for(self, updates: Updates, asks: [SignedAsks]) -> Closin
     return Closings {}
   }
 
-  closing.chosen(asks, @reports_with(updates), @queue)
+  closing.chosen(asks, Change { updates }.applied_to(@reports), @queue)
 }
 
 // What an honest leader proposes for these reports and closings.
@@ -132,28 +125,10 @@ pub spec fn Ledger.accepts(self, proposal: Proposal) -> Bool {
 // The reports are the nodes' own, the closings are asked for, and the batches are all that they
 // settle and no more.
 pub spec fn Ledger.is_fair(self, proposal: Proposal) -> Bool {
-  reports = closed(updated(@reports, proposal.updates), proposal.closings.nodes)
+  reports = changed(@reports, proposal.change())
   @allows(proposal.updates, proposal.closings)
     and is_settled(reports, @returning, @queue + proposal.batches)
     and is_up_to_date(reports, @returning, @queue + proposal.batches)
-}
-
-pub spec fn updated(agreed: [AgreedReport], updates: [SignedReport?]) -> [AgreedReport] {
-  range_list(0, agreed.size).map(node => if updates.get(node) is some(some(signed)) {
-    AgreedReport { listed: signed.content.value }
-  } else {
-    agreed.get(node) else AgreedReport {}
-  })
-}
-
-spec fn closed(reports: [AgreedReport], nodes: [NodeId]) -> [AgreedReport] {
-  range_list(0, reports.size).map(node => {
-    report = reports.get(node) else AgreedReport {}
-    AgreedReport {
-      ..report,
-      is_closed: report.is_closed or nodes.any(each_node => each_node == node),
-    }
-  })
 }
 
 pub fn Ledger.publish(edit self, proposal: Proposal) {
@@ -163,22 +138,19 @@ pub fn Ledger.publish(edit self, proposal: Proposal) {
   claim if succeeds { @is_after_publishing(old self, proposal) }
 
   if @objection(proposal) is some(objection) { fail objection }
-  to_close = proposal.closings.nodes
-  var reports = @reports_with(proposal.updates)
-  proof updates_close_nothing(@reports, proposal.updates, reports, reports.size)
-  close_each(edit reports, to_close)
-  proof reporting_nodes_have_reports(@reports, proposal.updates, to_close, reports, reports.size)
-  prove reports == closed(updated(@reports, proposal.updates), to_close)
-
+  change = proposal.change()
+  proof changes.same_are_closed(@reports, @before_closing(proposal.updates), @reports.size)
+  proof reporting_nodes_have_reports(@reports, change, @reports.size)
   @backlog = backlog_after(@backlog, @reports, @returning, proposal)
-  @reports = reports
+  @reports = change.applied_to(@reports)
   @queue.extend(proposal.batches)
 }
 
 pub spec fn Ledger.is_after_publishing(self, earlier: Ledger, proposal: Proposal) -> Bool {
   @queue == earlier.queue + proposal.batches
-    and is_updated(earlier.reports, proposal.updates, proposal.closings.nodes, @reports)
-    and are_allowed(proposal.closings, updated(earlier.reports, proposal.updates), earlier.queue)
+    and @reports == changed(earlier.reports, proposal.change())
+    and are_newer(proposal.updates, earlier.reports)
+    and are_allowed(proposal.closings, earlier.before_closing(proposal.updates), earlier.queue)
     and backlog_after(earlier.backlog, earlier.reports, earlier.returning, proposal) returns _
     and identical(
       @backlog,
@@ -186,38 +158,18 @@ pub spec fn Ledger.is_after_publishing(self, earlier: Ledger, proposal: Proposal
     )
 }
 
-// Each node's report is the agreed one, or else one that the node itself has signed. It's closed
-// only if it was already, or is one of `to_close`.
-spec fn is_updated(
-  agreed: [AgreedReport],
-  updates: [SignedReport?],
-  to_close: [NodeId],
-  reports: [AgreedReport],
-) -> Bool {
-  updates.size == agreed.size and reports.size == agreed.size and every node, update in updates {
-    reports[node].is_closed == (agreed[node].is_closed or to_close.has(node)) and match update {
-      some(signed) => signed.signer == node and reports[node].listed == signed.content.value
-      none => reports[node].listed == agreed[node].listed
-    }
-  }
-}
-
 fn Ledger.batches_for(self, updates: Updates, closings: Closings) -> List<Batch> {
   claim succeeds == @allows(updates, closings)
   claim if succeeds {
-    reports = closed(updated(@reports, updates), closings.nodes)
+    reports = changed(@reports, Change { updates, to_close: closings.nodes })
     is_settled(reports, @returning, @queue + result)
       and is_up_to_date(reports, @returning, @queue + result)
   }
 
   if @objection_to_changes(updates, closings) is some(objection) { fail objection }
-  proof fairness.stays_settled(
-    @reports,
-    @returning,
-    closed(updated(@reports, updates), closings.nodes),
-    @queue,
-  )
-  @backlog.batches_for(additions_to(@reports, updates, closings.nodes), @returning)
+  change = Change { updates, to_close: closings.nodes }
+  proof fairness.stays_settled(@reports, @returning, changed(@reports, change), @queue)
+  @backlog.batches_for(@reports, change, @returning)
 }
 
 fn backlog_after(
@@ -226,70 +178,15 @@ fn backlog_after(
   returning: [Application],
   proposal: Proposal,
 ) -> Backlog {
-  additions = additions_to(agreed, proposal.updates, proposal.closings.nodes)
-  before.after(additions, proposal.batches, returning)
-}
-
-fn additions_to(agreed: [AgreedReport], updates: Updates, to_close: [NodeId]) -> Additions {
-  claim if are_newer(updates, agreed) {
-    is_joined(closed(updated(agreed, updates), to_close), agreed, result)
-  }
-
-  List.filled_by(agreed.size, node => AgreedReport {
-    listed: if updates[node] is some(signed) {
-      signed.content.value[agreed[node].listed.size..]
-    } else {
-      []
-    },
-    is_closed: agreed[node].is_closed or to_close.has(node),
-  })
-}
-
-fn close_each(edit reports: List<AgreedReport>, nodes: [NodeId]) {
-  claim reports.size == old reports.size and every node, report in reports {
-    report.listed == (old reports)[node].listed
-      and report.is_closed == ((old reports)[node].is_closed or nodes.has(node))
-  }
-
-  claim count_closed(reports) <= count_closed(old reports) + nodes.size
-
-  for at, node in nodes {
-    invariant count_closed(reports) <= count_closed(old reports) + at
-
-    reports[node].is_closed = true
-  }
-}
-
-fn Ledger.reports_with(self, updates: Updates) -> List<AgreedReport> {
-  require updates.size == @reports.size
-  claim result == updated(@reports, updates)
-
-  List.filled_by(@reports.size, node => if updates[node] is some(signed) {
-    AgreedReport { listed: signed.content.value }
-  } else {
-    @reports[node]
-  })
-}
-
-// Each update is signed by its own node, and is that node's open report with more at its end.
-pub spec fn are_newer(updates: [SignedReport?], agreed: [AgreedReport]) -> Bool {
-  updates.size == agreed.size and every node, update in updates {
-    if update is some(signed) {
-      signed.signer == node
-        and not agreed[node].is_closed
-        and agreed[node].listed.is_prefix_of(signed.content.value)
-        and agreed[node].listed.size < signed.content.value.size
-    }
-  }
+  before.after(agreed, proposal.change(), proposal.batches, returning)
 }
 
 // A leader may leave out a few reports or asks, since nobody can tell that it has received them.
-// An ask doesn't count if the same proposal adds its application to the report.
-pub spec fn Ledger.allows(self, updates: [SignedReport?], closings: Closings) -> Bool {
+pub spec fn Ledger.allows(self, updates: Updates, closings: Closings) -> Bool {
   are_newer(updates, @reports)
     and (closings.nodes.size > 0 or any update in updates { update is not none })
     and 3 * count_reporting(updates, @reports, @reports.size) > 2 * @reports.size
-    and are_allowed(closings, updated(@reports, updates), @queue)
+    and are_allowed(closings, @before_closing(updates), @queue)
 }
 
 // How many of the nodes below `end` have an agreed report or a new one.
@@ -319,7 +216,7 @@ pub fn Ledger.objection_to_changes(self, updates: Updates, closings: Closings) -
   if not is_quorum(reporting, @reports.size) { return :too_few_reports }
   if closings.nodes.is_empty() { return none }
 
-  reports = @reports_with(updates)
+  reports = Change { updates }.applied_to(@reports)
   if not closings.are_asked(reports, @queue) { return :too_few_asks }
   if closings.nodes.size > closing.room(reports) { return :too_many_closed }
   none

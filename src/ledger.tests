@@ -1,4 +1,6 @@
+import ./counts { Report }
 import ./model
+import ./signing { NodeId }
 
 pub fn listed(agreed: Ledger) -> List<Report> { agreed.reports.map(report => report.listed) }
 

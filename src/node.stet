@@ -4,9 +4,10 @@
 // A node uses no ports. It's given each input with the time on its own clock, which only decides
 // when it speaks and how long it waits, and never the order of applications.
 import ./batches { Batch, has_no_repeats }
+import ./changes { SignedReport, Updates, adds_to, are_newer }
 import ./closing { Asks, Closings, SignedAsks }
 import ./counts { AgreedReport, Application, Report }
-import ./ledger { Objection, Proposal, SignedReport, Updates, adds_to, are_newer }
+import ./ledger { Objection, Proposal }
 import ./overdue { Watch, is_held_up, is_lacking }
 import ./owed { Owed }
 import ./replica { Replica }

@@ -2,9 +2,10 @@
 // time after the node first saw it in the agreed reports of more than two thirds of all the nodes.
 import ./backlog
 import ./batches { is_placed }
+import ./changes { SignedReport, are_newer }
 import ./closing { Asks }
 import ./counts { AgreedReport, Application, Tally, count_listing }
-import ./ledger { Ledger, SignedReport, are_newer }
+import ./ledger { Ledger }
 import ./quorum { is_quorum }
 
 pub type Watch {

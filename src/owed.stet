@@ -3,7 +3,8 @@
 // the rest of the round, the node refuses to close the report with only the start of that version.
 //
 // Later versions aren't owed, or a cheat could stall the round by always having another.
-import ./ledger { Proposal, SignedReport, Updates, adds_to, update_for }
+import ./changes { SignedReport, Updates, adds_to, update_for }
+import ./ledger { Proposal }
 import ./replica { Replica }
 import ./signing { NodeId }
 import ./voting { Votes, shows_prepared }
