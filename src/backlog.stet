@@ -8,17 +8,21 @@ import ./batches {
 }
 import ./changes { Change, are_newer, changed }
 import ./counts {
-  AgreedReport, Application, Tally, count_before, count_listing, count_with_say, puts_before,
+  AgreedReport, Application, Ranking, Tally, count_before, count_listing, count_with_say,
+  puts_before,
 }
 
+// One agreed report, without the applications that are placed.
+pub type UnplacedPart = Ranking
+
 pub type Backlog {
-  pub readonly reports: List<AgreedReport>,
+  pub readonly parts: List<UnplacedPart>,
   placed: Set<Application> = Set(),
   holdups: List<Holdup> = [],
 }
 
 // `rest` is `agreed` without the applications in the queue.
-pub spec fn is_rest_of(rest: [AgreedReport], agreed: [AgreedReport], queue: [Batch]) -> Bool {
+pub spec fn is_rest_of(rest: [UnplacedPart], agreed: [AgreedReport], queue: [Batch]) -> Bool {
   rest.size == agreed.size and every node, report in agreed {
     rest[node].is_closed == report.is_closed and rest[node].listed == unplaced(report.listed, queue)
   }
@@ -38,9 +42,9 @@ pub spec fn Backlog.is_of(
   returning: [Application],
   queue: [Batch],
 ) -> Bool {
-  is_rest_of(@reports, agreed, queue)
+  is_rest_of(@parts, agreed, queue)
     and are_placed_in(@placed, queue)
-    and every holdup in @holdups { holds_up(holdup, @reports, returning) }
+    and every holdup in @holdups { holds_up(holdup, @parts, returning) }
 }
 
 pub spec fn Backlog.is_new(self, nodes: Size) -> Bool {
@@ -48,7 +52,7 @@ pub spec fn Backlog.is_new(self, nodes: Size) -> Bool {
 }
 
 pub fn Backlog.new(nodes: Size) -> Backlog {
-  Backlog { reports: List.filled(nodes, AgreedReport {}) }
+  Backlog { parts: List.filled(nodes, UnplacedPart {}) }
 }
 
 // The batches that this change to the agreed reports would settle.
@@ -67,9 +71,9 @@ pub fn Backlog.batches_for(
         and is_up_to_date(changed(agreed, change), returning, queue + result)
     }
   } by {
-    rest_is_up_to_date(@reports, agreed, returning, queue)
+    rest_is_up_to_date(@parts, agreed, returning, queue)
     rest_gives_the_queue(
-      @reports_with(agreed, change),
+      @parts_after(agreed, change),
       changed(agreed, change),
       returning,
       queue,
@@ -77,9 +81,9 @@ pub fn Backlog.batches_for(
     )
   }
 
-  reports = @reports_with(agreed, change)
+  parts = @parts_after(agreed, change)
   if @holdups.any(holdup => keeps(change, holdup, agreed)) { return [] }
-  batches.extended(Tally(reports, returning), [])
+  batches.extended(Tally(parts, returning), [])
 }
 
 // The backlog after a round that makes this change and publishes these batches.
@@ -98,39 +102,39 @@ pub fn Backlog.after(
     }
   } by {
     placed_in_either(queue, published)
-    rest_is_up_to_date(old @reports, agreed, returning, queue)
+    rest_is_up_to_date(old @parts, agreed, returning, queue)
   }
 
-  reports = @reports_with(agreed, change)
+  parts = @parts_after(agreed, change)
   holdups = @holdups.filter(holdup => keeps(change, holdup, agreed))
   if published.is_empty() and not holdups.is_empty() {
-    proof still_hold_up(holdups, @reports, returning, reports)
-    return Backlog { ..self, reports, holdups }
+    proof still_hold_up(holdups, @parts, returning, parts)
+    return Backlog { ..self, parts, holdups }
   }
 
   var placed = take @placed
   placed.add_all(batches.placed_in(published))
-  rest = without_placed(reports, published)
+  rest = without_placed(parts, published)
   prove every queue: List<Batch> {
     if (old self).is_of(agreed, returning, queue) and are_newer(change.updates, agreed) {
       is_rest_of(rest, changed(agreed, change), queue + published)
     }
   } by {
-    prove is_rest_of(reports, changed(agreed, change), queue)
+    prove is_rest_of(parts, changed(agreed, change), queue)
   }
 
-  Backlog { holdups: batches.holdups(Tally(rest, returning)), reports: rest, placed }
+  Backlog { holdups: batches.holdups(Tally(rest, returning)), parts: rest, placed }
 }
 
-fn without_placed(reports: [AgreedReport], published: [Batch]) -> List<AgreedReport> {
+fn without_placed(parts: [UnplacedPart], published: [Batch]) -> List<UnplacedPart> {
   claim every agreed: List<AgreedReport>, queue: List<Batch> {
-    if is_rest_of(reports, agreed, queue) { is_rest_of(result, agreed, queue + published) }
+    if is_rest_of(parts, agreed, queue) { is_rest_of(result, agreed, queue + published) }
   } by {
-    rest_of_the_rest(result, reports, agreed, queue, published)
+    rest_of_the_rest(result, parts, agreed, queue, published)
   }
 
   placed = batches.placed_in(published)
-  reports.map(report => AgreedReport { ..report, listed: not_in(placed, report.listed) })
+  parts.map(rest => UnplacedPart { ..rest, listed: not_in(placed, rest.listed) })
 }
 
 fn not_in(placed: Set<Application>, applications: [Application]) -> List<Application> {
@@ -159,20 +163,20 @@ spec fn leaves(holdup: Holdup, change: Change, agreed: [AgreedReport]) -> Bool {
   }
 }
 
-fn Backlog.reports_with(self, agreed: [AgreedReport], change: Change) -> List<AgreedReport> {
-  require agreed.size == @reports.size
+fn Backlog.parts_after(self, agreed: [AgreedReport], change: Change) -> List<UnplacedPart> {
+  require agreed.size == @parts.size
   claim every queue: List<Batch> {
-    if is_rest_of(@reports, agreed, queue)
+    if is_rest_of(@parts, agreed, queue)
         and are_placed_in(@placed, queue)
         and are_newer(change.updates, agreed) {
       is_rest_of(result, changed(agreed, change), queue) and every holdup in @holdups {
-        if leaves(holdup, change, agreed) { outlasts(holdup, @reports, result) }
+        if leaves(holdup, change, agreed) { outlasts(holdup, @parts, result) }
       }
     }
   }
 
-  List.filled_by(@reports.size, node => AgreedReport {
-    listed: @reports[node].listed + not_in(@placed, change.added_to(agreed, node)),
-    is_closed: @reports[node].is_closed or change.to_close.has(node),
+  List.filled_by(@parts.size, node => UnplacedPart {
+    listed: @parts[node].listed + not_in(@placed, change.added_to(agreed, node)),
+    is_closed: @parts[node].is_closed or change.to_close.has(node),
   })
 }

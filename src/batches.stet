@@ -11,7 +11,7 @@
 part holdups, proofs/batches, proofs/holdups
 
 import ./counts {
-  AgreedReport, Application, Tally, count_before, count_listing, count_with_say,
+  Ranking, Application, Tally, count_before, count_listing, count_with_say,
   counts_share_the_reports, puts_before,
 }
 import ./fairness { can_become }
@@ -31,7 +31,7 @@ pub spec fn is_preferred(
 
 // `first` wins, whatever the missing reports say.
 pub spec fn beats(
-  reports: [AgreedReport],
+  reports: [Ranking],
   returning: [Application],
   first: Application,
   second: Application,
@@ -45,7 +45,7 @@ pub spec fn beats(
 
 // `first` wins or draws, whatever the missing reports say.
 pub spec fn has_edge(
-  reports: [AgreedReport],
+  reports: [Ranking],
   returning: [Application],
   first: Application,
   second: Application,
@@ -57,7 +57,7 @@ pub spec fn has_edge(
   }
 }
 
-pub spec fn is_known_to_most(reports: [AgreedReport], application: Application) -> Bool {
+pub spec fn is_known_to_most(reports: [Ranking], application: Application) -> Bool {
   2 * count_listing(reports, application) > count_with_say(reports, application, application)
 }
 
@@ -67,7 +67,7 @@ pub spec fn is_placed(queue: [Batch], application: Application) -> Bool {
 
 // The batch beats all that isn't placed yet, even applications that nobody has reported.
 pub spec fn beats_the_rest(
-  reports: [AgreedReport],
+  reports: [Ranking],
   returning: [Application],
   earlier: [Batch],
   batch: [Application],
@@ -81,7 +81,7 @@ pub spec fn beats_the_rest(
 
 // Putting `front` ahead of the rest of the batch would overrule a win or a draw.
 pub spec fn overrules(
-  reports: [AgreedReport],
+  reports: [Ranking],
   returning: [Application],
   batch: [Application],
   front: [Application],
@@ -99,7 +99,7 @@ pub spec fn splits(batch: [Application], front: [Application]) -> Bool {
 
 // There's no fair way to split the batch in two.
 pub spec fn is_honest_tie(
-  reports: [AgreedReport],
+  reports: [Ranking],
   returning: [Application],
   batch: [Application],
 ) -> Bool {
@@ -115,7 +115,7 @@ pub spec fn has_no_repeats(applications: [Application]) -> Bool {
 }
 
 pub spec fn comes_next(
-  reports: [AgreedReport],
+  reports: [Ranking],
   returning: [Application],
   earlier: [Batch],
   batch: [Application],
@@ -128,27 +128,19 @@ pub spec fn comes_next(
     and is_honest_tie(reports, returning, batch)
 }
 
-pub spec fn is_settled(reports: [AgreedReport], returning: [Application], queue: [Batch]) -> Bool {
+pub spec fn is_settled(reports: [Ranking], returning: [Application], queue: [Batch]) -> Bool {
   every at in 0..queue.size {
     comes_next(reports, returning, queue[..at], queue[at]) and has_no_repeats(queue[at])
   }
 }
 
 // No batch is being held back.
-pub spec fn is_up_to_date(
-  reports: [AgreedReport],
-  returning: [Application],
-  queue: [Batch],
-) -> Bool {
+pub spec fn is_up_to_date(reports: [Ranking], returning: [Application], queue: [Batch]) -> Bool {
   every batch: List<Application> { not comes_next(reports, returning, queue, batch) }
 }
 
 // `waiting` is all that's been reported and isn't in the queue.
-pub spec fn is_waiting_list(
-  reports: [AgreedReport],
-  queue: [Batch],
-  waiting: [Application],
-) -> Bool {
+pub spec fn is_waiting_list(reports: [Ranking], queue: [Batch], waiting: [Application]) -> Bool {
   every application: Application {
     waiting.has(application)
       == (reports.any(report => report.listed.has(application))
@@ -194,7 +186,7 @@ pub fn extended(tally: Tally, take queue: List<Batch>) -> List<Batch> {
 
 // This is `beats_the_rest`, in a form that code can test.
 spec fn leads(
-  reports: [AgreedReport],
+  reports: [Ranking],
   returning: [Application],
   waiting: [Application],
   batch: [Application],
@@ -206,7 +198,7 @@ spec fn leads(
 }
 
 spec fn is_ready(
-  reports: [AgreedReport],
+  reports: [Ranking],
   returning: [Application],
   waiting: [Application],
   batch: [Application],
@@ -296,7 +288,7 @@ type Direction =
   | unbeaten  // to one that it doesn't beat yet, even if there's no edge between them
 
 spec fn is_step(
-  reports: [AgreedReport],
+  reports: [Ranking],
   returning: [Application],
   direction: Direction,
   from: Application,
@@ -311,7 +303,7 @@ spec fn is_step(
 
 // Each application but the first is one step from an earlier one.
 spec fn is_search_order(
-  reports: [AgreedReport],
+  reports: [Ranking],
   returning: [Application],
   direction: Direction,
   found: [Application],
@@ -323,7 +315,7 @@ spec fn is_search_order(
 
 // No step leads from one of `done` to a part of `among` that hasn't been found.
 spec fn is_explored(
-  reports: [AgreedReport],
+  reports: [Ranking],
   returning: [Application],
   direction: Direction,
   among: [Application],

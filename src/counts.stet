@@ -6,37 +6,37 @@ pub type Application = Int
 // its report, and a report that's missing is empty.
 pub type Report = List<Application>
 
-// What's agreed of one node's report. An open one may still grow, and a closed one is final.
-pub data AgreedReport { listed: Report = [], is_closed: Bool = false }
+// The part of one node's report that's counted, which is either an AgreedReport or a backlog's
+// UnplacedPart. An open one may still grow, and a closed one is final.
+pub data Ranking { listed: List<Application> = [], is_closed: Bool = false }
+
+// All that's agreed of one node's report.
+pub type AgreedReport = Ranking
 
 // A report that lists only `first` also counts, since `second` can only be added after it.
 pub spec fn puts_before(report: [Application], first: Application, second: Application) -> Bool {
   report.find(first) is some(at) and not report[..=at].has(second)
 }
 
-pub spec fn count_before(reports: [AgreedReport], first: Application, second: Application) -> Int {
+pub spec fn count_before(reports: [Ranking], first: Application, second: Application) -> Int {
   reports.count(report => puts_before(report.listed, first, second))
 }
 
-pub spec fn count_listing(reports: [AgreedReport], application: Application) -> Int {
+pub spec fn count_listing(reports: [Ranking], application: Application) -> Int {
   reports.count(report => report.listed.has(application))
 }
 
 // An open report has a say on every pair, since it may yet list them.
-pub spec fn has_say(report: AgreedReport, first: Application, second: Application) -> Bool {
+pub spec fn has_say(report: Ranking, first: Application, second: Application) -> Bool {
   not report.is_closed or report.listed.has(first) or report.listed.has(second)
 }
 
-pub spec fn count_with_say(
-  reports: [AgreedReport],
-  first: Application,
-  second: Application,
-) -> Int {
+pub spec fn count_with_say(reports: [Ranking], first: Application, second: Application) -> Int {
   reports.count(report => has_say(report, first, second))
 }
 
 // How far `first` is ahead, even if all who have a say and haven't used it go against it.
-pub spec fn margin(reports: [AgreedReport], first: Application, second: Application) -> Int {
+pub spec fn margin(reports: [Ranking], first: Application, second: Application) -> Int {
   2 * count_before(reports, first, second) - count_with_say(reports, first, second)
 }
 
@@ -49,7 +49,7 @@ pub spec fn preference(returning: [Application], application: Application) -> In
 
 // The margin, but with an even split going to a returning gallery over a newcomer.
 pub spec fn advantage(
-  reports: [AgreedReport],
+  reports: [Ranking],
   returning: [Application],
   first: Application,
   second: Application,
@@ -59,11 +59,7 @@ pub spec fn advantage(
 }
 
 // No report counts for both sides of a pair, and a missing one counts for neither.
-pub proof fn counts_share_the_reports(
-  reports: [AgreedReport],
-  first: Application,
-  second: Application,
-) {
+pub proof fn counts_share_the_reports(reports: [Ranking], first: Application, second: Application) {
   claim count_before(reports, first, second) + count_before(reports, second, first)
     <= reports.count(report => report.listed.size > 0)
   claim count_before(reports, first, second) + count_before(reports, second, first)
@@ -79,7 +75,7 @@ pub spec fn position_in(report: [Application], application: Application) -> Int 
   report.find(application) else unlisted
 }
 
-pub spec fn locates(positions: [Int], reports: [AgreedReport], application: Application) -> Bool {
+pub spec fn locates(positions: [Int], reports: [Ranking], application: Application) -> Bool {
   positions.size == reports.size
     and every node, at in positions { at == position_in(reports[node].listed, application) }
 }
@@ -91,13 +87,13 @@ spec fn indexed_at(listed: Positions, application: Application, node: Int) -> In
   listed.get(application)?.get(node) else unlisted
 }
 
-spec fn are_reported(listed: Positions, reports: [AgreedReport]) -> Bool {
+spec fn are_reported(listed: Positions, reports: [Ranking]) -> Bool {
   every application, _ in listed { reports.any(report => report.listed.has(application)) }
 }
 
 // One report from each node, indexed so that a count takes no search.
 pub type Tally {
-  pub readonly reports: List<AgreedReport>,
+  pub readonly reports: List<Ranking>,
   // Last year's exhibitors. Every other gallery is a newcomer.
   pub readonly returning: List<Application>,
   returning_set: Set<Application>,
@@ -121,7 +117,7 @@ pub type Tally {
     }
   }
 
-pub fn Tally.new(take reports: List<AgreedReport>, take returning: List<Application>) -> Tally {
+pub fn Tally.new(take reports: List<Ranking>, take returning: List<Application>) -> Tally {
   claim result.reports == old reports and result.returning == old returning
 
   var listed = Positions()
@@ -185,7 +181,7 @@ pub fn Tally.before(self, first: Application, second: Application) -> Size {
 }
 
 pub proof fn positions_give_the_count(
-  reports: [AgreedReport],
+  reports: [Ranking],
   first: Application,
   second: Application,
   positions: [Int],
@@ -242,7 +238,7 @@ pub fn Tally.margin(self, first: Application, second: Application) -> Int {
 }
 
 // What one report adds to the margin of the application at `at` over the one at `other`.
-pub spec fn share_of_margin(report: AgreedReport, at: Int, other: Int) -> Int {
+pub spec fn share_of_margin(report: Ranking, at: Int, other: Int) -> Int {
   if at < other {
     1
   } else if at == unlisted and other == unlisted and report.is_closed {
@@ -252,15 +248,10 @@ pub spec fn share_of_margin(report: AgreedReport, at: Int, other: Int) -> Int {
   }
 }
 
-pub spec fn margin_below(
-  reports: [AgreedReport],
-  positions: [Int],
-  others: [Int],
-  end: Int,
-) -> Int {
+pub spec fn margin_below(reports: [Ranking], positions: [Int], others: [Int], end: Int) -> Int {
   range_list(0, end).sum(
     node => share_of_margin(
-      reports.get(node) else AgreedReport {},
+      reports.get(node) else Ranking {},
       positions.get(node) else 0,
       others.get(node) else 0,
     )
@@ -277,12 +268,7 @@ pub fn Tally.margin_between(self, positions: [Int], others: [Int]) -> Int {
   2 * count_earlier(positions, others) - (positions.size - without_say)
 }
 
-spec fn without_say_below(
-  reports: [AgreedReport],
-  positions: [Int],
-  others: [Int],
-  end: Int,
-) -> Int {
+spec fn without_say_below(reports: [Ranking], positions: [Int], others: [Int], end: Int) -> Int {
   range_list(0, end).count(
     node => reports.get(node) is some(report)
       and report.is_closed
@@ -291,7 +277,7 @@ spec fn without_say_below(
   )
 }
 
-proof fn shares_add_up(reports: [AgreedReport], positions: [Int], others: [Int], end: Int) {
+proof fn shares_add_up(reports: [Ranking], positions: [Int], others: [Int], end: Int) {
   require positions.size == reports.size, others.size == reports.size, 0 <= end <= reports.size
   claim margin_below(reports, positions, others, end)
     == 2 * earlier_below(positions, others, end)

@@ -5,12 +5,12 @@ import ./batches {
   is_settled, overrules, splits,
 }
 import ./counts {
-  AgreedReport, Application, count_before, count_listing, count_with_say, counts_share_the_reports,
+  Ranking, Application, count_before, count_listing, count_with_say, counts_share_the_reports,
   puts_before,
 }
 
 // `later` is what `reports` could become, as the nodes report more and reports are closed.
-pub spec fn can_become(reports: [AgreedReport], later: [AgreedReport]) -> Bool {
+pub spec fn can_become(reports: [Ranking], later: [Ranking]) -> Bool {
   reports.size == later.size and every node, report in reports {
     if report.is_closed {
       later[node] == report
@@ -27,7 +27,7 @@ pub spec fn have_same_members(one: [Application], other: [Application]) -> Bool 
 // If more reports put `first` before `second` than after, and `second` has a batch,
 // then `first` is in that batch or an earlier one.
 pub proof fn majority_is_never_later(
-  reports: [AgreedReport],
+  reports: [Ranking],
   returning: [Application],
   queue: [Batch],
   first: Application,
@@ -44,7 +44,7 @@ pub proof fn majority_is_never_later(
 // In an even split, only a newcomer can be the later one, and only behind a returning gallery. So
 // two returning galleries are tied, and so are two newcomers.
 pub proof fn only_newcomers_lose_even_splits(
-  reports: [AgreedReport],
+  reports: [Ranking],
   returning: [Application],
   queue: [Batch],
   first: Application,
@@ -69,7 +69,7 @@ pub spec fn is_ahead(queue: [Batch], first: Application, second: Application) ->
 // `plain` is the queue with nobody returning, or any start of that. Whoever is in it stays ahead of
 // whoever isn't.
 pub proof fn untied_keep_their_order(
-  reports: [AgreedReport],
+  reports: [Ranking],
   returning: [Application],
   queue: [Batch],
   plain: [Batch],
@@ -93,7 +93,7 @@ pub proof fn untied_keep_their_order(
 // A returning gallery goes ahead of a newcomer that it's tied with when nobody is returning, unless
 // some newcomer in that tie has a majority over some returning gallery in it.
 pub proof fn returning_go_first_in_a_tie(
-  reports: [AgreedReport],
+  reports: [Ranking],
   returning: [Application],
   queue: [Batch],
   plain: [Batch],
@@ -130,7 +130,7 @@ pub proof fn returning_go_first_in_a_tie(
 
 // Those in the first batches of `plain` beat the rest by majorities, which no preference can undo.
 proof fn no_edge_leads_back(
-  reports: [AgreedReport],
+  reports: [Ranking],
   returning: [Application],
   plain: [Batch],
   end: Int,
@@ -147,7 +147,7 @@ proof fn no_edge_leads_back(
 }
 
 pub proof fn placed_only_once(
-  reports: [AgreedReport],
+  reports: [Ranking],
   returning: [Application],
   queue: [Batch],
   application: Application,
@@ -162,9 +162,9 @@ pub proof fn placed_only_once(
 
 // No later report or closing takes away the grounds for a batch.
 pub proof fn stays_settled(
-  reports: [AgreedReport],
+  reports: [Ranking],
   returning: [Application],
-  later: [AgreedReport],
+  later: [Ranking],
   queue: [Batch],
 ) {
   require is_settled(reports, returning, queue), can_become(reports, later)
@@ -178,10 +178,10 @@ pub proof fn stays_settled(
 // Whatever the open reports go on to say, and whichever are closed, a queue that's then worked out
 // from scratch has the same batches in the same places.
 pub proof fn missing_reports_change_nothing(
-  reports: [AgreedReport],
+  reports: [Ranking],
   returning: [Application],
   queue: [Batch],
-  later: [AgreedReport],
+  later: [Ranking],
   later_queue: [Batch],
 ) {
   require is_settled(reports, returning, queue),
@@ -204,7 +204,7 @@ pub proof fn missing_reports_change_nothing(
 }
 
 // Every open report has every application that any report has.
-pub spec fn is_complete(reports: [AgreedReport]) -> Bool {
+pub spec fn is_complete(reports: [Ranking]) -> Bool {
   every report in reports {
     every application in report.listed {
       every other in reports { other.is_closed or other.listed.has(application) }
@@ -214,7 +214,7 @@ pub spec fn is_complete(reports: [AgreedReport]) -> Bool {
 
 // When no report is missing anything, nobody is left waiting.
 pub proof fn complete_reports_place_everyone(
-  reports: [AgreedReport],
+  reports: [Ranking],
   returning: [Application],
   queue: [Batch],
   waiting: [Application],
@@ -237,11 +237,7 @@ pub proof fn complete_reports_place_everyone(
   }
 }
 
-proof fn listed_pairs_are_decided(
-  reports: [AgreedReport],
-  first: Application,
-  second: Application,
-) {
+proof fn listed_pairs_are_decided(reports: [Ranking], first: Application, second: Application) {
   require every report in reports { report.is_closed or report.listed.has(first) }
   claim count_listing(reports, first) == count_with_say(reports, first, first)
   claim if first != second {
@@ -257,7 +253,7 @@ proof fn listed_pairs_are_decided(
 
 // A group that beats the rest is the next batch, or else it has a smaller part that beats the rest.
 proof fn some_batch_comes_next(
-  reports: [AgreedReport],
+  reports: [Ranking],
   returning: [Application],
   queue: [Batch],
   group: [Application],
@@ -292,8 +288,8 @@ proof fn some_batch_comes_next(
 }
 
 pub proof fn counts_grow(
-  reports: [AgreedReport],
-  later: [AgreedReport],
+  reports: [Ranking],
+  later: [Ranking],
   first: Application,
   second: Application,
 ) {
@@ -313,9 +309,9 @@ pub proof fn counts_grow(
 }
 
 proof fn still_comes_next(
-  reports: [AgreedReport],
+  reports: [Ranking],
   returning: [Application],
-  later: [AgreedReport],
+  later: [Ranking],
   earlier: [Batch],
   batch: [Application],
 ) {
@@ -336,7 +332,7 @@ proof fn still_comes_next(
 
 // If two batches could both come next, neither has a member that the other lacks.
 proof fn next_is_unique(
-  reports: [AgreedReport],
+  reports: [Ranking],
   returning: [Application],
   earlier: [Batch],
   batch: [Application],
@@ -361,7 +357,7 @@ proof fn next_is_unique(
 }
 
 proof fn queues_match(
-  reports: [AgreedReport],
+  reports: [Ranking],
   returning: [Application],
   queue: [Batch],
   other: [Batch],

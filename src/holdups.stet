@@ -24,7 +24,7 @@ part of batches
 pub type Holdup = Set<Application>
 
 // No report has been closed, or has added any of the holdup.
-pub spec fn outlasts(holdup: Holdup, reports: [AgreedReport], later: [AgreedReport]) -> Bool {
+pub spec fn outlasts(holdup: Holdup, reports: [Ranking], later: [Ranking]) -> Bool {
   can_become(reports, later) and every node, report in reports {
     later[node].is_closed == report.is_closed and every application: Application {
       if holdup.has(application) and later[node].listed.has(application) {
@@ -34,8 +34,8 @@ pub spec fn outlasts(holdup: Holdup, reports: [AgreedReport], later: [AgreedRepo
   }
 }
 
-pub spec fn holds_up(holdup: Holdup, reports: [AgreedReport], returning: [Application]) -> Bool {
-  every later: List<AgreedReport> {
+pub spec fn holds_up(holdup: Holdup, reports: [Ranking], returning: [Application]) -> Bool {
+  every later: List<Ranking> {
     if is_up_to_date(reports, returning, []) and outlasts(holdup, reports, later) {
       is_up_to_date(later, returning, [])
     }
@@ -45,7 +45,7 @@ pub spec fn holds_up(holdup: Holdup, reports: [AgreedReport], returning: [Applic
 // `group[0]` is the front runner, which isn't scarce. The rest are all with edges leading to it.
 // it.
 spec fn is_group(
-  reports: [AgreedReport],
+  reports: [Ranking],
   returning: [Application],
   waiting: [Application],
   group: [Application],
@@ -146,11 +146,11 @@ fn likeliest_to_last(tally: Tally, rivals: [Application]) -> List<Application> {
 // While the holdup lasts, no batch that has the whole group comes next.
 spec fn blocks(
   holdup: Holdup,
-  reports: [AgreedReport],
+  reports: [Ranking],
   returning: [Application],
   group: [Application],
 ) -> Bool {
-  every later: List<AgreedReport>, batch: List<Application> {
+  every later: List<Ranking>, batch: List<Application> {
     if outlasts(holdup, reports, later) and comes_next(later, returning, [], batch) {
       any member in group { not batch.has(member) }
     }
@@ -191,7 +191,7 @@ fn dead_end(
 }
 
 // No application on a path beats the next. So a batch that has the first has them all.
-spec fn is_path(reports: [AgreedReport], returning: [Application], path: [Application]) -> Bool {
+spec fn is_path(reports: [Ranking], returning: [Application], path: [Application]) -> Bool {
   path.size > 0 and every i in 1..path.size { not beats(reports, returning, path[i - 1], path[i]) }
 }
 

@@ -60,12 +60,12 @@ fn held_up(agreed: Ledger) -> List<Application> {
   } by {
     if not is_placed(agreed.queue, application) {
       backlog.unplaced_keep_their_counts(
-        agreed.backlog.reports, agreed.reports, agreed.queue, application, application,
+        agreed.backlog.parts, agreed.reports, agreed.queue, application, application,
       )
     }
   }
 
-  tally = Tally(agreed.backlog.reports, [])
+  tally = Tally(agreed.backlog.parts, [])
   tally.applications()
     .filter(application => is_quorum(tally.listing(application), agreed.reports.size))
 }

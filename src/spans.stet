@@ -1,7 +1,7 @@
 // The stretch of each report that a group of applications covers. It puts limits on another
 // application's advantage over all of the group at once, with no need to compare each pair.
 import ./counts {
-  AgreedReport, Application, Preference, Tally, advantage, margin, position_in, preference,
+  Ranking, Application, Preference, Tally, advantage, margin, position_in, preference,
 }
 
 // The group's first and last position in each node's report, and the range of its preferences.

@@ -20,7 +20,7 @@ proof fn unplaced_keep_their_order(
 }
 
 pub proof fn unplaced_keep_their_counts(
-  rest: [AgreedReport],
+  rest: [UnplacedPart],
   agreed: [AgreedReport],
   queue: [Batch],
   first: Application,
@@ -40,7 +40,7 @@ pub proof fn unplaced_keep_their_counts(
 }
 
 proof fn same_batch_comes_next(
-  rest: [AgreedReport],
+  rest: [UnplacedPart],
   agreed: [AgreedReport],
   returning: [Application],
   queue: [Batch],
@@ -90,7 +90,7 @@ proof fn placed_in_either(queue: [Batch], more: [Batch]) {
 
 // The batches that the backlog gives are the ones that the whole reports would add to the queue.
 proof fn rest_gives_the_queue(
-  rest: [AgreedReport],
+  rest: [UnplacedPart],
   agreed: [AgreedReport],
   returning: [Application],
   queue: [Batch],
@@ -114,7 +114,7 @@ proof fn rest_gives_the_queue(
 }
 
 proof fn rest_is_up_to_date(
-  rest: [AgreedReport],
+  rest: [UnplacedPart],
   agreed: [AgreedReport],
   returning: [Application],
   queue: [Batch],
@@ -129,14 +129,14 @@ proof fn rest_is_up_to_date(
 
 proof fn still_hold_up(
   holdups: [Holdup],
-  reports: [AgreedReport],
+  parts: [UnplacedPart],
   returning: [Application],
-  next: [AgreedReport],
+  next: [UnplacedPart],
 ) {
   claim every holdup in holdups {
-    if is_up_to_date(reports, returning, [])
-        and holds_up(holdup, reports, returning)
-        and outlasts(holdup, reports, next) {
+    if is_up_to_date(parts, returning, [])
+        and holds_up(holdup, parts, returning)
+        and outlasts(holdup, parts, next) {
       holds_up(holdup, next, returning)
     }
   }
@@ -150,8 +150,8 @@ proof fn unplaced_twice(report: [Application], queue: [Batch], more: [Batch]) {
 }
 
 proof fn rest_of_the_rest(
-  shorter: [AgreedReport],
-  rest: [AgreedReport],
+  shorter: [UnplacedPart],
+  rest: [UnplacedPart],
   agreed: [AgreedReport],
   queue: [Batch],
   more: [Batch],

@@ -2,7 +2,7 @@ part of batches
 
 // A search that finds applications on both sides of a split has stepped across it.
 proof fn search_crosses(
-  reports: [AgreedReport],
+  reports: [Ranking],
   returning: [Application],
   direction: Direction,
   found: [Application],
@@ -30,7 +30,7 @@ proof fn search_crosses(
 }
 
 proof fn cycles_are_ties(
-  reports: [AgreedReport],
+  reports: [Ranking],
   returning: [Application],
   batch: [Application],
   onward: [Application],
@@ -54,7 +54,7 @@ proof fn cycles_are_ties(
   }
 }
 
-pub proof fn winners_have_no_edge_back(reports: [AgreedReport], returning: [Application]) {
+pub proof fn winners_have_no_edge_back(reports: [Ranking], returning: [Application]) {
   claim every first: Application, second: Application {
     not (beats(reports, returning, first, second) and has_edge(reports, returning, second, first))
   } by {
@@ -64,7 +64,7 @@ pub proof fn winners_have_no_edge_back(reports: [AgreedReport], returning: [Appl
 
 // A search that starts inside a ready batch never leaves it.
 proof fn search_stays_inside(
-  reports: [AgreedReport],
+  reports: [Ranking],
   returning: [Application],
   waiting: [Application],
   ready: [Application],
@@ -84,7 +84,7 @@ proof fn search_stays_inside(
 
 // The two searches both find the whole of a ready batch, or else they'd split it.
 proof fn ready_is_found(
-  reports: [AgreedReport],
+  reports: [Ranking],
   returning: [Application],
   waiting: [Application],
   ready: [Application],
@@ -106,7 +106,7 @@ proof fn ready_is_found(
 }
 
 proof fn ready_comes_next(
-  reports: [AgreedReport],
+  reports: [Ranking],
   returning: [Application],
   queue: [Batch],
   waiting: [Application],
@@ -122,7 +122,7 @@ proof fn ready_comes_next(
 }
 
 proof fn leader_beats_the_rest(
-  reports: [AgreedReport],
+  reports: [Ranking],
   returning: [Application],
   queue: [Batch],
   waiting: [Application],

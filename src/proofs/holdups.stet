@@ -3,8 +3,8 @@ part of batches
 // The counts for an application change only when a report adds it, or is closed.
 proof fn holdup_keeps_counts(
   holdup: Holdup,
-  reports: [AgreedReport],
-  later: [AgreedReport],
+  reports: [Ranking],
+  later: [Ranking],
   first: Application,
   second: Application,
 ) {
@@ -25,9 +25,9 @@ proof fn holdup_keeps_counts(
 // No win or edge is ever lost, and those of the holdup gain none.
 proof fn compare_edges(
   holdup: Holdup,
-  reports: [AgreedReport],
+  reports: [Ranking],
   returning: [Application],
-  later: [AgreedReport],
+  later: [Ranking],
 ) {
   require outlasts(holdup, reports, later)
   claim every first: Application, second: Application {
@@ -60,7 +60,7 @@ proof fn compare_edges(
 }
 
 pub proof fn known_beat_unreported(
-  reports: [AgreedReport],
+  reports: [Ranking],
   returning: [Application],
   known: Application,
   other: Application,
@@ -72,9 +72,9 @@ pub proof fn known_beat_unreported(
 // A batch can only become ready if the counts for one of its members change.
 proof fn some_member_is_added(
   holdup: Holdup,
-  reports: [AgreedReport],
+  reports: [Ranking],
   returning: [Application],
-  later: [AgreedReport],
+  later: [Ranking],
   batch: [Application],
 ) {
   require is_up_to_date(reports, returning, []), outlasts(holdup, reports, later)
@@ -90,9 +90,9 @@ proof fn some_member_is_added(
 // A batch has all that ever had an edge to one of its members.
 proof fn batch_takes_in_group(
   holdup: Holdup,
-  reports: [AgreedReport],
+  reports: [Ranking],
   returning: [Application],
-  later: [AgreedReport],
+  later: [Ranking],
   batch: [Application],
   group: [Application],
 ) {
@@ -108,7 +108,7 @@ proof fn batch_takes_in_group(
 
 proof fn group_holds_up(
   holdup: Holdup,
-  reports: [AgreedReport],
+  reports: [Ranking],
   returning: [Application],
   waiting: [Application],
   group: [Application],
@@ -122,7 +122,7 @@ proof fn group_holds_up(
 
   claim holds_up(holdup, reports, returning)
 
-  prove every later: List<AgreedReport>, batch: List<Application> {
+  prove every later: List<Ranking>, batch: List<Application> {
     if is_up_to_date(reports, returning, []) and outlasts(holdup, reports, later) {
       not comes_next(later, returning, [], batch)
     }
@@ -155,9 +155,9 @@ proof fn group_holds_up(
 // Nothing gets ahead of a search's start if it was found by that search, or wasn't yet reported.
 proof fn batch_takes_in_start(
   holdup: Holdup,
-  reports: [AgreedReport],
+  reports: [Ranking],
   returning: [Application],
-  later: [AgreedReport],
+  later: [Ranking],
   batch: [Application],
   onward: [Application],
   added: Application,
@@ -181,7 +181,7 @@ proof fn batch_takes_in_start(
 
 proof fn dead_end_holds_up(
   holdup: Holdup,
-  reports: [AgreedReport],
+  reports: [Ranking],
   returning: [Application],
   waiting: [Application],
   group: [Application],
@@ -200,7 +200,7 @@ proof fn dead_end_holds_up(
 
   claim holds_up(holdup, reports, returning)
 
-  prove every later: List<AgreedReport>, batch: List<Application> {
+  prove every later: List<Ranking>, batch: List<Application> {
     if is_up_to_date(reports, returning, []) and outlasts(holdup, reports, later) {
       not comes_next(later, returning, [], batch)
     }
@@ -219,9 +219,9 @@ proof fn dead_end_holds_up(
 // While the holdup lasts, a batch that has the start of the path has its end too.
 proof fn batch_takes_in_path(
   holdup: Holdup,
-  reports: [AgreedReport],
+  reports: [Ranking],
   returning: [Application],
-  later: [AgreedReport],
+  later: [Ranking],
   batch: [Application],
   path: [Application],
   at: Int,
@@ -240,7 +240,7 @@ proof fn batch_takes_in_path(
 
 proof fn scarce_end_blocks(
   holdup: Holdup,
-  reports: [AgreedReport],
+  reports: [Ranking],
   returning: [Application],
   group: [Application],
   path: [Application],
@@ -250,7 +250,7 @@ proof fn scarce_end_blocks(
   claim blocks(holdup, reports, returning, group)
 
   end = path[path.size - 1]
-  prove every later: List<AgreedReport>, batch: List<Application> {
+  prove every later: List<Ranking>, batch: List<Application> {
     if outlasts(holdup, reports, later) and comes_next(later, returning, [], batch) {
       not batch.has(path[0])
     }
@@ -263,7 +263,7 @@ proof fn scarce_end_blocks(
 }
 
 proof fn no_edge_joins_the_group(
-  reports: [AgreedReport],
+  reports: [Ranking],
   returning: [Application],
   waiting: [Application],
   group: [Application],
@@ -282,7 +282,7 @@ proof fn no_edge_joins_the_group(
 
 proof fn one_way_end_blocks(
   holdup: Holdup,
-  reports: [AgreedReport],
+  reports: [Ranking],
   returning: [Application],
   waiting: [Application],
   group: [Application],
@@ -297,7 +297,7 @@ proof fn one_way_end_blocks(
   require every other in waiting { holdup.has(other) or is_known_to_most(reports, other) }
   claim blocks(holdup, reports, returning, group)
 
-  prove every later: List<AgreedReport>, batch: List<Application> {
+  prove every later: List<Ranking>, batch: List<Application> {
     if outlasts(holdup, reports, later) and comes_next(later, returning, [], batch) {
       not (batch.has(path[0]) and batch.has(group[0]))
     }
