@@ -82,7 +82,7 @@ pub fn Backlog.batches_for(
   }
 
   parts = @parts_after(agreed, change)
-  if @holdups.any(holdup => keeps(change, holdup, agreed)) { return [] }
+  if @holdups.any(holdup => spares(change, holdup, agreed)) { return [] }
   batches.extended(Tally(parts, returning), [])
 }
 
@@ -106,7 +106,7 @@ pub fn Backlog.after(
   }
 
   parts = @parts_after(agreed, change)
-  holdups = @holdups.filter(holdup => keeps(change, holdup, agreed))
+  holdups = @holdups.filter(holdup => spares(change, holdup, agreed))
   if published.is_empty() and not holdups.is_empty() {
     proof still_hold_up(holdups, @parts, returning, parts)
     return Backlog { ..self, parts, holdups }
@@ -145,8 +145,8 @@ fn not_in(placed: Set<Application>, applications: [Application]) -> List<Applica
   applications.filter(application => not placed.has(application))
 }
 
-fn keeps(change: Change, holdup: Holdup, agreed: [AgreedReport]) -> Bool {
-  claim if are_newer(change.updates, agreed) { result == leaves(holdup, change, agreed) }
+fn spares(change: Change, holdup: Holdup, agreed: [AgreedReport]) -> Bool {
+  claim if are_newer(change.updates, agreed) { result == is_spared(holdup, change, agreed) }
 
   if not change.to_close.is_empty() { return false }
   for node in 0..agreed.size {
@@ -157,7 +157,7 @@ fn keeps(change: Change, holdup: Holdup, agreed: [AgreedReport]) -> Bool {
 }
 
 // The change closes no report, and adds none of the holdup.
-spec fn leaves(holdup: Holdup, change: Change, agreed: [AgreedReport]) -> Bool {
+spec fn is_spared(holdup: Holdup, change: Change, agreed: [AgreedReport]) -> Bool {
   are_newer(change.updates, agreed) and change.to_close.size == 0 and every node in 0..agreed.size {
     every application in change.added_to(agreed, node) { not holdup.has(application) }
   }
@@ -170,7 +170,7 @@ fn Backlog.parts_after(self, agreed: [AgreedReport], change: Change) -> List<Unp
         and are_placed_in(@placed, queue)
         and are_newer(change.updates, agreed) {
       is_rest_of(result, changed(agreed, change), queue) and every holdup in @holdups {
-        if leaves(holdup, change, agreed) { outlasts(holdup, @parts, result) }
+        if is_spared(holdup, change, agreed) { outlasts(holdup, @parts, result) }
       }
     }
   }

@@ -88,7 +88,7 @@ pub fn chosen(asks: [SignedAsks], reports: [AgreedReport], queue: [Batch]) -> Cl
 }
 
 // Leaves out the messages whose asks have all lapsed. No ask that has lapsed can count again.
-pub fn standing(asks: [SignedAsks], reports: [AgreedReport], queue: [Batch]) -> List<SignedAsks> {
+pub fn unlapsed(asks: [SignedAsks], reports: [AgreedReport], queue: [Batch]) -> List<SignedAsks> {
   claim every signed in asks {
     if any node in 0..reports.size { still_asks(signed, node, reports, queue) } {
       result.has(signed)
@@ -98,7 +98,7 @@ pub fn standing(asks: [SignedAsks], reports: [AgreedReport], queue: [Batch]) -> 
   if asks.is_empty() { return [] }
   placed = placed_in(queue)
   everyone = node_ids(reports.size)
-  asks.filter(signed => everyone.any(node => counts(signed, node, reports, placed)))
+  asks.filter(signed => everyone.any(node => has_unlapsed_ask(signed, node, reports, placed)))
 }
 
 // Those of `nodes` whose reports more than two thirds of all the nodes ask to close.
@@ -119,7 +119,7 @@ fn asked_among(
       asked.has(other) == (nodes[..at].has(other) and is_asked(asks, other, reports, queue))
     }
 
-    counted = asks.filter(signed => counts(signed, node, reports, placed))
+    counted = asks.filter(signed => has_unlapsed_ask(signed, node, reports, placed))
     prove every signed in asks {
       counted.has(signed) == still_asks(signed, node, reports, queue)
     }
@@ -151,7 +151,7 @@ pub fn are_from_quorum(asks: [SignedAsks], nodes: Size) -> Bool {
   is_quorum(count, nodes)
 }
 
-fn counts(
+fn has_unlapsed_ask(
   signed: SignedAsks,
   node: NodeId,
   reports: [AgreedReport],

@@ -8,7 +8,7 @@ import ./changes { SignedReport, Updates, adds_to, are_newer }
 import ./closing { Asks, Closings, SignedAsks }
 import ./counts { AgreedReport, Application, Report }
 import ./ledger { Objection, Proposal }
-import ./overdue { Watch, is_held_up, is_lacking }
+import ./overdue { Watch, can_be_overdue, is_lacking }
 import ./owed { Owed }
 import ./replica { Replica }
 import ./signing { Key, NodeId, Signed, node_ids }
@@ -82,9 +82,9 @@ pub type Node {
   // No bad report gets in to spoil what this node proposes.
   claim are_newer(@updates, @replica.ledger.reports)
 
-  // Nothing can be overdue but what's held up.
+  // An application has a deadline only while it's unplaced, and a quorum's reports have it.
   claim if @watch is some(watch) {
-    every application, _ in watch.deadlines { is_held_up(@replica.ledger, application) }
+    every application, _ in watch.deadlines { can_be_overdue(@replica.ledger, application) }
   }
 
   // A leader is refused only for an offer that fails the check, or drops a version that's owed.
@@ -121,12 +121,12 @@ pub spec fn Node.stands_by(self, message: Message) -> Bool {
   }
 }
 
-// Each ask is for an application that's held up, and that's in no version of the report that the
-// node holds.
+// Each ask is for an application that can be overdue, and that's in no version of the report that
+// the node holds.
 pub spec fn Node.has_grounds_for(self, asks: Asks) -> Bool {
   @watch is not none and asks.size == @updates.size and every node, asked in asks {
     every application in asked {
-      is_held_up(@replica.ledger, application)
+      can_be_overdue(@replica.ledger, application)
         and is_lacking(@replica.ledger.reports[node], @updates[node], application)
     }
   }
@@ -251,7 +251,7 @@ pub fn Node.handle(edit self, input: Input, now: Duration) -> Output {
   @check_offer(edit output)
   @commit(edit output)
   @give_up_if_late(now, edit output)
-  @ask_if_overdue(now, edit output)
+  @review_overdue(now, edit output)
   output
 }
 
@@ -287,11 +287,11 @@ fn Node.note_report(edit self, report: SignedReport) {
 }
 
 fn Node.note_asks(edit self, asks: SignedAsks) {
-  if not @asks.has(asks) { @asks.append(@standing([asks])) }
+  if not @asks.has(asks) { @asks.append(@unlapsed([asks])) }
 }
 
-fn Node.standing(self, asks: [SignedAsks]) -> List<SignedAsks> {
-  closing.standing(asks, @replica.ledger.reports, @replica.ledger.queue)
+fn Node.unlapsed(self, asks: [SignedAsks]) -> List<SignedAsks> {
+  closing.unlapsed(asks, @replica.ledger.reports, @replica.ledger.queue)
 }
 
 fn Node.note_offer(edit self, signed: Signed<Offer>) {
@@ -324,7 +324,7 @@ fn Node.publish(edit self, now: Duration, edit output: Output) -> Bool {
   @turn = Turn {}
   @owed = Owed()
   if edit @watch is some(watch) { watch.note_round(@replica.ledger, now) }
-  @asks = @standing(@asks)
+  @asks = @unlapsed(@asks)
 
   reporters = decision.proposal.updates.filter_map(update => update?.signer)
   closed = node_ids(@updates.size).filter(node => decision.proposal.closings.nodes.has(node))
@@ -449,8 +449,9 @@ fn Node.give_up_if_late(edit self, now: Duration, edit output: Output) {
   @send_vote(@replica.replace_leader(), edit output)
 }
 
-// A node asks again after each round, since that may have ruled out a newer version that it held.
-fn Node.ask_if_overdue(edit self, now: Duration, edit output: Output) {
+// Passes on the newer versions that list something overdue, and asks to close the reports that lack
+// it. This is done again after each round, which may have ruled out a version that the node held.
+fn Node.review_overdue(edit self, now: Duration, edit output: Output) {
   claim identical(@replica, old @replica)
   claim if (old self).has_answered_offer() { @has_answered_offer() }
   claim @has_only_spoken(old self, old output, output)

@@ -24,7 +24,7 @@ pub fn Watch.new(close_after: Duration) -> Watch {
 }
 
 // The application is unplaced, though more than two thirds of all the agreed reports have it.
-pub spec fn is_held_up(agreed: Ledger, application: Application) -> Bool {
+pub spec fn can_be_overdue(agreed: Ledger, application: Application) -> Bool {
   not is_placed(agreed.queue, application)
     and 3 * count_listing(agreed.reports, application) > 2 * agreed.reports.size
 }
@@ -33,10 +33,10 @@ pub spec fn is_held_up(agreed: Ledger, application: Application) -> Bool {
 pub fn Watch.note_round(edit self, agreed: Ledger, now: Duration) {
   claim @close_after == old @close_after
 
-  // An application's time starts when it's first held up, and later rounds don't put it off.
+  // An application's time starts when a quorum first has it, and later rounds don't put it off.
   claim every application: Application {
     @deadlines.get(application)
-      == if closing.has_room(agreed.reports, 1) and is_held_up(agreed, application) {
+      == if closing.has_room(agreed.reports, 1) and can_be_overdue(agreed, application) {
         some((old @deadlines).get(application) else now + @close_after)
       } else {
         none
@@ -45,7 +45,7 @@ pub fn Watch.note_round(edit self, agreed: Ledger, now: Duration) {
 
   var deadlines = Map<Application, Duration>()
   if closing.room(agreed.reports) > 0 {
-    for application in held_up(agreed) {
+    for application in to_watch(agreed) {
       deadlines[application] = @deadlines.get(application) else now + @close_after
     }
   }
@@ -54,9 +54,9 @@ pub fn Watch.note_round(edit self, agreed: Ledger, now: Duration) {
   @review_due = @deadlines.values().min()
 }
 
-fn held_up(agreed: Ledger) -> List<Application> {
+fn to_watch(agreed: Ledger) -> List<Application> {
   claim every application: Application {
-    result.has(application) == is_held_up(agreed, application)
+    result.has(application) == can_be_overdue(agreed, application)
   } by {
     if not is_placed(agreed.queue, application) {
       backlog.unplaced_keep_their_counts(

@@ -129,7 +129,7 @@ fn count_lines(labels: [Text], shown: Standing) -> List<Text> {
   var lines: List<Text> = [heading]
   for at, row in order {
     start = letters(at).pad_end(width) + unicode.pad_end(labels[row], name_width)
-    lines.push(start + shown.counts(row, order, width))
+    lines.push(start + shown.row_text(row, order, width))
   }
 
   lines

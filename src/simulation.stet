@@ -20,7 +20,7 @@ pub data Settings {
   offline: List<NodeId> = [],
   back_at: Duration? = none,
   bias: Bias? = none,
-  // How long an application may be held up before the nodes ask to close the reports that lack it.
+  // How long an application may wait before the nodes ask to close the reports that lack it.
   close_after: Duration? = none,
   // Last year's exhibitors, which every node knows from the start.
   returning: List<Application> = [],

@@ -110,15 +110,24 @@ pub fn Standing.order(self) -> List<Application> {
 }
 
 // The text of one row of counts, with each padded to `width`.
-pub fn Standing.counts(self, row: Application, columns: [Application], width: Int) -> Text {
+pub fn Standing.row_text(self, row: Application, columns: [Application], width: Int) -> Text {
   claim result.bytes == columns.flat_map(column => cell(@tally.reports, row, column, width))
 
   var line = ""
-  for column in columns {
-    line.add((if row == column { "-" } else { "{@tally.before(row, column)}" }).pad_start(width))
+  for at, column in columns {
+    // This keeps the proof from needing a long search.
+    invariant line.bytes == columns[..at].flat_map(done => cell(@tally.reports, row, done, width))
+
+    line.add(@cell_text(row, column, width))
   }
 
   line
+}
+
+fn Standing.cell_text(self, row: Application, column: Application, width: Int) -> Text {
+  claim result.bytes == cell(@tally.reports, row, column, width)
+
+  (if row == column { "-" } else { "{@tally.before(row, column)}" }).pad_start(width)
 }
 
 pub spec fn cell(
