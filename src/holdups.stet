@@ -224,6 +224,7 @@ fn path_through(
 // The steps by which a search got to `found[end]`.
 fn path_to(tally: Tally, found: [Application], end: Size) -> List<Application> {
   require end < found.size
+  proved require is_search_order(tally.reports, tally.returning, :unbeaten, found)
   claim is_path(tally.reports, tally.returning, result)
   claim result[0] == found[0] and result[result.size - 1] == found[end]
 

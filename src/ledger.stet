@@ -137,6 +137,10 @@ pub fn Ledger.publish(edit self, proposal: Proposal) {
   claim if fails { self == old self }
   claim if succeeds { @is_after_publishing(old self, proposal) }
 
+  // As with the check, no proposal can hang a node or crash it here.
+  claim terminates
+  claim never panics except ["deep recursion"]
+
   if @objection(proposal) is some(objection) { fail objection }
   change = proposal.change()
   proof changes.same_are_closed(@reports, @before_closing(proposal.updates), @reports.size)
