@@ -12,7 +12,11 @@ import ./quorum { is_quorum }
 // The leader's choice of reports and closings, and the batches that it says they add to the queue.
 pub data Proposal { updates: Updates, closings: Closings = Closings {}, batches: List<Batch> }
 
-pub fn Proposal.change(self) -> Change { Change { updates: @updates, to_close: @closings.nodes } }
+pub fn Proposal.change(self) -> Change {
+  claim result.updates == @updates and result.to_close == @closings.nodes
+
+  Change { updates: @updates, to_close: @closings.nodes }
+}
 
 pub table Objection | reason: Str {
   wrong_size        | "it doesn't have one place for each node's report"
