@@ -50,7 +50,7 @@ pub spec fn changed(agreed: [AgreedReport], change: Change) -> [AgreedReport] {
 }
 
 pub fn Change.applied_to(self, agreed: [AgreedReport]) -> List<AgreedReport> {
-  require @updates.size == agreed.size
+  require @updates.size == agreed.size, every node in @to_close { node < agreed.size }
   claim result == changed(agreed, self)
   claim count_closed(result) <= count_closed(agreed) + @to_close.size
 

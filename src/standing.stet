@@ -115,19 +115,15 @@ pub fn Standing.row_text(self, row: Application, columns: [Application], width: 
 
   var line = ""
   for at, column in columns {
-    // This keeps the proof from needing a long search.
+    // This and the step below keep the proof from needing a long search.
     invariant line.bytes == columns[..at].flat_map(done => cell(@tally.reports, row, done, width))
 
-    line.add(@cell_text(row, column, width))
+    text = (if row == column { "-" } else { "{@tally.before(row, column)}" }).pad_start(width)
+    prove text.bytes == cell(@tally.reports, row, column, width)
+    line.add(text)
   }
 
   line
-}
-
-fn Standing.cell_text(self, row: Application, column: Application, width: Int) -> Text {
-  claim result.bytes == cell(@tally.reports, row, column, width)
-
-  (if row == column { "-" } else { "{@tally.before(row, column)}" }).pad_start(width)
 }
 
 pub spec fn cell(
