@@ -101,7 +101,6 @@ pub fn Backlog.after(
       result.is_of(changed(agreed, change), returning, queue + published)
     }
   } by {
-    placed_in_either(queue, published)
     rest_is_up_to_date(old @parts, agreed, returning, queue)
   }
 

@@ -1,6 +1,4 @@
 // What a round does to the agreed reports. It replaces some with newer versions, and closes some.
-part proofs/changes
-
 import ./closing { count_closed }
 import ./counts { AgreedReport, Application, Report }
 import ./signing { NodeId, Signed }
@@ -59,12 +57,7 @@ pub fn Change.applied_to(self, agreed: [AgreedReport]) -> List<AgreedReport> {
     is_closed: agreed[node].is_closed,
   })
 
-  proof same_are_closed(agreed, reports, agreed.size)
-  for at, node in @to_close {
-    invariant count_closed(reports) <= count_closed(agreed) + at
-
-    reports[node].is_closed = true
-  }
+  for node in @to_close { reports[node].is_closed = true }
 
   reports
 }

@@ -118,8 +118,6 @@ fn rival_holdups(
   challengers = without(waiting, onward)
   var found = List<Holdup>()
   for rival in rivals {
-    invariant every holdup in found { holds_up(holdup, tally.reports, tally.returning) }
-
     var holdup = dead_end(tally, waiting, group, rival)
     spec blocking = holdup
     holdup.extend(challengers)

@@ -147,7 +147,7 @@ pub fn Ledger.publish(edit self, proposal: Proposal) {
 
   if @objection(proposal) is some(objection) { fail objection }
   change = proposal.change()
-  proof changes.same_are_closed(@reports, @before_closing(proposal.updates), @reports.size)
+  proof same_are_closed(@reports, @before_closing(proposal.updates), @reports.size)
   proof reporting_nodes_have_reports(@reports, change, @reports.size)
   @backlog = backlog_after(@backlog, @reports, @returning, proposal)
   @reports = change.applied_to(@reports)

@@ -9,6 +9,7 @@ proof fn unplaced_keep_their_order(
   require not is_placed(queue, first), not is_placed(queue, second)
   claim puts_before(unplaced(report, queue), first, second) == puts_before(report, first, second)
 
+  // Split the report at `first`. Leaving out what's placed moves nothing across that split.
   if report.find(first) is some(at) {
     before = unplaced(report[..at], queue)
     after = unplaced(report[at + 1..], queue)
